@@ -1,0 +1,46 @@
+// The days of a season, and when each one is played.
+import time { Date }
+import tzdata
+import zone
+
+pub type TimeZone = Text
+  where tzdata.load(it) is not none, "must be a time zone such as America/Chicago"
+
+pub type Weeks = Int where 1 <= it <= 26
+
+// Practice is over by then, so the day's times are there to read in the evening.
+const time_of_play = time.TimeOfDay { hour: 18, minute: 0, second: 0, ms: 0 }
+
+pub data GameDay { date: Date, plays_at: Moment }
+
+// `next` is the first day that hasn't been played, and is none once the season is over.
+pub data Calendar { time_zone: Text, first_day: Date, last_day: Date, next: GameDay? }
+
+pub type CalendarError = starts_in_the_past | ends_too_late
+
+// Without a `first_day`, the season starts on the first day whose time of play is still ahead.
+pub fn Calendar.new(time_zone: TimeZone, first_day: Date?, weeks: Weeks, now: Moment) -> Calendar {
+  first = game_day(time_zone, first_day else earliest_start(time_zone, now))
+  if first.plays_at <= now { fail CalendarError.starts_in_the_past }
+
+  last_day = first.date.plus_days(7 * weeks - 1) else fail CalendarError.ends_too_late
+  Calendar { time_zone, first_day: first.date, last_day, next: first }
+}
+
+fn earliest_start(time_zone: Str, now: Moment) -> Date {
+  today = load_zone(time_zone).to_local(now).date
+  if now < game_day(time_zone, today).plays_at { return today }
+  today.plus_days(1) else fail CalendarError.ends_too_late
+}
+
+fn game_day(time_zone: Str, date: Date) -> GameDay {
+  plays_at = match load_zone(time_zone).to_moment(zone.LocalTime { date, time: time_of_play }) {
+    :unique(moment) | :ambiguous(_, moment) | :skipped(_, moment) => moment
+  }
+
+  GameDay { date, plays_at }
+}
+
+fn load_zone(name: Str) -> zone.Zone {
+  tzdata.load(name) else panic("a season's time zone was checked when it was created")
+}

@@ -1,0 +1,20 @@
+pub fn date(text: Str) -> Date { Date.parse(text) else panic("that isn't a date") }
+
+fn moment(text: Str) -> Moment { time.parse(text) else panic("that isn't a time") }
+
+test "a season starts today, unless today's time of play has come" {
+  early = Calendar("America/Chicago", none, 2, moment("2027-08-23T22:59:59Z"))
+  expect early.next
+    == GameDay { date: date("2027-08-23"), plays_at: moment("2027-08-23T23:00:00Z") }
+  expect early.last_day == date("2027-09-05")
+
+  late = Calendar("America/Chicago", none, 2, moment("2027-08-23T23:00:00Z"))
+  expect late.first_day == date("2027-08-24")
+}
+
+test "a season can't start in the past, or run off the calendar" {
+  now = moment("2027-08-23T18:00:00Z")
+  expect Calendar("UTC", date("2027-08-23"), 1, now) fails :starts_in_the_past
+  expect Calendar("UTC", date("9999-12-26"), 1, now) fails :ends_too_late
+  expect Calendar("UTC", date("9999-12-25"), 1, now).last_day == date("9999-12-31")
+}

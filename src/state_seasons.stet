@@ -1,0 +1,36 @@
+// Creating and deleting seasons.
+part of state
+
+import codec
+import error
+
+const max_seasons_per_coach = 5
+
+// Returns the new season's id, and the season.
+pub fn State.add_season(
+  edit self,
+  edit tx: Tx,
+  take name: Name,
+  take calendar: Calendar,
+) -> (Text, Season) {
+  if @seasons.count_by(it => it.coach, tx.user_id) >= max_seasons_per_coach {
+    fail error.conflict("a coach has at most {max_seasons_per_coach} seasons", code: "quota")
+  }
+
+  id = tx.new_id()
+  season = Season { name, coach: tx.user_id, code: new_code(), calendar }
+  @seasons.insert(id, season)
+  (id, season)
+}
+
+fn new_code() -> Text { codec.hex(Random.bytes(8)) }
+
+// Deletes what a removed member had. The library calls it as that member.
+pub fn State.remove_member(edit self, edit tx: Tx, _member_id: Str) {
+  for id in @seasons.all_with_key(it => it.coach, tx.user_id).keys() { @erase_season(id) }
+}
+
+fn State.erase_season(edit self, id: Str) {
+  State { seasons: _ } = self  // A new table won't compile until it's listed here.
+  @seasons.remove(id)
+}
