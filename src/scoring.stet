@@ -2,48 +2,176 @@
 
 pub type Team = Text
 
-// `places` are those of the team's finishers, in order. `rank` is 1 for the winner.
-pub data TeamScore { team: Team, places: List<Size>, total: Int, rank: Int }
+// The places of one team's finishers, in order. An eighth runner would wrongly push rivals down.
+pub data Card { team: Team, places: List<Size> } where 5 <= places.size <= 7
+
+// The winner's rank is 1.
+pub data TeamScore { card: Card, rank: Int }
 
 // Whether a team has enough finishers to be scored.
 pub fn is_complete(order: [Team], team: Str) -> Bool { order.count(each => each == team) >= 5 }
 
 // The order of finish without the runners of incomplete teams. Places are counted in this.
-fn scoring_order(order: [Team]) -> List<Team> { order.filter(team => is_complete(order, team)) }
+fn scoring_order(order: [Team]) -> List<Team> {
+  claim result == without_short_teams(order)
+
+  order.filter(team => is_complete(order, team))
+}
 
 // The places of one team's runners, counting from 1.
 fn places_of(order: [Team], team: Str) -> List<Size> {
+  claim result == places_in(order, team)
+  claim result.size == order.count(each => each == team)
+
   var places = List<Size>()
   for at, each in order {
+    invariant places == places_in(order[..at], team)
+
     if each == team { places.push(at + 1) }
   }
 
   places
 }
 
-fn total_of(places: [Size]) -> Int { places[..5].sum() }
+pub fn Card.total(self) -> Int {
+  claim result == first_five(self)
 
-// Whether the team that took `ours` finishes ahead of the one that took `theirs`.
-fn beats(ours: [Size], theirs: [Size]) -> Bool {
-  if total_of(ours) != total_of(theirs) { return total_of(ours) < total_of(theirs) }
-  our_sixth = ours.get(5) else return false
-  their_sixth = theirs.get(5) else return true
+  @places[0..5].sum()
+}
+
+fn Card.beats(self, rival: Card) -> Bool {
+  claim result == is_ahead(self, rival)
+
+  if @total() != rival.total() { return @total() < rival.total() }
+  our_sixth = @places.get(5) else return false
+  their_sixth = rival.places.get(5) else return true
   our_sixth < their_sixth
 }
 
-// Returns the scores of the complete teams, best first. No team may have an eighth runner, who
-// would wrongly push rivals down.
+// Returns the scores of the complete teams, best first. No team may have over seven finishers.
 pub fn score(order: [Team]) -> List<TeamScore> {
-  require order.all(team => order.count(each => each == team) <= 7)
+  // Just the teams with five finishers are scored.
+  claim every each in result { order.count(team => team == each.card.team) >= 5 }
+  claim every team in order {
+    if order.count(each => each == team) >= 5 {
+      any each in result { each.card.team == team }
+    }
+  }
+
+  claim every each in result {
+    each.card.places == places_in(without_short_teams(order), each.card.team)
+  }
+
+  // No team ties with or loses to one that it's ahead of.
+  claim every a in result {
+    every b in result {
+      if is_ahead(a.card, b.card) { a.rank < b.rank }
+    }
+  }
+
+  rank_all(cards_of(order)).sorted_by(each => each.rank)
+}
+
+fn cards_of(order: [Team]) -> List<Card> {
+  claim every card in result { order.count(team => team == card.team) >= 5 }
+  claim every team in order {
+    if order.count(each => each == team) >= 5 {
+      any card in result { card.team == team }
+    }
+  }
+
+  claim every card in result {
+    card.places == places_in(without_short_teams(order), card.team)
+  }
 
   scored = scoring_order(order)
-  teams = Set.of(scored).keys()
-  all_places = teams.map(team => places_of(scored, team))
-  teams
-    .map(team => {
-      places = places_of(scored, team)
-      rank = 1 + all_places.count(rival => beats(rival, places))
-      TeamScore { team, total: total_of(places), places, rank }
-    })
-    .sorted_by(each => each.rank)
+  Set.of(scored).keys().map(team => Card { team, places: places_of(scored, team) })
+}
+
+fn rank_all(cards: [Card]) -> List<TeamScore> {
+  claim result.map(each => each.card) == cards
+  claim every each in result { each.rank == 1 + count_ahead(cards, each.card) }
+  claim every a in result {
+    every b in result {
+      if is_ahead(a.card, b.card) { a.rank < b.rank }
+    }
+  }
+
+  prove every a in cards {
+    every b in cards {
+      if is_ahead(a, b) { count_ahead(cards, a) < count_ahead(cards, b) }
+    }
+  } by {
+    if is_ahead(a, b) { fewer_are_ahead_of_the_better(cards, a, b) }
+  }
+
+  cards.map(card => TeamScore { card, rank: rank_among(cards, card) })
+}
+
+fn rank_among(cards: [Card], card: Card) -> Int {
+  claim result == 1 + count_ahead(cards, card)
+
+  1 + cards.count(rival => rival.beats(card))
+}
+
+// ## The rules, as the claims state them
+
+spec fn without_short_teams(order: [Team]) -> [Team] {
+  order.filter(team => order.count(each => each == team) >= 5)
+}
+
+spec fn places_in(order: [Team], team: Str) -> [Int] {
+  claim result.size == order.count(each => each == team)
+
+  last = order.last() else return []
+  earlier = places_in(order[..order.size - 1], team)
+  if last == team { earlier + [order.size] } else { earlier }
+}
+
+spec fn first_five(card: Card) -> Int {
+  card.places[0] + card.places[1] + card.places[2] + card.places[3] + card.places[4]
+}
+
+spec fn is_ahead(a: Card, b: Card) -> Bool {
+  has_better_sixth = a.places.size > 5 and (b.places.size == 5 or a.places[5] < b.places[5])
+  first_five(a) < first_five(b) or (first_five(a) == first_five(b) and has_better_sixth)
+}
+
+spec fn count_ahead(cards: [Card], card: Card) -> Int {
+  cards.count(rival => is_ahead(rival, card))
+}
+
+proof fn fewer_are_ahead_of_the_better(cards: [Card], a: Card, b: Card) {
+  require is_ahead(a, b)
+  claim count_ahead(cards, a) + Int(cards.has(a)) <= count_ahead(cards, b)
+
+  if cards.size > 0 { fewer_are_ahead_of_the_better(cards[..cards.size - 1], a, b) }
+}
+
+// A team of four or fewer changes nobody's place, wherever its runners finish.
+pub proof fn short_team_costs_nobody(order: [Team], short: Str) {
+  require order.count(team => team == short) < 5
+  claim without_short_teams(order) == without_short_teams(order.filter(team => team != short))
+
+  others = order.filter(team => team != short)
+  prove every team in others {
+    others.count(each => each == team) == order.count(each => each == team)
+  }
+
+  filter_same(
+    others,
+    team => others.count(each => each == team) >= 5,
+    team => order.count(each => each == team) >= 5,
+  )
+  short_team_is_filtered_out(order, short, order)
+}
+
+proof fn short_team_is_filtered_out(order: [Team], short: Str, part: [Team]) {
+  require order.count(team => team == short) < 5
+  claim part.filter(team => team != short).filter(team => order.count(each => each == team) >= 5)
+    == part.filter(team => order.count(each => each == team) >= 5)
+
+  if part.size > 0 {
+    short_team_is_filtered_out(order, short, part[..part.size - 1])
+  }
 }

@@ -4,7 +4,7 @@ import random
 fn finish(letters: Str) -> List<Team> { letters.char_list().map(letter => "{letter}") }
 
 fn standings(letters: Str) -> Text {
-  score(finish(letters)).map(each => "{each.rank}. {each.team} {each.total}").join(", ")
+  score(finish(letters)).map(each => "{each.rank}. {each.card.team} {each.card.total()}").join(", ")
 }
 
 test "the lowest sum of five places wins" {
@@ -76,7 +76,8 @@ test "a meet is scored as it would be by hand" (sizes: [Finishers; 4], seed: u32
   for _ in 0..50 {
     rng.shuffle(edit order)
     scores = score(order)
-    expect Map.of(scores, each => (each.team, (each.rank, each.total))) == score_by_hand(order)
+    expect Map.of(scores, each => (each.card.team, (each.rank, each.card.total())))
+      == score_by_hand(order)
     expect scores.map(each => each.rank).is_sorted()
   }
 }
