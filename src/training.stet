@@ -1,0 +1,101 @@
+// A squad's weekly plan, and a day of practice under it.
+import json { Json }
+import random { Rng }
+import time { Date }
+import ./roster { Number, Roster, squad_size }
+import ./runner { Company, Runner }
+import ./workout { Workout }
+
+pub type Planned = Workout where it is not :race, "can't be a race, which takes a lineup"
+
+pub data Week {
+  monday: Planned,
+  tuesday: Planned,
+  wednesday: Planned,
+  thursday: Planned,
+  friday: Planned,
+  saturday: Planned,
+  sunday: Planned,
+}
+
+pub fn Week.on(self, date: Date) -> Workout {
+  [@monday, @tuesday, @wednesday, @thursday, @friday, @saturday, @sunday][date.weekday() - 1]
+}
+
+pub type GroupName = Text
+  where not it.is_blank() and it.char_count() <= 60, "must be 1 to 60 characters"
+
+pub type Members = List<Number> where not it.is_empty(), "must have a runner"
+
+pub data Group { name: GroupName, runners: Members, week: Week }
+
+pub type Groups = List<Group>
+  where has_everyone_once(it), "must have each runner in exactly one group"
+
+fn has_everyone_once(groups: [Group]) -> Bool {
+  groups.flat_map(group => group.runners).sorted() == everyone()
+}
+
+fn everyone() -> List<Number> { List.filled_by(squad_size, i => i + 1) }
+
+// A plan repeats every week until it's replaced.
+pub data Plan { groups: Groups }
+pub Plan is Json
+
+// What a new squad does. It's safe, and it's easy to beat.
+pub fn starting_plan() -> Plan {
+  week = Week {
+    monday: :easy,
+    tuesday: :tempo,
+    wednesday: :easy,
+    thursday: :easy,
+    friday: :easy,
+    saturday: :easy,
+    sunday: :rest,
+  }
+
+  Plan { groups: [Group { name: "Everyone", runners: everyone(), week }] }
+}
+
+pub fn Plan.group_of(self, number: Number) -> read Group {
+  @groups.first_where(group => group.runners.has(number)) else panic("every runner has a group")
+}
+
+// ## A day of practice
+
+// What one runner did on one day. `tenths` is their time in tenths of a second. It's none if they
+// rested, or didn't finish a race.
+pub data Session { workout: Workout, tenths: Int?, was_chasing: Bool = false }
+
+// A runner chases a partner whose race pace is this much quicker, in milliseconds a kilometer.
+const chasing_gap = 20_000
+
+// Takes each runner through the day. Returns their sessions, in the roster's order.
+pub fn practice(edit runners: Roster, plan: Plan, date: Date, edit rng: Rng) -> List<Session> {
+  morning = copy runners
+  var sessions = List<Session>()
+  for number in everyone() {
+    group = plan.group_of(number)
+    partners = group.runners.filter(other => other != number and not morning[other - 1].needs_rest)
+    company = company_of(morning[number - 1], partners.map(other => morning[other - 1]))
+    workout = runners[number - 1].train(group.week.on(date), company)
+    sessions.push(Session {
+      workout,
+      tenths: practice_time(morning[number - 1], workout, edit rng),
+      was_chasing: company.is_chasing and workout.is_hard(),
+    })
+  }
+
+  sessions
+}
+
+fn company_of(runner: Runner, partners: [Runner]) -> Company {
+  is_chasing = partners.any(partner => runner.race_pace() - partner.race_pace() > chasing_gap)
+  Company { partners: partners.size, is_chasing }
+}
+
+// Luck is up to 0.7% either way, so one session hints at a runner's traits, and a few show them.
+fn practice_time(runner: Runner, workout: Workout, edit rng: Rng) -> Int? {
+  if workout is :rest { return none }
+  workout.km * runner.pace_in(workout) * rng.between(993, 1_007) / 1_000 / 100
+}
