@@ -11,11 +11,13 @@ import server/members
 import server/saved_state
 import ./accounts
 import ./seasons
+import ./squads
 import ./state { database }
 
 fn add_routes(edit router: http.Router<Text>) {
   accounts.add_routes(edit router)
   seasons.add_routes(edit router)
+  squads.add_routes(edit router)
   router.health("/healthz", () => true)
 }
 

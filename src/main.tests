@@ -1,8 +1,10 @@
 // These scenes run the real server on a simulated network, disk and clock. Each starts on Monday
 // 2027-03-01, just after 09:00 UTC.
+import json
+import tasks
 import server/access_test { Customer }
 import server/request_search
-import server/scenarios { TestClient, anonymous, as_user, day, wait }
+import server/scenarios { Reply, TestClient, anonymous, as_user, day, wait }
 
 with scenarios
 
@@ -15,6 +17,29 @@ fn sign_up(name: Str) -> TestClient {
 fn log_in(name: Str) -> TestClient {
   as_user(name)
     .with_login(anonymous().post("/login", "name={name}&password={name}+password", :form))
+}
+
+// A season that starts today, in UTC.
+data Game { coach: TestClient, path: Text, code: Text }
+
+fn new_game(coach_name: Str = "coach", weeks: Int = 14) -> Game {
+  coach = sign_up(coach_name)
+  season = coach.post(
+    "/seasons",
+    json.object().put("name", "Fall of {coach_name}").put("weeks", weeks).finish(),
+  )
+  Game { coach, path: "/seasons/{season.text_at("id")}", code: season.text_at("code") }
+}
+
+fn Game.join_as(self, member: TestClient, squad_name: Str) -> Reply {
+  member.post("/squads", json.object().put("code", @code).put("name", squad_name).finish())
+}
+
+// Signs someone up, and gives them a squad of the same name.
+fn Game.add_member(self, name: Str) -> TestClient {
+  member = sign_up(name)
+  expect @join_as(member, name).status() == 201
+  member
 }
 
 // ## Accounts and seasons
@@ -48,17 +73,88 @@ test "a coach creates a season" {
   })
 }
 
+test "a coach who deletes their account takes their seasons, and a member just their squad" {
+  with_server(() => {
+    game = new_game()
+    (ann, bo) = (game.add_member("ann"), game.add_member("bo"))
+    expect ann.delete(game.path).status() == 403
+    expect ann.delete("/me").status() == 204
+    wait(1m)
+    expect bo.get(game.path).int_at("squads.size") == 1
+
+    expect game.coach.delete("/me").status() == 204
+    wait(1m)
+    expect bo.get("/seasons").int_at("seasons.size") == 0
+  })
+}
+
+// ## Squads
+
+test "a member joins with the code, and gets ten runners" {
+  with_server(() => {
+    (game, ann) = (new_game(), sign_up("ann"))
+    expect ann.get(game.path).status() == 404
+    expect ann.post("/squads", `{"code":"guess","name":"Owls"}`).status() == 404
+
+    squad = game.join_as(ann, "Owls")
+    expect squad.status() == 201 and squad.int_at("runners.size") == 10
+    expect ann.get("{game.path}/squad").body == squad.body
+    expect ann.get("/seasons").text_at("seasons.0.squads.0.member") == "ann"
+    expect not ann.get(game.path).contains(game.code)
+
+    expect game.join_as(ann, "Larks").text_at("error") == "already_joined"
+    expect game.join_as(game.coach, "Larks").text_at("error") == "already_joined"
+    expect game.coach.get("{game.path}/squad").status() == 403
+  })
+}
+
+test "of two members who ask for one name at once, one gets it" {
+  with_server(() => {
+    game = new_game()
+    rivals = [(sign_up("ann"), "Owls"), (sign_up("bo"), " owls")]
+    statuses = simulate(only: [], () => {
+      tasks.map_index(2, i => game.join_as(rivals[i].0, rivals[i].1).status())
+    })
+
+    expect statuses.sorted() == [201, 409]
+  })
+}
+
+test "a member can leave and come back, but one whom the coach removes needs a new code" {
+  with_server(() => {
+    game = new_game()
+    (ann, bo) = (game.add_member("ann"), game.add_member("bo"))
+    path = "{game.path}/squads/{ann.get("{game.path}/squad").text_at("id")}"
+    expect bo.delete(path).status() == 403
+    expect ann.delete(path).status() == 204 and game.join_as(ann, "ann").status() == 201
+
+    expect game.coach.delete(path).status() == 204 and game.coach.delete(path).status() == 404
+    expect ann.get(game.path).status() == 404 and game.join_as(ann, "ann").status() == 404
+    expect ann.get("/seasons").int_at("seasons.size") == 0
+  })
+}
+
 // ## Every route
 
 // A customer is one school. The tests below find each route by themselves.
 fn set_up_school(name: Str) -> Customer {
-  (coach, spare) = (sign_up(name), log_in(name))
-  Customer { people: [coach], leavers: [(spare, spare.new_request("POST", "/logout", ""))] }
+  game = new_game(name, weeks: 2)
+  (member, spare) = (game.add_member("{name}1"), game.add_member("{name}2"))
+  spare_id = spare.get("{game.path}/squad").text_at("id")
+  Customer {
+    people: [game.coach, member],
+    leavers: [(spare, game.coach.new_request("DELETE", "{game.path}/squads/{spare_id}", ""))],
+  }
 }
 
 test "each route keeps schools apart" {
   set_time_limit(5m)
-  access_test.run(with_server, set_up_school)
+  access_test.run(with_server, set_up_school, [
+    :shared_input("POST /squads", "code"),
+
+    // Someone who is removed from one season keeps their others, which may have the same people.
+    :outlives_removal("GET /seasons"),
+  ])
 }
 
 test "no sequence of requests breaks a rule" (seed: request_search.Seed) {

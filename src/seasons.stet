@@ -5,11 +5,16 @@ import time { Date }
 import server/http { Created, Reply, Request, Response, SignedIn }
 import server/verbs { Verbs }
 import ./calendar { Calendar, TimeZone, Weeks }
-import ./state { database, Name, Season }
+import ./state { database, Name, State, Viewer }
 
-pub fn add_routes(edit router: http.Router<Text>) { router.write("POST /seasons", create) }
+pub fn add_routes(edit router: http.Router<Text>) {
+  router.read("GET /seasons", list)
+  router.write("POST /seasons", create)
+  router.read("GET /seasons/:id", show)
+  router.write("DELETE /seasons/:id", delete)
+}
 
-// `next_day` and `plays_at` are null once the season is over.
+// `next_day` and `plays_at` are null once the season is over. Only the coach gets the `code`.
 data SeasonView {
   id: Text,
   name: Text,
@@ -19,14 +24,18 @@ data SeasonView {
   next_day: Date?,
   plays_at: Moment?,
   code: Text?,
+  squads: List<SquadListing>,
 }
+
+data SquadListing { id: Text, name: Text, member: Text }
 
 SeasonView is Json { writes_null = true }
 
-fn season_view(id: Str, season: Season) -> SeasonView {
+fn season_view(state: State, viewer: Viewer) -> SeasonView {
+  season = state.season_info(viewer)
   Calendar { time_zone, first_day, last_day, next } = season.calendar
   SeasonView {
-    id,
+    id: viewer.season_id,
     name: season.name,
     time_zone,
     first_day,
@@ -34,6 +43,8 @@ fn season_view(id: Str, season: Season) -> SeasonView {
     next_day: next?.date,
     plays_at: next?.plays_at,
     code: season.code,
+    squads: state.squad_names(viewer)
+      .map(((id, name, member)) => SquadListing { id, name, member }),
   }
 }
 
@@ -56,7 +67,26 @@ fn create(caller: SignedIn<Text>, request: Request, new: NewSeason) -> Response 
       )
     }
 
-    (id, season) = state.add_season(edit tx, new.name, days)
-    Created(season_view(id, season)).respond()
+    viewer = state.add_season(edit tx, new.name, days)
+    Created(season_view(state, viewer)).respond()
+  })
+}
+
+data SeasonList is Json { seasons: List<SeasonView> }
+
+fn list(caller: SignedIn<Text>, request: Request) -> SeasonList {
+  database.read(request, state => {
+    SeasonList { seasons: state.viewers(caller).map(viewer => season_view(state, viewer)) }
+  })
+}
+
+fn show(caller: SignedIn<Text>, request: Request, id: Str) -> SeasonView {
+  database.read(request, state => season_view(state, state.viewer(caller, id)))
+}
+
+fn delete(caller: SignedIn<Text>, request: Request, id: Str) -> Response {
+  database.write(request, caller, (state, tx) => {
+    state.delete_season(state.writer(tx, id).as_coach())
+    http.empty(204)
   })
 }

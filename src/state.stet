@@ -1,23 +1,46 @@
 // The stored data, and the rules that every change to it follows. The tables are private, so routes
 // reach them only through this module's parts, which ask who the caller is.
-part state_seasons
+part state_access, state_seasons, state_squads
 
+import unicode
 import server/saved_state { Tx }
 import server/store
 import ./calendar { Calendar }
+import ./roster { Roster }
 
 pub type Name = Text where not it.is_blank() and it.char_count() <= 60, "must be 1 to 60 characters"
 
 // `coach` is the real coach's account id. Members join with the `code`.
 pub data Season { name: Name, coach: Text, code: Text, calendar: Calendar }
 
-data SeasonIndexes { coach: store.Index<Text> }
+data SeasonIndexes { coach: store.Index<Text>, code: store.Index<Text> }
 
 SeasonIndexes is store.Indexes<Text, Season> {
-  fn add_keys(edit self, _id: Text, season: Season) { @coach.add(season.coach) }
+  fn add_keys(edit self, _id: Text, season: Season) {
+    @coach.add(season.coach)
+    @code.add_unique(season.code)
+  }
 }
 
-pub type State { seasons: store.Table<Text, Season, store.InMemory, SeasonIndexes> = store.Table() }
+// A squad's key is its season's id and its member's account id.
+type SquadKey = (Text, Text)
+
+// `member_name` is the name that its member signs in with.
+pub data Squad { name: Name, member_name: Text, runners: Roster }
+
+data SquadIndexes { member: store.Index<Text>, name: store.Index<(Text, Text)> }
+
+SquadIndexes is store.Indexes<SquadKey, Squad> {
+  fn add_keys(edit self, key: SquadKey, squad: Squad) {
+    @member.add(key.1)
+    @name.add_unique((key.0, unicode.name_key(squad.name)))
+  }
+}
+
+pub type State {
+  seasons: store.Table<Text, Season, store.InMemory, SeasonIndexes> = store.Table(),
+  squads: store.Table<SquadKey, Squad, store.InMemory, SquadIndexes> = store.Table(),
+}
 
 pub State is store.Tables
 
@@ -28,7 +51,7 @@ pub State is saved_state.Stored {
 
   fn rules(before: State, after: State, edit tx: Tx) {
     // A new table won't compile until it's listed here.
-    State { seasons } = after
+    State { seasons, squads } = after
 
     by_its_coach = seasons.all_changes(before.seasons, (_, old_season, new_season) => {
       match (old_season, new_season) {
@@ -42,5 +65,22 @@ pub State is saved_state.Stored {
       "only its coach creates or deletes a season, and it keeps its coach",
       by_its_coach,
     )
+
+    joins_and_leaves = squads.all_changes(before.squads, ((id, member), old_squad, new_squad) => {
+      match (old_squad, new_squad) {
+        (none, some(_)) => member == tx.user_id and seasons.has(id)
+        (some(_), none) => member == tx.user_id or before.is_coach(id, tx.user_id)
+        else => true
+      }
+    })
+
+    tx.guard_rule(
+      "only its member adds a squad, and only they or the coach remove it",
+      joins_and_leaves,
+    )
   }
+}
+
+fn State.is_coach(self, season_id: Str, user_id: Str) -> Bool {
+  @seasons.get(season_id) is some(season) and season.coach == user_id
 }

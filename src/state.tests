@@ -1,16 +1,25 @@
 // These tests break each rule in `State.rules` on purpose. The routes never do, so nothing else
 // would notice if a rule were weakened or removed.
+import random
 import ./calendar { date }
+import ./roster
 
 fn new_season(coach: Str) -> Season {
   calendar = Calendar("UTC", date("2027-08-23"), 2, Moment.epoch())
   Season { name: "Fall", coach, code: "code of {coach}", calendar }
 }
 
-// A season called "fall", which starts on Monday 2027-08-23.
+fn add_squad(edit state: State, season_id: Str, member: Str) {
+  var rng = random.new(1)
+  squad = Squad { name: "Team {member}", member_name: member, runners: roster.invent(edit rng) }
+  state.squads.insert((season_id, member), squad)
+}
+
+// A season called "fall", which starts on Monday 2027-08-23. Ann has a squad in it.
 fn example_state() -> State {
   var state = State {}
   state.seasons.insert("fall", new_season("coach"))
+  add_squad(edit state, "fall", "ann")
   state
 }
 
@@ -28,4 +37,14 @@ test "only its coach creates or deletes a season, and it keeps its coach" {
   expect not is_allowed("ann", state => state.erase_season("fall"))
   expect not is_allowed("ann", state => state.seasons.insert("spring", new_season("bo")))
   expect not is_allowed("ann", state => state.seasons.put("fall", new_season("ann")))
+}
+
+test "only its member adds a squad, and only they or the coach remove it" {
+  expect is_allowed("bo", state => add_squad(edit state, "fall", "bo"))
+  expect not is_allowed("coach", state => add_squad(edit state, "fall", "bo"))
+  expect not is_allowed("bo", state => add_squad(edit state, "spring", "bo"))
+  for user_id in ["ann", "coach", "bo", ""] {
+    expect is_allowed(user_id, state => state.erase_squad("fall", "ann"))
+      == (user_id is "ann" | "coach")
+  }
 }

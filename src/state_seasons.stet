@@ -6,31 +6,35 @@ import error
 
 const max_seasons_per_coach = 5
 
-// Returns the new season's id, and the season.
 pub fn State.add_season(
   edit self,
   edit tx: Tx,
   take name: Name,
   take calendar: Calendar,
-) -> (Text, Season) {
+) -> Viewer {
   if @seasons.count_by(it => it.coach, tx.user_id) >= max_seasons_per_coach {
     fail error.conflict("a coach has at most {max_seasons_per_coach} seasons", code: "quota")
   }
 
   id = tx.new_id()
-  season = Season { name, coach: tx.user_id, code: new_code(), calendar }
-  @seasons.insert(id, season)
-  (id, season)
+  @seasons.insert(id, Season { name, coach: tx.user_id, code: new_code(), calendar })
+  @writer(tx, id)
 }
 
 fn new_code() -> Text { codec.hex(Random.bytes(8)) }
 
+pub fn State.delete_season(edit self, coach: Coach) { @erase_season(coach.season_id) }
+
 // Deletes what a removed member had. The library calls it as that member.
 pub fn State.remove_member(edit self, edit tx: Tx, _member_id: Str) {
   for id in @seasons.all_with_key(it => it.coach, tx.user_id).keys() { @erase_season(id) }
+  for (id, member) in @squads.all_with_key(it => it.member, tx.user_id).keys() {
+    @erase_squad(id, member)
+  }
 }
 
 fn State.erase_season(edit self, id: Str) {
-  State { seasons: _ } = self  // A new table won't compile until it's listed here.
+  State { seasons: _, squads: _ } = self  // A new table won't compile until it's listed here.
   @seasons.remove(id)
+  _ = @squads.remove_range(:under(id))
 }

@@ -1,0 +1,52 @@
+// The routes for a member's own squad.
+import json { Json }
+import server/http { Created, Reply, Request, Response, SignedIn }
+import server/verbs { Verbs }
+import ./runner { Energy, Legs }
+import ./state { database, Name, Player, State }
+
+pub fn add_routes(edit router: http.Router<Text>) {
+  router.write("POST /squads", join)
+  router.read("GET /seasons/:id/squad", show)
+  router.write("DELETE /seasons/:id/squads/:squad", remove)
+}
+
+data SquadView is Json { id: Text, season: Text, name: Text, runners: List<RunnerView> }
+data RunnerView { number: Int, name: Text, energy: Energy, legs: Legs, needs_rest: Bool }
+
+fn squad_view(state: State, player: Player) -> SquadView {
+  squad = state.squad(player)
+  runners = List.filled_by(squad.runners.size, i => {
+    runner = squad.runners[i]
+    RunnerView {
+      number: i + 1,
+      name: runner.name,
+      energy: runner.energy(),
+      legs: runner.legs(),
+      needs_rest: runner.needs_rest,
+    }
+  })
+
+  SquadView { id: player.member, season: player.season_id, name: squad.name, runners }
+}
+
+type Code = Text where it.size <= 64
+data NewSquad is Json { code: Code, name: Name }
+
+fn join(caller: SignedIn<Text>, request: Request, new: NewSquad) -> Response {
+  database.write(request, caller, (state, tx) => {
+    player = state.join(tx, new.code, new.name)
+    Created(squad_view(state, player)).respond()
+  })
+}
+
+fn show(caller: SignedIn<Text>, request: Request, id: Str) -> SquadView {
+  database.read(request, state => squad_view(state, state.viewer(caller, id).as_player()))
+}
+
+fn remove(caller: SignedIn<Text>, request: Request, id: Str, squad: Str) -> Response {
+  database.write(request, caller, (state, tx) => {
+    state.remove_squad(state.writer(tx, id), squad)
+    http.empty(204)
+  })
+}

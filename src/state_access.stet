@@ -1,0 +1,82 @@
+// Who is asking. Only this file makes a Viewer, a Coach or a Player, and State's methods take
+// whichever one they need, so a route can't skip the check or ask as someone else.
+part of state
+
+import error
+import server/http { SignedIn }
+
+// Someone who is in a season: its real coach, or a member who has a squad there.
+pub check Viewer { pub readonly season_id: Text, user_id: Text, is_coach: Bool }
+
+// The real coach of a season.
+pub check Coach { season_id: Text }
+
+// A member, acting for their own squad.
+pub check Player { pub readonly season_id: Text, pub readonly member: Text }
+
+pub fn State.viewer(self, caller: SignedIn<Text>, season_id: Str) -> Viewer {
+  @admit(caller.id, season_id)
+}
+
+// The same, for whoever a change is made for.
+pub fn State.writer(self, tx: Tx, season_id: Str) -> Viewer { @admit(tx.user_id, season_id) }
+
+// One for each season that the caller is in, oldest first.
+pub fn State.viewers(self, caller: SignedIn<Text>) -> List<Viewer> {
+  coached = @seasons.all_with_key(it => it.coach, caller.id).keys()
+  joined = @squads.all_with_key(it => it.member, caller.id).keys().map(key => key.0)
+  (coached + joined).sorted().map(id => @admit(caller.id, id))
+}
+
+// An outsider gets 404, as if the season didn't exist.
+fn State.admit(self, user_id: Str, season_id: Str) -> Viewer {
+  is_coach = @is_coach(season_id, user_id)
+  if not is_coach and not @squads.has((season_id, user_id)) { fail error.not_found() }
+  Viewer { season_id, user_id, is_coach }
+}
+
+pub fn Viewer.as_coach(self) -> Coach {
+  if not @is_coach {
+    fail error.forbidden("only the real coach can do that", code: "coach_only")
+  }
+
+  Coach { season_id: @season_id }
+}
+
+pub fn Viewer.as_player(self) -> Player {
+  if @is_coach {
+    fail error.forbidden("the real coach has no squad", code: "members_only")
+  }
+
+  Player { season_id: @season_id, member: @user_id }
+}
+
+fn Player.key(self) -> SquadKey { (@season_id, @member) }
+
+// ## What everyone in a season may see
+
+// `code` is none for all but the coach.
+pub data SeasonInfo { name: Text, calendar: Calendar, code: Text? }
+
+pub fn State.season_info(self, viewer: Viewer) -> SeasonInfo {
+  Season { name, calendar, code, .. } = @season(viewer.season_id)
+  SeasonInfo { name, calendar, code: if viewer.is_coach { code } else { none } }
+}
+
+// Each squad's id, its name and its member's name.
+pub fn State.squad_names(self, viewer: Viewer) -> List<(Text, Text, Text)> {
+  @squads.all()
+    .under(viewer.season_id)
+    .to_list()
+    .map(((key, squad)) => (key.1, squad.name, squad.member_name))
+}
+
+fn State.season(self, id: Str) -> Season {
+  @seasons.get(id) else panic("a season is looked up only once it's known to be there")
+}
+
+// ## What only a squad's member may see
+
+pub fn State.squad(self, player: Player) -> Squad {
+  @squads.get(player.key()) else panic("a player has a squad")
+}

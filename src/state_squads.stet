@@ -1,0 +1,55 @@
+// Joining a season with a squad, and leaving it.
+part of state
+
+import random
+import ./roster
+
+const max_squads_per_season = 100
+const max_squads_per_member = 20
+
+pub fn State.join(edit self, tx: Tx, code: Str, take name: Name) -> Player {
+  (id, season) =
+    @seasons.find(it => it.code, code) else fail error.not_found("no season has that code")
+  if season.coach == tx.user_id or @squads.has((id, tx.user_id)) {
+    fail error.conflict("you're already in that season", code: "already_joined")
+  }
+
+  if @squads.count_under(id) >= max_squads_per_season {
+    fail error.conflict("a season has at most {max_squads_per_season} squads", code: "quota")
+  }
+
+  if @squads.count_by(it => it.member, tx.user_id) >= max_squads_per_member {
+    fail error.conflict("a member has at most {max_squads_per_member} squads", code: "quota")
+  }
+
+  var rng = fresh_luck()
+  member = tx.members.get(tx.user_id) else panic("a caller who is signed in has an account")
+  squad = Squad { name, member_name: member.name, runners: roster.invent(edit rng) }
+  if @squads.has_conflict((id, tx.user_id), squad) {
+    fail error.conflict("another squad has that name", code: "name_taken")
+  }
+
+  @squads.insert((id, tx.user_id), squad)
+  @writer(tx, id).as_player()
+}
+
+fn fresh_luck() -> random.Rng { random.new(Random.bytes(8).load_le64(0)) }
+
+// A member may remove their own squad, and the coach anyone's.
+pub fn State.remove_squad(edit self, viewer: Viewer, member: Str) {
+  if not @squads.has((viewer.season_id, member)) { fail error.not_found() }
+  if member != viewer.user_id {
+    coach = viewer.as_coach()
+
+    // With the old code, they could come straight back.
+    code = new_code()
+    _ = @seasons.update(coach.season_id, season => { season.code = code })
+  }
+
+  @erase_squad(viewer.season_id, member)
+}
+
+fn State.erase_squad(edit self, season_id: Str, member: Str) {
+  State { seasons: _, squads: _ } = self  // A new table won't compile until it's listed here.
+  @squads.remove((season_id, member))
+}
