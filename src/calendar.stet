@@ -44,3 +44,6 @@ fn game_day(time_zone: Str, date: Date) -> GameDay {
 fn load_zone(name: Str) -> zone.Zone {
   tzdata.load(name) else panic("a season's time zone was checked when it was created")
 }
+
+// Whether the next day's time of play has come. It then waits only for the server.
+pub fn Calendar.is_due(self, now: Moment) -> Bool { @next is some(day) and day.plays_at <= now }

@@ -42,6 +42,25 @@ fn Game.add_member(self, name: Str) -> TestClient {
   member
 }
 
+// A group that does one workout every day.
+fn group_json(name: Str, runners: [Int], workout: Str) -> Text {
+  days = "monday tuesday wednesday thursday friday saturday sunday".words()
+  week = days.map(each => "\"{each}\":\"{workout}\"").join(",")
+  "\{\"name\":\"{name}\",\"runners\":{json.encode(runners)},\"week\":\{{week}}}"
+}
+
+fn Game.set_plan(self, member: TestClient, groups: [Text]) -> Reply {
+  member.put("{@path}/squad/plan", "\{\"groups\":[{groups.join(",")}]}")
+}
+
+// Runner 1 does this workout every day, and the others jog.
+fn Game.single_out(self, member: TestClient, workout: Str) -> Reply {
+  @set_plan(member, [
+    group_json("Solo", [1], workout),
+    group_json("Pack", [2, 3, 4, 5, 6, 7, 8, 9, 10], "easy"),
+  ])
+}
+
 // ## Accounts and seasons
 
 test "an old session needs the password to delete the account" {
@@ -134,12 +153,29 @@ test "a member can leave and come back, but one whom the coach removes needs a n
   })
 }
 
+test "a member sets their own squad's groups and workouts" {
+  with_server(() => {
+    game = new_game()
+    (ann, bo) = (game.add_member("ann"), game.add_member("bo"))
+    expect game.single_out(ann, "hills").status() == 200
+    expect ann.get("{game.path}/squad/plan").text_at("groups.0.week.friday") == "hills"
+    expect ann.get("{game.path}/squad").text_at("runners.1.group") == "Pack"
+    expect bo.get("{game.path}/squad").text_at("runners.1.group") == "Everyone"
+
+    expect game.single_out(game.coach, "hills").status() == 403
+    expect game.single_out(ann, "race").status() == 400
+    expect game.set_plan(ann, [group_json("Few", [1, 2], "easy")]).status() == 400
+    expect game.set_plan(ann, [group_json("Odd", [0, 11], "easy")]).status() == 400
+  })
+}
+
 // ## Every route
 
 // A customer is one school. The tests below find each route by themselves.
 fn set_up_school(name: Str) -> Customer {
   game = new_game(name, weeks: 2)
   (member, spare) = (game.add_member("{name}1"), game.add_member("{name}2"))
+  _ = game.set_plan(member, [group_json("{name} pack", [1, 2, 3, 4, 5, 6, 7, 8, 9, 10], "easy")])
   spare_id = spare.get("{game.path}/squad").text_at("id")
   Customer {
     people: [game.coach, member],

@@ -4,15 +4,26 @@ import server/http { Created, Reply, Request, Response, SignedIn }
 import server/verbs { Verbs }
 import ./runner { Energy, Legs }
 import ./state { database, Name, Player, State }
+import ./training { Plan }
 
 pub fn add_routes(edit router: http.Router<Text>) {
   router.write("POST /squads", join)
   router.read("GET /seasons/:id/squad", show)
+  router.read("GET /seasons/:id/squad/plan", show_plan)
+  router.write("PUT /seasons/:id/squad/plan", set_plan)
   router.write("DELETE /seasons/:id/squads/:squad", remove)
 }
 
 data SquadView is Json { id: Text, season: Text, name: Text, runners: List<RunnerView> }
-data RunnerView { number: Int, name: Text, energy: Energy, legs: Legs, needs_rest: Bool }
+
+data RunnerView {
+  number: Int,
+  name: Text,
+  group: Text,
+  energy: Energy,
+  legs: Legs,
+  needs_rest: Bool,
+}
 
 fn squad_view(state: State, player: Player) -> SquadView {
   squad = state.squad(player)
@@ -21,6 +32,7 @@ fn squad_view(state: State, player: Player) -> SquadView {
     RunnerView {
       number: i + 1,
       name: runner.name,
+      group: squad.plan.group_of(i + 1).name,
       energy: runner.energy(),
       legs: runner.legs(),
       needs_rest: runner.needs_rest,
@@ -42,6 +54,17 @@ fn join(caller: SignedIn<Text>, request: Request, new: NewSquad) -> Response {
 
 fn show(caller: SignedIn<Text>, request: Request, id: Str) -> SquadView {
   database.read(request, state => squad_view(state, state.viewer(caller, id).as_player()))
+}
+
+fn show_plan(caller: SignedIn<Text>, request: Request, id: Str) -> Plan {
+  database.read(request, state => state.squad(state.viewer(caller, id).as_player()).plan)
+}
+
+fn set_plan(caller: SignedIn<Text>, request: Request, id: Str, plan: Plan) -> Response {
+  database.write(request, caller, (state, tx) => {
+    state.set_plan(tx, state.writer(tx, id).as_player(), plan)
+    http.json_of(200, plan)
+  })
 }
 
 fn remove(caller: SignedIn<Text>, request: Request, id: Str, squad: Str) -> Response {

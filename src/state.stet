@@ -7,6 +7,7 @@ import server/saved_state { Tx }
 import server/store
 import ./calendar { Calendar }
 import ./roster { Roster }
+import ./training { Plan }
 
 pub type Name = Text where not it.is_blank() and it.char_count() <= 60, "must be 1 to 60 characters"
 
@@ -26,7 +27,7 @@ SeasonIndexes is store.Indexes<Text, Season> {
 type SquadKey = (Text, Text)
 
 // `member_name` is the name that its member signs in with.
-pub data Squad { name: Name, member_name: Text, runners: Roster }
+pub data Squad { name: Name, member_name: Text, runners: Roster, plan: Plan }
 
 data SquadIndexes { member: store.Index<Text>, name: store.Index<(Text, Text)> }
 
@@ -78,9 +79,22 @@ pub State is saved_state.Stored {
       "only its member adds a squad, and only they or the coach remove it",
       joins_and_leaves,
     )
+
+    own_plan = squads.all_changes(before.squads, ((id, member), old_squad, new_squad) => {
+      new_squad is none
+        or old_squad?.plan == new_squad?.plan
+        or (member == tx.user_id and before.is_open(id, tx.now))
+    })
+
+    tx.guard_rule("only its member sets a squad's plan, and not once a day is due", own_plan)
   }
 }
 
 fn State.is_coach(self, season_id: Str, user_id: Str) -> Bool {
   @seasons.get(season_id) is some(season) and season.coach == user_id
+}
+
+// Whether players and the coach may still change what will happen on the season's next day.
+fn State.is_open(self, season_id: Str, now: Moment) -> Bool {
+  @seasons.get(season_id)?.calendar.next is some(day) and now < day.plays_at
 }

@@ -3,6 +3,7 @@
 import random
 import ./calendar { date }
 import ./roster
+import ./training
 
 fn new_season(coach: Str) -> Season {
   calendar = Calendar("UTC", date("2027-08-23"), 2, Moment.epoch())
@@ -11,7 +12,13 @@ fn new_season(coach: Str) -> Season {
 
 fn add_squad(edit state: State, season_id: Str, member: Str) {
   var rng = random.new(1)
-  squad = Squad { name: "Team {member}", member_name: member, runners: roster.invent(edit rng) }
+  squad = Squad {
+    name: "Team {member}",
+    member_name: member,
+    runners: roster.invent(edit rng),
+    plan: training.starting_plan(),
+  }
+
   state.squads.insert((season_id, member), squad)
 }
 
@@ -23,10 +30,17 @@ fn example_state() -> State {
   state
 }
 
-// Returns whether the rules let `user_id` make this edit to the example.
+// When the example's first day is due.
+fn first_evening() -> Moment { date("2027-08-23").start_of_day() + 18h }
+
 fn is_allowed(user_id: Str, make_edit: fn(edit State)) -> Bool {
+  is_allowed_at(first_evening() - 1ms, user_id, make_edit)
+}
+
+// Returns whether the rules let `user_id` make this edit to the example.
+fn is_allowed_at(now: Moment, user_id: Str, make_edit: fn(edit State)) -> Bool {
   before = example_state()
-  var after = copy before, tx = saved_state.fake_tx(user_id, Moment.epoch())
+  var after = copy before, tx = saved_state.fake_tx(user_id, now)
   make_edit(edit after)
   saved_state.run_rules(before, after, edit tx)
   tx.broken_rule is none
@@ -47,4 +61,23 @@ test "only its member adds a squad, and only they or the coach remove it" {
     expect is_allowed(user_id, state => state.erase_squad("fall", "ann"))
       == (user_id is "ann" | "coach")
   }
+}
+
+fn change_plan(edit state: State) {
+  _ = state.squads.update(("fall", "ann"), squad => {
+    squad.plan.groups = squad.plan.groups.map(group => training.Group { ..group, name: "New" })
+  })
+}
+
+test "only its member sets a squad's plan, and not once a day is due" {
+  expect is_allowed("ann", change_plan)
+  expect not is_allowed("coach", change_plan) and not is_allowed("", change_plan)
+  expect not is_allowed_at(first_evening(), "ann", change_plan)
+}
+
+test "a plan that comes once a day is due is refused, even if the day hasn't been played" {
+  var state = example_state()
+  tx = saved_state.fake_tx("ann", first_evening())
+  player = state.writer(tx, "fall").as_player()
+  expect state.set_plan(tx, player, training.starting_plan()) fails error.Error { status: 409, .. }
 }

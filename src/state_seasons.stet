@@ -21,6 +21,17 @@ pub fn State.add_season(
   @writer(tx, id)
 }
 
+// The server may be late in playing a day, as after an outage, and nobody may gain by that.
+fn Season.check_open(self, now: Moment) {
+  if @calendar.next is none {
+    fail error.conflict("the season is over", code: "season_over")
+  }
+
+  if @calendar.is_due(now) {
+    fail error.conflict("a day is being played, so try again in a moment", code: "day_in_play")
+  }
+}
+
 fn new_code() -> Text { codec.hex(Random.bytes(8)) }
 
 pub fn State.delete_season(edit self, coach: Coach) { @erase_season(coach.season_id) }

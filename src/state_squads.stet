@@ -1,8 +1,9 @@
-// Joining a season with a squad, and leaving it.
+// Joining a season with a squad, planning its training, and leaving.
 part of state
 
 import random
 import ./roster
+import ./training
 
 const max_squads_per_season = 100
 const max_squads_per_member = 20
@@ -14,6 +15,7 @@ pub fn State.join(edit self, tx: Tx, code: Str, take name: Name) -> Player {
     fail error.conflict("you're already in that season", code: "already_joined")
   }
 
+  season.check_open(tx.now)
   if @squads.count_under(id) >= max_squads_per_season {
     fail error.conflict("a season has at most {max_squads_per_season} squads", code: "quota")
   }
@@ -24,7 +26,13 @@ pub fn State.join(edit self, tx: Tx, code: Str, take name: Name) -> Player {
 
   var rng = fresh_luck()
   member = tx.members.get(tx.user_id) else panic("a caller who is signed in has an account")
-  squad = Squad { name, member_name: member.name, runners: roster.invent(edit rng) }
+  squad = Squad {
+    name,
+    member_name: member.name,
+    runners: roster.invent(edit rng),
+    plan: training.starting_plan(),
+  }
+
   if @squads.has_conflict((id, tx.user_id), squad) {
     fail error.conflict("another squad has that name", code: "name_taken")
   }
@@ -34,6 +42,11 @@ pub fn State.join(edit self, tx: Tx, code: Str, take name: Name) -> Player {
 }
 
 fn fresh_luck() -> random.Rng { random.new(Random.bytes(8).load_le64(0)) }
+
+pub fn State.set_plan(edit self, tx: Tx, player: Player, plan: Plan) {
+  @season(player.season_id).check_open(tx.now)
+  _ = @squads.update(player.key(), squad => { squad.plan = plan })
+}
 
 // A member may remove their own squad, and the coach anyone's.
 pub fn State.remove_squad(edit self, viewer: Viewer, member: Str) {
