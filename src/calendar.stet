@@ -47,3 +47,17 @@ fn load_zone(name: Str) -> zone.Zone {
 
 // Whether the next day's time of play has come. It then waits only for the server.
 pub fn Calendar.is_due(self, now: Moment) -> Bool { @next is some(day) and day.plays_at <= now }
+
+// Moves on by one day, and returns the date that was next.
+pub fn Calendar.advance(edit self) -> Date {
+  require @next is not none
+
+  today = @next?.date else panic("the season isn't over")
+  @next = if today < @last_day {
+    game_day(@time_zone, today.plus_days(1) else panic("the last day is later"))
+  } else {
+    none
+  }
+
+  today
+}

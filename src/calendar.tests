@@ -18,3 +18,14 @@ test "a season can't start in the past, or run off the calendar" {
   expect Calendar("UTC", date("9999-12-26"), 1, now) fails :ends_too_late
   expect Calendar("UTC", date("9999-12-25"), 1, now).last_day == date("9999-12-31")
 }
+
+test "each day comes once, at 18:00 local time, even as the clocks change" {
+  var calendar = Calendar("America/Chicago", date("2027-11-06"), 1, Moment.epoch())
+  expect calendar.next?.plays_at == moment("2027-11-06T23:00:00Z")
+  expect calendar.advance() == date("2027-11-06")
+  expect not calendar.is_due(moment("2027-11-07T23:59:59Z"))
+  expect calendar.is_due(moment("2027-11-08T00:00:00Z"))
+
+  for day in date("2027-11-07").through(date("2027-11-12")) { expect calendar.advance() == day }
+  expect calendar.next is none and not calendar.is_due(moment("2030-01-01T00:00:00Z"))
+}

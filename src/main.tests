@@ -4,7 +4,7 @@ import json
 import tasks
 import server/access_test { Customer }
 import server/request_search
-import server/scenarios { Reply, TestClient, anonymous, as_user, day, wait }
+import server/scenarios { Reply, TestClient, anonymous, as_user, day, kill, start, wait }
 
 with scenarios
 
@@ -59,6 +59,17 @@ fn Game.single_out(self, member: TestClient, workout: Str) -> Reply {
     group_json("Solo", [1], workout),
     group_json("Pack", [2, 3, 4, 5, 6, 7, 8, 9, 10], "easy"),
   ])
+}
+
+// Has the coach play each day up to and including this one.
+fn Game.play_through(self, last: Str) {
+  var next = @coach.get(@path).text_at("next_day")
+  while next <= last {
+    season = @coach.post("{@path}/days", json.object().put("date", next).finish())
+    expect season.status() == 200
+    if next == last { return }
+    next = season.text_at("next_day")
+  }
 }
 
 // ## Accounts and seasons
@@ -169,6 +180,70 @@ test "a member sets their own squad's groups and workouts" {
   })
 }
 
+// ## Days
+
+test "each evening the runners do the day's workout, and get a time" {
+  with_server(() => {
+    game = new_game()
+    ann = game.add_member("ann")
+    _ = game.single_out(ann, "tempo")
+    wait(8h)
+    expect ann.get("{game.path}/squad/runners/1").int_at("sessions.size") == 0
+
+    wait(1h)
+    squad = ann.get("{game.path}/squad")
+    expect squad.text_at("runners.0.latest.date") == "2027-03-01"
+    expect squad.text_at("runners.0.latest.workout") == "tempo"
+    expect "18:00" < squad.text_at("runners.0.latest.time") < "24:00"
+    expect squad.text_at("runners.1.latest.workout") == "easy"
+
+    wait(day)
+    expect ann.get("{game.path}/squad/runners/1").json_at("sessions.0")
+      == squad.json_at("runners.0.latest")
+    expect ann.get("{game.path}/squad").text_at("runners.0.energy") == "normal"
+    expect ann.get("{game.path}/squad/runners/11").status() == 404
+  })
+}
+
+test "days that were missed in an outage are played in order, up to the season's end" {
+  with_server(() => {
+    game = new_game(weeks: 1)
+    ann = game.add_member("ann")
+    kill()
+    wait(day * 9)
+    start([])
+    wait(1m)
+
+    log = ann.get("{game.path}/squad/runners/1")
+    expect log.int_at("sessions.size") == 7
+    for i in 0..7 {
+      expect log.text_at("sessions.{i}.date") == "2027-03-0{i + 1}"
+    }
+
+    expect ann.get(game.path).json_at("next_day") == "null"
+    expect game.single_out(ann, "easy").text_at("error") == "season_over"
+    expect game.join_as(sign_up("bo"), "Late").text_at("error") == "season_over"
+  })
+}
+
+test "a day that the coach plays early isn't played again, by them or by the clock" {
+  with_server(() => {
+    game = new_game()
+    ann = game.add_member("ann")
+    monday = `{"date":"2027-03-01"}`
+    expect ann.post("{game.path}/days", monday).status() == 403
+    statuses = simulate(only: [], () => {
+      tasks.map_index(2, _ => game.coach.post("{game.path}/days", monday).status())
+    })
+
+    expect statuses.sorted() == [200, 409]
+    wait(day)
+    expect ann.get("{game.path}/squad/runners/1").int_at("sessions.size") == 1
+    wait(10h)
+    expect ann.get("{game.path}/squad/runners/1").int_at("sessions.size") == 2
+  })
+}
+
 // ## Every route
 
 // A customer is one school. The tests below find each route by themselves.
@@ -176,6 +251,7 @@ fn set_up_school(name: Str) -> Customer {
   game = new_game(name, weeks: 2)
   (member, spare) = (game.add_member("{name}1"), game.add_member("{name}2"))
   _ = game.set_plan(member, [group_json("{name} pack", [1, 2, 3, 4, 5, 6, 7, 8, 9, 10], "easy")])
+  game.play_through("2027-03-01")
   spare_id = spare.get("{game.path}/squad").text_at("id")
   Customer {
     people: [game.coach, member],

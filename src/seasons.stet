@@ -5,13 +5,15 @@ import time { Date }
 import server/http { Created, Reply, Request, Response, SignedIn }
 import server/verbs { Verbs }
 import ./calendar { Calendar, TimeZone, Weeks }
-import ./state { database, Name, State, Viewer }
+import ./state { database, Name, play_days_when_due, State, Viewer }
 
 pub fn add_routes(edit router: http.Router<Text>) {
   router.read("GET /seasons", list)
   router.write("POST /seasons", create)
   router.read("GET /seasons/:id", show)
   router.write("DELETE /seasons/:id", delete)
+  router.write("POST /seasons/:id/days", play_early)
+  router.background(() => play_days_when_due())
 }
 
 // `next_day` and `plays_at` are null once the season is over. Only the coach gets the `code`.
@@ -88,5 +90,16 @@ fn delete(caller: SignedIn<Text>, request: Request, id: Str) -> Response {
   database.write(request, caller, (state, tx) => {
     state.delete_season(state.writer(tx, id).as_coach())
     http.empty(204)
+  })
+}
+
+// The request names the day, so that sending it twice can't play two.
+data DayToPlay is Json { date: Date }
+
+fn play_early(caller: SignedIn<Text>, request: Request, id: Str, day: DayToPlay) -> Response {
+  database.write(request, caller, (state, tx) => {
+    viewer = state.writer(tx, id)
+    state.play_early(viewer.as_coach(), day.date)
+    http.json_of(200, season_view(state, viewer))
   })
 }

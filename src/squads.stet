@@ -1,14 +1,19 @@
 // The routes for a member's own squad.
 import json { Json }
+import time { Date }
 import server/http { Created, Reply, Request, Response, SignedIn }
 import server/verbs { Verbs }
+import ./roster { Number }
 import ./runner { Energy, Legs }
 import ./state { database, Name, Player, State }
-import ./training { Plan }
+import ./stopwatch { Seconds }
+import ./training { Plan, Session }
+import ./workout { Workout }
 
 pub fn add_routes(edit router: http.Router<Text>) {
   router.write("POST /squads", join)
   router.read("GET /seasons/:id/squad", show)
+  router.read("GET /seasons/:id/squad/runners/:number", show_log)
   router.read("GET /seasons/:id/squad/plan", show_plan)
   router.write("PUT /seasons/:id/squad/plan", set_plan)
   router.write("DELETE /seasons/:id/squads/:squad", remove)
@@ -23,10 +28,22 @@ data RunnerView {
   energy: Energy,
   legs: Legs,
   needs_rest: Bool,
+  latest: SessionView?,
+}
+
+// A rest has no time, and nor does a race that the runner didn't finish.
+data SessionView {
+  date: Date,
+  workout: Workout,
+  km: Int,
+  time: Text?,
+  seconds: Seconds?,
+  was_chasing: Bool,
 }
 
 fn squad_view(state: State, player: Player) -> SquadView {
   squad = state.squad(player)
+  latest = state.latest_practice(player)
   runners = List.filled_by(squad.runners.size, i => {
     runner = squad.runners[i]
     RunnerView {
@@ -36,10 +53,22 @@ fn squad_view(state: State, player: Player) -> SquadView {
       energy: runner.energy(),
       legs: runner.legs(),
       needs_rest: runner.needs_rest,
+      latest: latest.map(((date, sessions)) => session_view(date, sessions[i])),
     }
   })
 
   SquadView { id: player.member, season: player.season_id, name: squad.name, runners }
+}
+
+fn session_view(date: Date, session: Session) -> SessionView {
+  SessionView {
+    date,
+    workout: session.workout,
+    km: session.workout.km,
+    time: session.tenths.map(stopwatch.reading),
+    seconds: session.tenths.map(stopwatch.seconds),
+    was_chasing: session.was_chasing,
+  }
 }
 
 type Code = Text where it.size <= 64
@@ -54,6 +83,16 @@ fn join(caller: SignedIn<Text>, request: Request, new: NewSquad) -> Response {
 
 fn show(caller: SignedIn<Text>, request: Request, id: Str) -> SquadView {
   database.read(request, state => squad_view(state, state.viewer(caller, id).as_player()))
+}
+
+data RunnerLog is Json { number: Int, name: Text, sessions: List<SessionView> }
+
+fn show_log(caller: SignedIn<Text>, request: Request, id: Str, number: Number) -> RunnerLog {
+  database.read(request, state => {
+    player = state.viewer(caller, id).as_player()
+    sessions = state.log_of(player, number).map(((date, session)) => session_view(date, session))
+    RunnerLog { number, name: state.squad(player).runners[number - 1].name, sessions }
+  })
 }
 
 fn show_plan(caller: SignedIn<Text>, request: Request, id: Str) -> Plan {

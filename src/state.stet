@@ -1,25 +1,27 @@
 // The stored data, and the rules that every change to it follows. The tables are private, so routes
 // reach them only through this module's parts, which ask who the caller is.
-part state_access, state_seasons, state_squads
+part state_access, state_days, state_seasons, state_squads
 
+import time { Date }
 import unicode
 import server/saved_state { Tx }
 import server/store
 import ./calendar { Calendar }
 import ./roster { Roster }
-import ./training { Plan }
+import ./training { Plan, Session }
 
 pub type Name = Text where not it.is_blank() and it.char_count() <= 60, "must be 1 to 60 characters"
 
 // `coach` is the real coach's account id. Members join with the `code`.
 pub data Season { name: Name, coach: Text, code: Text, calendar: Calendar }
 
-data SeasonIndexes { coach: store.Index<Text>, code: store.Index<Text> }
+data SeasonIndexes { coach: store.Index<Text>, code: store.Index<Text>, due: store.Due }
 
 SeasonIndexes is store.Indexes<Text, Season> {
   fn add_keys(edit self, _id: Text, season: Season) {
     @coach.add(season.coach)
     @code.add_unique(season.code)
+    @due.add(season.calendar.next?.plays_at)
   }
 }
 
@@ -38,9 +40,16 @@ SquadIndexes is store.Indexes<SquadKey, Squad> {
   }
 }
 
+// A squad's key, and a date.
+type SquadDay = (Text, Text, Date)
+
+// What a squad's runners did on one day, in the roster's order.
+data Practice { sessions: List<Session> }
+
 pub type State {
   seasons: store.Table<Text, Season, store.InMemory, SeasonIndexes> = store.Table(),
   squads: store.Table<SquadKey, Squad, store.InMemory, SquadIndexes> = store.Table(),
+  practices: store.Table<SquadDay, Practice> = store.Table(),
 }
 
 pub State is store.Tables
@@ -52,7 +61,7 @@ pub State is saved_state.Stored {
 
   fn rules(before: State, after: State, edit tx: Tx) {
     // A new table won't compile until it's listed here.
-    State { seasons, squads } = after
+    State { seasons, squads, practices } = after
 
     by_its_coach = seasons.all_changes(before.seasons, (_, old_season, new_season) => {
       match (old_season, new_season) {
@@ -87,12 +96,45 @@ pub State is saved_state.Stored {
     })
 
     tx.guard_rule("only its member sets a squad's plan, and not once a day is due", own_plan)
+
+    one_day_at_a_time = seasons.all_changes(before.seasons, (id, old_season, new_season) => {
+      (some(was), some(now)) = (old_season, new_season) else return true
+      if was.calendar == now.calendar { return true }
+      today = was.calendar.next else return false
+      tomorrow = if today.date < was.calendar.last_day { today.date.plus_days(1) } else { none }
+      (today.plays_at <= tx.now or was.coach == tx.user_id)
+        and now.calendar.next?.date == tomorrow
+        and squads.all().under(id).keys().all(key => practices.has((id, key.1, today.date)))
+    })
+
+    tx.guard_rule(
+      "a season plays one day at a time, for every squad, when it's due or the coach says",
+      one_day_at_a_time,
+    )
+
+    only_by_playing = squads.all_changes(before.squads, ((id, _), old_squad, new_squad) => {
+      (some(was), some(now)) = (old_squad, new_squad) else return true
+      was.runners == now.runners or before.next_day(id) != after.next_day(id)
+    })
+
+    tx.guard_rule("runners change only as a day is played", only_by_playing)
+
+    log_is_fixed = practices.all_changes(
+      before.practices,
+      ((id, member, _), old_practice, new_practice) => {
+        old_practice is none or (new_practice is none and not squads.has((id, member)))
+      },
+    )
+
+    tx.guard_rule("a practice is kept as it was, until its squad goes", log_is_fixed)
   }
 }
 
 fn State.is_coach(self, season_id: Str, user_id: Str) -> Bool {
   @seasons.get(season_id) is some(season) and season.coach == user_id
 }
+
+fn State.next_day(self, season_id: Str) -> Date? { @seasons.get(season_id)?.calendar.next?.date }
 
 // Whether players and the coach may still change what will happen on the season's next day.
 fn State.is_open(self, season_id: Str, now: Moment) -> Bool {

@@ -27,6 +27,8 @@ fn example_state() -> State {
   var state = State {}
   state.seasons.insert("fall", new_season("coach"))
   add_squad(edit state, "fall", "ann")
+  sessions = [Session { workout: :rest, tenths: none }]
+  state.practices.insert(("fall", "ann", date("2027-08-22")), Practice { sessions })
   state
 }
 
@@ -80,4 +82,30 @@ test "a plan that comes once a day is due is refused, even if the day hasn't bee
   tx = saved_state.fake_tx("ann", first_evening())
   player = state.writer(tx, "fall").as_player()
   expect state.set_plan(tx, player, training.starting_plan()) fails error.Error { status: 409, .. }
+}
+
+fn play_first_day(edit state: State) { state.play_day("fall") }
+
+test "a day is played when it's due, or when the coach says" {
+  expect is_allowed_at(first_evening(), "", play_first_day) and is_allowed("coach", play_first_day)
+  expect not is_allowed("", play_first_day) and not is_allowed("ann", play_first_day)
+}
+
+test "a season plays one day at a time, for every squad" {
+  expect not is_allowed("coach", state => for _ in 0..2 { state.play_day("fall") })
+  expect not is_allowed("coach", state => {
+    _ = state.seasons.update("fall", season => { _ = season.calendar.advance() })
+  })
+}
+
+test "runners change only as a day is played" {
+  expect not is_allowed("ann", state => {
+    _ = state.squads.update(("fall", "ann"), squad => squad.runners.swap(0, 1))
+  })
+}
+
+test "a practice is kept as it was, until its squad goes" {
+  key = ("fall", "ann", date("2027-08-22"))
+  expect not is_allowed("ann", state => state.practices.remove(key))
+  expect not is_allowed("ann", state => state.practices.put(key, Practice { sessions: [] }))
 }

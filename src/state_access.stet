@@ -4,6 +4,7 @@ part of state
 
 import error
 import server/http { SignedIn }
+import ./roster { Number }
 
 // Someone who is in a season: its real coach, or a member who has a squad there.
 pub check Viewer { pub readonly season_id: Text, user_id: Text, is_coach: Bool }
@@ -79,4 +80,16 @@ fn State.season(self, id: Str) -> Season {
 
 pub fn State.squad(self, player: Player) -> Squad {
   @squads.get(player.key()) else panic("a player has a squad")
+}
+
+// What one runner has done on each day, oldest first.
+pub fn State.log_of(self, player: Player, number: Number) -> List<(Date, Session)> {
+  days = @practices.all().under(player.key()).to_list()
+  days.map(((key, practice)) => (key.2, practice.sessions[number - 1]))
+}
+
+// What each runner did on the last day that was played, if the squad had joined by then.
+pub fn State.latest_practice(self, player: Player) -> (Date, List<Session>)? {
+  (key, practice) = try @practices.all().under(player.key()).reversed().limit(1).to_list().first()
+  (key.2, practice.sessions)
 }

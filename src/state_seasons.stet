@@ -45,7 +45,9 @@ pub fn State.remove_member(edit self, edit tx: Tx, _member_id: Str) {
 }
 
 fn State.erase_season(edit self, id: Str) {
-  State { seasons: _, squads: _ } = self  // A new table won't compile until it's listed here.
+  // A new table won't compile until it's listed here.
+  State { seasons: _, squads: _, practices: _ } = self
   @seasons.remove(id)
   _ = @squads.remove_range(:under(id))
+  _ = @practices.remove_range(:under(id))
 }

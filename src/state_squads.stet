@@ -63,6 +63,8 @@ pub fn State.remove_squad(edit self, viewer: Viewer, member: Str) {
 }
 
 fn State.erase_squad(edit self, season_id: Str, member: Str) {
-  State { seasons: _, squads: _ } = self  // A new table won't compile until it's listed here.
+  // A new table won't compile until it's listed here.
+  State { seasons: _, squads: _, practices: _ } = self
   @squads.remove((season_id, member))
+  _ = @practices.remove_range(:under((season_id, member)))
 }
