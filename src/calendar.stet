@@ -61,3 +61,10 @@ pub fn Calendar.advance(edit self) -> Date {
 
   today
 }
+
+// Whether the date is in the season, and hasn't been played.
+pub fn Calendar.is_ahead(self, date: Date) -> Bool {
+  @next is some(day) and day.date <= date <= @last_day
+}
+
+pub fn is_weekend(date: Date) -> Bool { date.weekday() >= 6 }

@@ -10,6 +10,7 @@ import server/http
 import server/members
 import server/saved_state
 import ./accounts
+import ./meets
 import ./seasons
 import ./squads
 import ./state { database }
@@ -18,6 +19,7 @@ fn add_routes(edit router: http.Router<Text>) {
   accounts.add_routes(edit router)
   seasons.add_routes(edit router)
   squads.add_routes(edit router)
+  meets.add_routes(edit router)
   router.health("/healthz", () => true)
 }
 

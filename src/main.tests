@@ -72,6 +72,16 @@ fn Game.play_through(self, last: Str) {
   }
 }
 
+fn Game.schedule(self, date: Str) -> Reply {
+  @coach.post("{@path}/meets", json.object().put("date", date).put("name", "Invitational").finish())
+}
+
+fn Game.enter(self, member: TestClient, date: Str, runners: [Int]) -> Reply {
+  member.put("{@path}/meets/{date}/lineup", "\{\"runners\":{json.encode(runners)}}")
+}
+
+const saturday = "2027-03-06"
+
 // ## Accounts and seasons
 
 test "an old session needs the password to delete the account" {
@@ -244,6 +254,60 @@ test "a day that the coach plays early isn't played again, by them or by the clo
   })
 }
 
+// ## Meets
+
+test "the coach schedules meets on the season's remaining weekends" {
+  with_server(() => {
+    game = new_game(weeks: 2)
+    ann = game.add_member("ann")
+    expect ann.post("{game.path}/meets", `{"date":"2027-03-06","name":"Mine"}`).status() == 403
+    expect game.schedule("2027-03-05").text_at("error") == "not_a_weekend"
+    for date in ["2027-02-28", "2027-03-20"] {
+      expect game.schedule(date).text_at("error") == "not_in_season"
+    }
+
+    expect game.schedule("2027-03-14").status() == 201 and game.schedule(saturday).status() == 201
+    expect game.schedule(saturday).text_at("error") == "date_taken"
+    expect ann.get("{game.path}/meets").text_at("meets.0.date") == saturday
+  })
+}
+
+test "a lineup is up to seven different runners, and goes when its meet is canceled" {
+  with_server(() => {
+    game = new_game()
+    ann = game.add_member("ann")
+    expect game.enter(ann, saturday, [1]).status() == 404
+
+    _ = game.schedule(saturday)
+    expect game.enter(ann, saturday, [1, 2, 3, 4, 5, 6, 7, 8]).status() == 400
+    expect game.enter(ann, saturday, [1, 1]).status() == 400
+    expect game.enter(ann, saturday, [11]).status() == 400
+    expect game.enter(ann, saturday, [10, 2, 3, 4, 5, 6, 7]).status() == 200
+
+    meet = "{game.path}/meets/{saturday}"
+    expect ann.get("{meet}/lineup").json_at("runners") == "[10,2,3,4,5,6,7]"
+    expect ann.delete(meet).status() == 403 and game.coach.delete(meet).status() == 204
+    _ = game.schedule(saturday)
+    expect ann.get("{meet}/lineup").json_at("runners") == "[]"
+  })
+}
+
+test "a runner who needs rest can't be entered until they've recovered" {
+  with_server(() => {
+    game = new_game()
+    ann = game.add_member("ann")
+    _ = game.schedule("2027-03-20")
+    _ = game.single_out(ann, "intervals")
+    game.play_through(saturday)
+    expect ann.get("{game.path}/squad").json_at("runners.0.needs_rest") == "true"
+    expect game.enter(ann, "2027-03-20", [2, 1]).text_at("message") == "runner 1 needs rest"
+
+    _ = game.single_out(ann, "easy")
+    game.play_through("2027-03-11")
+    expect game.enter(ann, "2027-03-20", [2, 1]).status() == 200
+  })
+}
+
 // ## Every route
 
 // A customer is one school. The tests below find each route by themselves.
@@ -251,7 +315,12 @@ fn set_up_school(name: Str) -> Customer {
   game = new_game(name, weeks: 2)
   (member, spare) = (game.add_member("{name}1"), game.add_member("{name}2"))
   _ = game.set_plan(member, [group_json("{name} pack", [1, 2, 3, 4, 5, 6, 7, 8, 9, 10], "easy")])
-  game.play_through("2027-03-01")
+  for date in [saturday, "2027-03-13"] {
+    _ = game.schedule(date)
+    _ = game.enter(member, date, [1, 2, 3, 4, 5])
+  }
+
+  game.play_through(saturday)
   spare_id = spare.get("{game.path}/squad").text_at("id")
   Customer {
     people: [game.coach, member],

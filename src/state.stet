@@ -1,12 +1,13 @@
 // The stored data, and the rules that every change to it follows. The tables are private, so routes
 // reach them only through this module's parts, which ask who the caller is.
-part state_access, state_days, state_seasons, state_squads
+part state_access, state_days, state_meets, state_seasons, state_squads
 
 import time { Date }
 import unicode
 import server/saved_state { Tx }
 import server/store
 import ./calendar { Calendar }
+import ./race { Course, Lineup }
 import ./roster { Roster }
 import ./training { Plan, Session }
 
@@ -46,10 +47,15 @@ type SquadDay = (Text, Text, Date)
 // What a squad's runners did on one day, in the roster's order.
 data Practice { sessions: List<Session> }
 
+// A meet's key is its season's id and its date.
+pub data Meet { name: Name, course: Course }
+
 pub type State {
   seasons: store.Table<Text, Season, store.InMemory, SeasonIndexes> = store.Table(),
   squads: store.Table<SquadKey, Squad, store.InMemory, SquadIndexes> = store.Table(),
   practices: store.Table<SquadDay, Practice> = store.Table(),
+  meets: store.Table<(Text, Date), Meet> = store.Table(),
+  lineups: store.Table<SquadDay, Lineup> = store.Table(),
 }
 
 pub State is store.Tables
@@ -61,7 +67,7 @@ pub State is saved_state.Stored {
 
   fn rules(before: State, after: State, edit tx: Tx) {
     // A new table won't compile until it's listed here.
-    State { seasons, squads, practices } = after
+    State { seasons, squads, practices, meets, lineups } = after
 
     by_its_coach = seasons.all_changes(before.seasons, (_, old_season, new_season) => {
       match (old_season, new_season) {
@@ -127,6 +133,36 @@ pub State is saved_state.Stored {
     )
 
     tx.guard_rule("a practice is kept as it was, until its squad goes", log_is_fixed)
+
+    coach_schedules = meets.all_changes(before.meets, ((id, date), _, new_meet) => {
+      if new_meet is none and not seasons.has(id) { return true }
+      before.is_coach(id, tx.user_id)
+        and date.weekday() is 6 | 7
+        and before.is_open_for(id, date, tx.now)
+    })
+
+    tx.guard_rule(
+      "only the coach schedules meets, and only on weekends that are to come",
+      coach_schedules,
+    )
+
+    own_lineup = lineups.all_changes(before.lineups, ((id, member, date), _, new_lineup) => {
+      if new_lineup is none {
+        return not squads.has((id, member)) or not meets.has((id, date))
+      }
+
+      member == tx.user_id and meets.has((id, date)) and before.is_open_for(id, date, tx.now)
+    })
+
+    tx.guard_rule("only its member sets a squad's lineup, and only before the meet", own_lineup)
+
+    all_are_fit = lineups.all_changes(before.lineups, ((id, member, _), _, new_lineup) => {
+      lineup = new_lineup else return true
+      squad = squads.get((id, member)) else return false
+      lineup.runners.all(number => not squad.runners[number - 1].needs_rest)
+    })
+
+    tx.guard_rule("a runner who needs rest isn't entered", all_are_fit)
   }
 }
 
@@ -139,4 +175,9 @@ fn State.next_day(self, season_id: Str) -> Date? { @seasons.get(season_id)?.cale
 // Whether players and the coach may still change what will happen on the season's next day.
 fn State.is_open(self, season_id: Str, now: Moment) -> Bool {
   @seasons.get(season_id)?.calendar.next is some(day) and now < day.plays_at
+}
+
+// The same, for a day that mustn't have been played.
+fn State.is_open_for(self, season_id: Str, date: Date, now: Moment) -> Bool {
+  @is_open(season_id, now) and @next_day(season_id) is some(next) and next <= date
 }

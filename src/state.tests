@@ -3,6 +3,7 @@
 import random
 import ./calendar { date }
 import ./roster
+import ./runner { after }
 import ./training
 
 fn new_season(coach: Str) -> Season {
@@ -22,13 +23,25 @@ fn add_squad(edit state: State, season_id: Str, member: Str) {
   state.squads.insert((season_id, member), squad)
 }
 
-// A season called "fall", which starts on Monday 2027-08-23. Ann has a squad in it.
+fn add_meet(edit state: State, day: Str) {
+  state.meets.put(("fall", date(day)), Meet { name: "Opener", course: :flat })
+}
+
+fn put_lineup(edit state: State, take runners: race.Entries) {
+  state.lineups.put(("fall", "ann", date("2027-08-28")), Lineup { runners })
+}
+
+// A season called "fall", which starts on Monday 2027-08-23. It has a meet that Saturday, and Ann
+// has a squad in it, whose tenth runner needs rest.
 fn example_state() -> State {
   var state = State {}
   state.seasons.insert("fall", new_season("coach"))
   add_squad(edit state, "fall", "ann")
   sessions = [Session { workout: :rest, tenths: none }]
   state.practices.insert(("fall", "ann", date("2027-08-22")), Practice { sessions })
+  _ = state.squads.update(("fall", "ann"), squad => { squad.runners[9] = after("iiii") })
+  add_meet(edit state, "2027-08-28")
+  put_lineup(edit state, [1])
   state
 }
 
@@ -108,4 +121,24 @@ test "a practice is kept as it was, until its squad goes" {
   key = ("fall", "ann", date("2027-08-22"))
   expect not is_allowed("ann", state => state.practices.remove(key))
   expect not is_allowed("ann", state => state.practices.put(key, Practice { sessions: [] }))
+}
+
+test "only the coach schedules meets, and only on weekends that are to come" {
+  expect is_allowed("coach", state => add_meet(edit state, "2027-08-29"))
+  expect not is_allowed("ann", state => add_meet(edit state, "2027-08-29"))
+  expect not is_allowed("coach", state => add_meet(edit state, "2027-08-27"))
+  expect not is_allowed("coach", state => add_meet(edit state, "2027-08-22"))
+  expect not is_allowed_at(first_evening(), "coach", state => add_meet(edit state, "2027-08-29"))
+  expect not is_allowed("ann", state => state.meets.remove(("fall", date("2027-08-28"))))
+}
+
+test "only its member sets a squad's lineup, and only before the meet" {
+  expect is_allowed("ann", state => put_lineup(edit state, [2]))
+  expect not is_allowed("coach", state => put_lineup(edit state, [2]))
+  expect not is_allowed_at(first_evening(), "ann", state => put_lineup(edit state, [2]))
+  expect not is_allowed("bo", state => state.lineups.remove(("fall", "ann", date("2027-08-28"))))
+}
+
+test "a runner who needs rest isn't entered" {
+  expect not is_allowed("ann", state => put_lineup(edit state, [1, 10]))
 }

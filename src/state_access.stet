@@ -72,6 +72,10 @@ pub fn State.squad_names(self, viewer: Viewer) -> List<(Text, Text, Text)> {
     .map(((key, squad)) => (key.1, squad.name, squad.member_name))
 }
 
+pub fn State.schedule_of(self, viewer: Viewer) -> List<(Date, Meet)> {
+  @meets.all().under(viewer.season_id).to_list().map(((key, meet)) => (key.1, meet))
+}
+
 fn State.season(self, id: Str) -> Season {
   @seasons.get(id) else panic("a season is looked up only once it's known to be there")
 }
@@ -92,4 +96,10 @@ pub fn State.log_of(self, player: Player, number: Number) -> List<(Date, Session
 pub fn State.latest_practice(self, player: Player) -> (Date, List<Session>)? {
   (key, practice) = try @practices.all().under(player.key()).reversed().limit(1).to_list().first()
   (key.2, practice.sessions)
+}
+
+// This is empty if the squad has entered nobody.
+pub fn State.lineup(self, player: Player, date: Date) -> Lineup {
+  if not @meets.has((player.season_id, date)) { fail error.not_found() }
+  @lineups.get((player.season_id, player.member, date)) else Lineup {}
 }

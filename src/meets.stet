@@ -1,0 +1,71 @@
+// The routes for meets.
+import json { Json }
+import time { Date }
+import server/http { Created, Reply, Request, Response, SignedIn }
+import server/verbs { Verbs }
+import ./race { Course, Entries, Lineup }
+import ./state { database, Meet, Name }
+
+pub fn add_routes(edit router: http.Router<Text>) {
+  router.read("GET /seasons/:id/meets", list)
+  router.write("POST /seasons/:id/meets", schedule)
+  router.write("DELETE /seasons/:id/meets/:date", cancel)
+  router.read("GET /seasons/:id/meets/:date/lineup", show_lineup)
+  router.write("PUT /seasons/:id/meets/:date/lineup", enter)
+}
+
+// ## The schedule
+
+data MeetView is Json { date: Date, name: Text, course: Course }
+data MeetList is Json { meets: List<MeetView> }
+
+fn meet_view(date: Date, meet: Meet) -> MeetView {
+  MeetView { date, name: meet.name, course: meet.course }
+}
+
+fn list(caller: SignedIn<Text>, request: Request, id: Str) -> MeetList {
+  database.read(request, state => {
+    meets = state.schedule_of(state.viewer(caller, id))
+    MeetList { meets: meets.map(((date, meet)) => meet_view(date, meet)) }
+  })
+}
+
+data NewMeet is Json { date: Date, name: Name, course: Course = :flat }
+
+fn schedule(caller: SignedIn<Text>, request: Request, id: Str, new: NewMeet) -> Response {
+  database.write(request, caller, (state, tx) => {
+    meet = Meet { name: new.name, course: new.course }
+    state.schedule(tx, state.writer(tx, id).as_coach(), new.date, meet)
+    Created(meet_view(new.date, meet)).respond()
+  })
+}
+
+fn cancel(caller: SignedIn<Text>, request: Request, id: Str, date: Date) -> Response {
+  database.write(request, caller, (state, tx) => {
+    state.cancel(tx, state.writer(tx, id).as_coach(), date)
+    http.empty(204)
+  })
+}
+
+// ## Lineups
+
+data LineupBody is Json { runners: Entries }
+
+fn show_lineup(caller: SignedIn<Text>, request: Request, id: Str, date: Date) -> LineupBody {
+  database.read(request, state => {
+    LineupBody { runners: state.lineup(state.viewer(caller, id).as_player(), date).runners }
+  })
+}
+
+fn enter(
+  caller: SignedIn<Text>,
+  request: Request,
+  id: Str,
+  date: Date,
+  new: LineupBody,
+) -> Response {
+  database.write(request, caller, (state, tx) => {
+    state.enter(tx, state.writer(tx, id).as_player(), date, Lineup { runners: new.runners })
+    http.json_of(200, new)
+  })
+}

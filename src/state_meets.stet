@@ -1,0 +1,49 @@
+// Scheduling meets, and entering runners in them.
+part of state
+
+pub fn State.schedule(edit self, tx: Tx, coach: Coach, date: Date, take meet: Meet) {
+  season = @season(coach.season_id)
+  season.check_open(tx.now)
+  if not calendar.is_weekend(date) {
+    fail error.bad_request("a meet is on a Saturday or a Sunday", code: "not_a_weekend")
+  }
+
+  if not season.calendar.is_ahead(date) {
+    fail error.bad_request("that isn't one of the season's remaining days", code: "not_in_season")
+  }
+
+  if @meets.has((coach.season_id, date)) {
+    fail error.conflict("there's already a meet that day", code: "date_taken")
+  }
+
+  @meets.insert((coach.season_id, date), meet)
+}
+
+pub fn State.cancel(edit self, tx: Tx, coach: Coach, date: Date) {
+  @check_meet_is_open(coach.season_id, date, tx.now)
+  @meets.remove((coach.season_id, date))
+  for (id, member) in @squads.all().under(coach.season_id).keys() {
+    @lineups.remove((id, member, date))
+  }
+}
+
+// This replaces the squad's lineup, so an empty one withdraws it.
+pub fn State.enter(edit self, tx: Tx, player: Player, date: Date, take lineup: Lineup) {
+  @check_meet_is_open(player.season_id, date, tx.now)
+  if lineup.resting(@squad(player).runners).first() is some(number) {
+    fail error.conflict("runner {number} needs rest", code: "needs_rest")
+  }
+
+  @lineups.put((player.season_id, player.member, date), lineup)
+}
+
+fn State.check_meet_is_open(self, season_id: Str, date: Date, now: Moment) {
+  if not @meets.has((season_id, date)) { fail error.not_found() }
+
+  season = @season(season_id)
+  if not season.calendar.is_ahead(date) {
+    fail error.conflict("that meet has been run", code: "meet_over")
+  }
+
+  season.check_open(now)
+}
