@@ -105,7 +105,7 @@ fn Runner.fitness_from(self, workout: Workout, partners: Size) -> Int {
 }
 
 // 1 for the workout that suits the runner, -1 for the one that doesn't, and otherwise 0.
-fn Runner.response_to(self, workout: Workout) -> Int {
+pub fn Runner.response_to(self, workout: Workout) -> Int {
   if not workout.is_hard() { return 0 }
   if workout == @traits.thrives_on { 1 } else if workout == @traits.struggles_with { -1 } else { 0 }
 }
