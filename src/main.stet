@@ -11,6 +11,7 @@ import server/members
 import server/saved_state
 import ./accounts
 import ./meets
+import ./reports
 import ./seasons
 import ./squads
 import ./state { database }
@@ -20,6 +21,7 @@ fn add_routes(edit router: http.Router<Text>) {
   seasons.add_routes(edit router)
   squads.add_routes(edit router)
   meets.add_routes(edit router)
+  reports.add_routes(edit router)
   router.health("/healthz", () => true)
 }
 

@@ -308,6 +308,90 @@ test "a runner who needs rest can't be entered until they've recovered" {
   })
 }
 
+test "Saturday's meet is run and scored, without the team of four" {
+  with_server(() => {
+    game = new_game()
+    (ann, bo, cy) = (game.add_member("ann"), game.add_member("bo"), game.add_member("cy"))
+    _ = game.schedule(saturday)
+    _ = game.enter(ann, saturday, [1, 2, 3, 4, 5, 6, 7])
+    _ = game.enter(bo, saturday, [1, 2, 3, 4])
+    meet = "{game.path}/meets/{saturday}"
+    wait(day * 5)
+    expect cy.get("{meet}/results").status() == 404
+
+    wait(9h)
+    results = cy.get("{meet}/results")
+    expect results.json_at("teams")
+      == `[{"rank":1,"squad":"ann","score":15,"scorers":[1,2,3,4,5],"displacers":[6,7]}]`
+    expect results.json_at("incomplete_teams") == `["bo"]`
+    expect results.int_at("finishers.size") == 11 and results.int_at("finishers.10.place") == 11
+    expect results.int_at("finishers.0.splits.size") == 5
+    expect ann.get("{game.path}/squad").text_at("runners.6.latest.workout") == "race"
+    expect ann.get("{game.path}/squad").text_at("runners.7.latest.workout") == "easy"
+
+    expect game.enter(bo, saturday, [1, 2, 3, 4, 5]).text_at("error") == "meet_over"
+    expect game.coach.delete(meet).text_at("error") == "meet_over"
+    expect log_in("ann").delete("/me").status() == 204
+    wait(1m)
+    expect cy.get("{meet}/results").body == results.body
+  })
+}
+
+test "a fifth runner who comes to need rest is scratched, which costs the team its score" {
+  with_server(() => {
+    game = new_game()
+    ann = game.add_member("ann")
+    _ = game.schedule(saturday)
+    _ = game.enter(ann, saturday, [1, 2, 3, 4, 5])
+    _ = game.single_out(ann, "intervals")
+    game.play_through(saturday)
+
+    results = ann.get("{game.path}/meets/{saturday}/results")
+    expect results.int_at("finishers.size") == 4 and results.int_at("dropouts.size") == 0
+    expect results.json_at("teams") == "[]"
+    expect ann.get("{game.path}/squad").text_at("runners.0.latest.workout") == "rest"
+  })
+}
+
+test "a lineup that races the meet is either refused or run" {
+  with_server(() => {
+    game = new_game()
+    ann = game.add_member("ann")
+    _ = game.schedule(saturday)
+    game.play_through("2027-03-05")
+    statuses = simulate(only: [], () => tasks.map_index(2, i => {
+      if i == 0 { return game.enter(ann, saturday, [1]).status() }
+      game.coach.post("{game.path}/days", `{"date":"2027-03-06"}`).status()
+    }))
+
+    finishers = ann.get("{game.path}/meets/{saturday}/results").int_at("finishers.size")
+    expect (statuses[0], statuses[1], finishers) is (200, 200, 1) | (409, 200, 0)
+  })
+}
+
+// Inside `simulate`, each write and sync in turn meets a crash, a power loss or a bad disk.
+test "whatever fails, a meet's day is played once and in full" {
+  with_server(() => {
+    game = new_game()
+    ann = game.add_member("ann")
+    _ = game.schedule(saturday)
+    _ = game.enter(ann, saturday, [1, 2, 3, 4, 5])
+    game.play_through("2027-03-05")
+    wait(day * 5 + 8h + 50m)
+
+    results = "{game.path}/meets/{saturday}/results"
+    seen = simulate(() => {
+      wait(15m)
+      ann.get(results)
+    })
+
+    wait(5m)
+    expect ann.get(results).int_at("teams.0.score") == 15
+    expect ann.get("{game.path}/squad/runners/1").int_at("sessions.size") == 6
+    if seen.end is :status(200) { expect ann.get(results).body == seen.body }
+  })
+}
+
 // ## Every route
 
 // A customer is one school. The tests below find each route by themselves.

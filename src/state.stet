@@ -8,6 +8,7 @@ import server/saved_state { Tx }
 import server/store
 import ./calendar { Calendar }
 import ./race { Course, Lineup }
+import ./results { Results }
 import ./roster { Roster }
 import ./training { Plan, Session }
 
@@ -56,6 +57,7 @@ pub type State {
   practices: store.Table<SquadDay, Practice> = store.Table(),
   meets: store.Table<(Text, Date), Meet> = store.Table(),
   lineups: store.Table<SquadDay, Lineup> = store.Table(),
+  results: store.Table<(Text, Date), Results> = store.Table(),
 }
 
 pub State is store.Tables
@@ -67,7 +69,7 @@ pub State is saved_state.Stored {
 
   fn rules(before: State, after: State, edit tx: Tx) {
     // A new table won't compile until it's listed here.
-    State { seasons, squads, practices, meets, lineups } = after
+    State { seasons, squads, practices, meets, lineups, results: meet_results } = after
 
     by_its_coach = seasons.all_changes(before.seasons, (_, old_season, new_season) => {
       match (old_season, new_season) {
@@ -163,6 +165,19 @@ pub State is saved_state.Stored {
     })
 
     tx.guard_rule("a runner who needs rest isn't entered", all_are_fit)
+
+    results_stand = meet_results.all_changes(
+      before.results,
+      ((id, date), old_results, new_results) => {
+        if old_results is not none { return new_results is none and not seasons.has(id) }
+        meets.has((id, date)) and before.next_day(id) == date and after.next_day(id) != date
+      },
+    )
+
+    tx.guard_rule(
+      "a meet gets its results as its day is played, and they never change",
+      results_stand,
+    )
   }
 }
 

@@ -31,6 +31,8 @@ fn put_lineup(edit state: State, take runners: race.Entries) {
   state.lineups.put(("fall", "ann", date("2027-08-28")), Lineup { runners })
 }
 
+fn no_results() -> Results { Results { finishers: [], dropouts: [], scores: [] } }
+
 // A season called "fall", which starts on Monday 2027-08-23. It has a meet that Saturday, and Ann
 // has a squad in it, whose tenth runner needs rest.
 fn example_state() -> State {
@@ -42,6 +44,7 @@ fn example_state() -> State {
   _ = state.squads.update(("fall", "ann"), squad => { squad.runners[9] = after("iiii") })
   add_meet(edit state, "2027-08-28")
   put_lineup(edit state, [1])
+  state.results.put(("fall", date("2027-08-22")), no_results())
   state
 }
 
@@ -141,4 +144,16 @@ test "only its member sets a squad's lineup, and only before the meet" {
 
 test "a runner who needs rest isn't entered" {
   expect not is_allowed("ann", state => put_lineup(edit state, [1, 10]))
+}
+
+test "a meet gets its results as its day is played, and they never change" {
+  past = ("fall", date("2027-08-22"))
+  coming = ("fall", date("2027-08-28"))
+  dropout = Starter { team: "Owls", name: "Ada", run: Run { number: 1, splits: [2_000] } }
+  expect not is_allowed("coach", state => state.results.put(coming, no_results()))
+  expect not is_allowed("coach", state => state.results.remove(past))
+  expect not is_allowed("coach", state => state.results.put(past, Results {
+    ..no_results(),
+    dropouts: [dropout],
+  }))
 }

@@ -76,6 +76,11 @@ pub fn State.schedule_of(self, viewer: Viewer) -> List<(Date, Meet)> {
   @meets.all().under(viewer.season_id).to_list().map(((key, meet)) => (key.1, meet))
 }
 
+pub fn State.results_of(self, viewer: Viewer, date: Date) -> Results {
+  @results.get((viewer.season_id, date))
+    else fail error.not_found("no meet has been run on that day")
+}
+
 fn State.season(self, id: Str) -> Season {
   @seasons.get(id) else panic("a season is looked up only once it's known to be there")
 }

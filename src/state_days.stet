@@ -2,6 +2,8 @@
 part of state
 
 import server/jobs
+import ./race { Run }
+import ./results { Starter }
 
 // Runs for as long as the server does. After an outage, it plays the missed days one by one.
 pub fn play_days_when_due() {
@@ -26,10 +28,23 @@ fn State.play_day(edit self, id: Str) {
   date = season.calendar.advance()
   @seasons.put(id, season)
 
-  for (key, squad) in take @squads.all().under(id).to_list() {
-    var trained = squad
-    sessions = training.practice(edit trained.runners, trained.plan, date, edit rng)
-    @practices.insert((id, key.1, date), Practice { sessions })
-    @squads.put(key, trained)
+  meet = @meets.get((id, date))
+  var starters = List<Starter>()
+  for (_, member) in @squads.all().under(id).keys() {
+    var squad = @squads.get((id, member)) else panic("the walk has just found it")
+    var runs = List<Run>()
+    if meet is some(today) and @lineups.get((id, member, date)) is some(lineup) {
+      runs = lineup.race(squad.runners, today.course, edit rng)
+    }
+
+    for run in runs {
+      starters.push(Starter { team: squad.name, name: squad.runners[run.number - 1].name, run })
+    }
+
+    sessions = training.practice(edit squad.runners, squad.plan, date, edit rng, runs)
+    @practices.insert((id, member, date), Practice { sessions })
+    @squads.put((id, member), squad)
   }
+
+  if meet is not none { @results.insert((id, date), Results(starters, edit rng)) }
 }

@@ -2,6 +2,7 @@
 import json { Json }
 import random { Rng }
 import time { Date }
+import ./race { Run }
 import ./roster { Number, Roster, squad_size }
 import ./runner { Company, Runner }
 import ./workout { Workout }
@@ -70,15 +71,32 @@ pub data Session { workout: Workout, tenths: Int?, was_chasing: Bool = false }
 // A runner chases a partner whose race pace is this much quicker, in milliseconds a kilometer.
 const chasing_gap = 20_000
 
-// Takes each runner through the day. Returns their sessions, in the roster's order.
-pub fn practice(edit runners: Roster, plan: Plan, date: Date, edit rng: Rng) -> List<Session> {
+// Takes each runner through the day, and returns their sessions in the roster's order. Those who
+// have one of the `races` do that in place of their group's workout.
+pub fn practice(
+  edit runners: Roster,
+  plan: Plan,
+  date: Date,
+  edit rng: Rng,
+  races: [Run] = [],
+) -> List<Session> {
   morning = copy runners
+  at_practice = everyone().filter(number => {
+    not morning[number - 1].needs_rest and not races.any(run => run.number == number)
+  })
+
   var sessions = List<Session>()
   for number in everyone() {
+    edit runner = runners[number - 1]
+    if races.first_where(run => run.number == number) is some(run) {
+      sessions.push(Session { workout: runner.train(:race, Company {}), tenths: run.tenths() })
+      continue
+    }
+
     group = plan.group_of(number)
-    partners = group.runners.filter(other => other != number and not morning[other - 1].needs_rest)
+    partners = group.runners.filter(other => other != number and at_practice.has(other))
     company = company_of(morning[number - 1], partners.map(other => morning[other - 1]))
-    workout = runners[number - 1].train(group.week.on(date), company)
+    workout = runner.train(group.week.on(date), company)
     sessions.push(Session {
       workout,
       tenths: practice_time(morning[number - 1], workout, edit rng),

@@ -57,6 +57,16 @@ test "runners do their own group's workout, unless they need rest" {
   expect runners[1] == after("l") and runners[9] == after("iiii-")
 }
 
+test "a race takes the place of a runner's workout" {
+  var runners: Roster = List.filled(squad_size, after("")), rng = random.new(1)
+  plan = Plan { groups: [group([1, 2], :long), group([3, 4, 5, 6, 7, 8, 9, 10], :easy)] }
+  run = Run { number: 1, splits: List.filled(5, 2_400) }
+  sessions = practice(edit runners, plan, date("2027-08-28"), edit rng, [run])
+
+  expect sessions[0] == Session { workout: :race, tenths: 12_000 }
+  expect runners[0] == after("r") and runners[1] == after("l")
+}
+
 test "a runner chases a partner who is over 20 seconds a kilometer quicker, on hard days" {
   var runners: Roster = List.filled(squad_size, with_pace(250_000)), rng = random.new(1)
   runners[0] = with_pace(230_000)
