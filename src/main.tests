@@ -5,6 +5,7 @@ import tasks
 import server/access_test { Customer }
 import server/request_search
 import server/scenarios { Reply, TestClient, anonymous, as_user, day, kill, start, wait }
+import server/two_worlds
 
 with scenarios
 
@@ -350,6 +351,28 @@ test "a fifth runner who comes to need rest is scratched, which costs the team i
     expect results.int_at("finishers.size") == 4 and results.int_at("dropouts.size") == 0
     expect results.json_at("teams") == "[]"
     expect ann.get("{game.path}/squad").text_at("runners.0.latest.workout") == "rest"
+    expect ann.get("{game.path}/meets/{saturday}/review").text_at("runners.0.verdict")
+      == "needed_rest"
+  })
+}
+
+test "a squad's review says who peaked too soon, and only its member sees it" {
+  with_server(() => {
+    game = new_game()
+    (ann, bo) = (game.add_member("ann"), game.add_member("bo"))
+    review = "{game.path}/meets/2027-05-15/review"
+    _ = game.schedule("2027-05-15")
+    _ = game.enter(ann, "2027-05-15", [1, 2])
+    game.play_through("2027-04-11")
+    _ = game.single_out(ann, "rest")
+    expect ann.get(review).status() == 404
+
+    game.play_through("2027-05-15")
+    verdicts = ann.get(review)
+    expect verdicts.text_at("runners.0.verdict") == "peaked_too_soon"
+    expect "2027-04-12" <= verdicts.text_at("runners.0.peaked_on") <= "2027-04-22"
+    expect verdicts.text_at("runners.1.verdict") == "ready"
+    expect bo.get(review).json_at("runners") == "[]" and game.coach.get(review).status() == 403
   })
 }
 
@@ -393,6 +416,20 @@ test "whatever fails, a meet's day is played once and in full" {
 }
 
 // ## Every route
+
+// This runs in two worlds, and Ann changes her plan and lineup in only one. The test fails if any
+// route then tells the others anything different.
+test "neither a rival nor the coach can tell what a squad is planning" {
+  two_worlds.run(with_server, worlds => {
+    game = new_game()
+    (ann, bo) = (game.add_member("ann"), game.add_member("bo"))
+    _ = game.schedule(saturday)
+    _ = worlds.secretly(owner: ann, outsiders: [bo, game.coach, anonymous()], () => {
+      _ = game.single_out(ann, "hills")
+      game.enter(ann, saturday, [1, 2, 3, 4, 5])
+    })
+  })
+}
 
 // A customer is one school. The tests below find each route by themselves.
 fn set_up_school(name: Str) -> Customer {

@@ -4,13 +4,18 @@ import time { Date }
 import server/http { Request, SignedIn }
 import server/verbs { Verbs }
 import ./results { Results, Starter }
+import ./runner { Verdict }
 import ./scoring { TeamScore }
 import ./state { database }
 import ./stopwatch { Seconds }
+import ./workout { Workout }
 
 pub fn add_routes(edit router: http.Router<Text>) {
   router.read("GET /seasons/:id/meets/:date/results", show_results)
+  router.read("GET /seasons/:id/meets/:date/review", show_review)
 }
+
+// ## Results, for everyone in the season
 
 data ResultsView {
   teams: List<TeamView>,
@@ -85,5 +90,57 @@ fn dropout_view(dropout: Starter) -> DropoutView {
     number: dropout.run.number,
     name: dropout.name,
     splits: dropout.run.splits.map(stopwatch.reading),
+  }
+}
+
+// ## The review, for a squad's own member
+
+data ReviewView is Json { runners: List<VerdictView> }
+
+data VerdictView {
+  number: Int,
+  name: Text,
+  verdict: Text,
+  advice: Text,
+  peaked_on: Date? = none,
+  seconds_lost: Seconds? = none,
+}
+
+fn show_review(caller: SignedIn<Text>, request: Request, id: Str, date: Date) -> ReviewView {
+  database.read(request, state => {
+    player = state.viewer(caller, id).as_player()
+    runners = state.squad(player).runners
+    verdicts = state.review(player, date).verdicts
+    ReviewView {
+      runners: verdicts.map(
+        ((number, verdict)) => verdict_view(number, runners[number - 1].name, verdict, date)
+      ),
+    }
+  })
+}
+
+fn verdict_view(number: Int, name: Str, verdict: Verdict, meet_day: Date) -> VerdictView {
+  (code, advice) = wording(verdict)
+  var view = VerdictView { number, name, verdict: code, advice }
+  if verdict is :peaked_too_soon(days_ago, _) {
+    view.peaked_on = meet_day.plus_days(-days_ago) else panic("they peaked during the season")
+  }
+
+  if verdict is :peaked_too_soon(_, pace_lost) | :tired(pace_lost) {
+    view.seconds_lost = stopwatch.seconds(pace_lost * Workout.race.km / 100)
+  }
+
+  view
+}
+
+// A verdict's name in a reply, and the advice that goes with it.
+fn wording(verdict: Verdict) -> (Text, Text) {
+  match verdict {
+    :needed_rest => ("needed_rest", "Scratched. Leave more easy days between the hard ones.")
+    :peaked_too_soon(_, _) => ("peaked_too_soon", "Save the speed work and the taper for later.")
+    :stale => ("stale", "Worn down by weeks of speed work. Go back to long runs and easy days.")
+    :tired(_) => ("tired", "Raced on heavy legs. Ease off before a meet that matters.")
+    :undertrained => ("undertrained", "Fresh, but not yet fit. Keep building.")
+    :ready => ("ready", "Fit and fresh on the day.")
   }
 }

@@ -35,6 +35,9 @@ const rested_soreness = 3_000
 // it a runner goes stale, and that's what punishes a squad that sharpens in September.
 const free_wear = 12_000
 
+// The morning on which a runner would have raced best so far, and their pace and shape then.
+data Peak { days_ago: Int, pace: Int, shape: Int }
+
 pub type Runner {
   pub readonly name: Text,
   pub readonly needs_rest: Bool = false,
@@ -45,6 +48,7 @@ pub type Runner {
   wear: Level = 0,
   yesterday: Workout = :rest,
   last_hard_workout: Workout? = none,
+  peak: Peak? = none,
 }
   claim if @soreness >= soreness_limit { @needs_rest }
 
@@ -75,6 +79,7 @@ pub fn Runner.train(edit self, planned: Workout, company: Company) -> Workout {
   claim if result is :rest { @tiredness <= old @tiredness - old @tiredness / 7 }
   claim if old @needs_rest and @needs_rest { @soreness < old @soreness }
 
+  @peak = @peak_by_tomorrow()
   workout = if @needs_rest { Workout.rest } else { planned }
   strain = if company.is_chasing and workout.is_hard() { 125 } else { 100 }
 
@@ -90,6 +95,16 @@ pub fn Runner.train(edit self, planned: Workout, company: Company) -> Workout {
   @soreness = faded(@soreness, soreness_days) + percent(pounding, strain)
   @needs_rest = @soreness >= if @needs_rest { rested_soreness } else { soreness_limit }
   workout
+}
+
+fn Runner.peak_by_tomorrow(self) -> Peak? {
+  // A runner who has yet to beat their first day hasn't peaked at all.
+  best_pace = @peak?.pace else (@traits.untrained_pace - summer_fitness)
+  if @race_pace() < best_pace {
+    return Peak { days_ago: 1, pace: @race_pace(), shape: @shape() }
+  }
+
+  @peak.map(peak => Peak { ..peak, days_ago: peak.days_ago + 1 })
 }
 
 fn Runner.fitness_from(self, workout: Workout, partners: Size) -> Int {
@@ -155,4 +170,29 @@ pub fn Runner.legs(self) -> Legs {
     3_000..5_000 => :tight
     else => :sore
   }
+}
+
+// ## After a meet
+
+// `pace_lost` is how much quicker the runner would have been at their peak, or with fresh legs.
+pub type Verdict =
+  | needed_rest
+  | peaked_too_soon(days_ago: Int, pace_lost: Int)
+  | stale
+  | tired(pace_lost: Int)
+  | undertrained
+  | ready
+
+// What most held the runner back, if they were entered in a meet today.
+pub fn Runner.verdict(self) -> Verdict {
+  if @needs_rest { return :needed_rest }
+
+  // It takes both. A taper costs some shape but no pace, and a hard week does the opposite.
+  if @peak is some(peak) and @race_pace() - peak.pace >= 2_000 and peak.shape - @shape() >= 1_000 {
+    return :peaked_too_soon(peak.days_ago, @race_pace() - peak.pace)
+  }
+
+  if @heaviness() >= max(5_000, @staleness()) { return :tired(@heaviness()) }
+  if @staleness() >= 2_500 { return :stale }
+  if @fitness < 2 * summer_fitness { :undertrained } else { :ready }
 }

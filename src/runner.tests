@@ -80,3 +80,28 @@ test "no half year of training gives a silly pace" (
     expect -50_000 < runner.race_pace() - traits.untrained_pace < 100_000
   }
 }
+
+test "a runner who sharpens in September, or tapers in October, peaks too soon" {
+  expect after(eager_season).verdict() is :peaked_too_soon(_, _)
+  expect after("ie".repeat(30)).verdict() is :peaked_too_soon(42, _)
+
+  early_taper = "eeteele".repeat(5) + "ieteele".repeat(4) + "ee-e-e-".repeat(5)
+  expect after(early_taper).verdict() is :peaked_too_soon(days_ago, pace_lost)
+    and 21 <= days_ago <= 28
+    and pace_lost
+      == after(early_taper).race_pace() - after(early_taper[..98 - days_ago]).race_pace()
+}
+
+test "a runner who tapers in time is ready, and one who is back at work is only tired" {
+  expect after(patient_season).verdict() == :ready
+  expect after("eeteele".repeat(6) + "ee-e-e-" + "ietel").verdict() is :tired(_)
+}
+
+test "a runner who never got better hasn't peaked" {
+  expect after("").verdict() == :undertrained and after("-".repeat(60)).verdict() == :undertrained
+  expect after("iiii").verdict() == :needed_rest
+}
+
+test "a taper hides a decline from the stopwatch, but not from the review" {
+  expect after("ieteile".repeat(7) + "ee-e-").verdict() == :stale
+}

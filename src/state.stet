@@ -9,7 +9,8 @@ import server/store
 import ./calendar { Calendar }
 import ./race { Course, Lineup }
 import ./results { Results }
-import ./roster { Roster }
+import ./roster { Number, Roster }
+import ./runner { Verdict }
 import ./training { Plan, Session }
 
 pub type Name = Text where not it.is_blank() and it.char_count() <= 60, "must be 1 to 60 characters"
@@ -51,6 +52,9 @@ data Practice { sessions: List<Session> }
 // A meet's key is its season's id and its date.
 pub data Meet { name: Name, course: Course }
 
+// The verdict on each runner that a squad entered in one meet.
+pub data Review { verdicts: List<(Number, Verdict)> }
+
 pub type State {
   seasons: store.Table<Text, Season, store.InMemory, SeasonIndexes> = store.Table(),
   squads: store.Table<SquadKey, Squad, store.InMemory, SquadIndexes> = store.Table(),
@@ -58,6 +62,7 @@ pub type State {
   meets: store.Table<(Text, Date), Meet> = store.Table(),
   lineups: store.Table<SquadDay, Lineup> = store.Table(),
   results: store.Table<(Text, Date), Results> = store.Table(),
+  reviews: store.Table<SquadDay, Review> = store.Table(),
 }
 
 pub State is store.Tables
@@ -69,7 +74,7 @@ pub State is saved_state.Stored {
 
   fn rules(before: State, after: State, edit tx: Tx) {
     // A new table won't compile until it's listed here.
-    State { seasons, squads, practices, meets, lineups, results: meet_results } = after
+    State { seasons, squads, practices, meets, lineups, results: meet_results, reviews } = after
 
     by_its_coach = seasons.all_changes(before.seasons, (_, old_season, new_season) => {
       match (old_season, new_season) {
@@ -178,6 +183,15 @@ pub State is saved_state.Stored {
       "a meet gets its results as its day is played, and they never change",
       results_stand,
     )
+
+    reviews_stand = reviews.all_changes(
+      before.reviews,
+      ((id, member, _), old_review, new_review) => {
+        old_review is none or (new_review is none and not squads.has((id, member)))
+      },
+    )
+
+    tx.guard_rule("a review is kept as it was, until its squad goes", reviews_stand)
   }
 }
 

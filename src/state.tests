@@ -45,6 +45,7 @@ fn example_state() -> State {
   add_meet(edit state, "2027-08-28")
   put_lineup(edit state, [1])
   state.results.put(("fall", date("2027-08-22")), no_results())
+  state.reviews.put(("fall", "ann", date("2027-08-22")), Review { verdicts: [(1, :ready)] })
   state
 }
 
@@ -156,4 +157,27 @@ test "a meet gets its results as its day is played, and they never change" {
     ..no_results(),
     dropouts: [dropout],
   }))
+}
+
+test "a review is kept as it was, until its squad goes" {
+  key = ("fall", "ann", date("2027-08-22"))
+  expect not is_allowed("ann", state => state.reviews.remove(key))
+  expect not is_allowed("ann", state => state.reviews.put(key, Review { verdicts: [] }))
+}
+
+test "nothing of a season is left once its coach is removed" {
+  var state = example_state(), tx = saved_state.fake_tx("coach", Moment.epoch())
+  state.remove_member(edit tx, "coach")
+  expect state.seasons.size() + state.meets.size() + state.results.size() == 0
+  expect rows_of_squads(state) == 0
+}
+
+test "a removed member's squad goes, and the season's results stay" {
+  var state = example_state(), tx = saved_state.fake_tx("ann", Moment.epoch())
+  state.remove_member(edit tx, "ann")
+  expect rows_of_squads(state) == 0 and state.results.size() == 1
+}
+
+fn rows_of_squads(state: State) -> Int {
+  state.squads.size() + state.practices.size() + state.lineups.size() + state.reviews.size()
 }

@@ -108,3 +108,12 @@ pub fn State.lineup(self, player: Player, date: Date) -> Lineup {
   if not @meets.has((player.season_id, date)) { fail error.not_found() }
   @lineups.get((player.season_id, player.member, date)) else Lineup {}
 }
+
+// This is empty if the squad entered nobody.
+pub fn State.review(self, player: Player, date: Date) -> Review {
+  if not @results.has((player.season_id, date)) {
+    fail error.not_found("no meet has been run on that day")
+  }
+
+  @reviews.get((player.season_id, player.member, date)) else Review { verdicts: [] }
+}

@@ -35,6 +35,8 @@ fn State.play_day(edit self, id: Str) {
     var runs = List<Run>()
     if meet is some(today) and @lineups.get((id, member, date)) is some(lineup) {
       runs = lineup.race(squad.runners, today.course, edit rng)
+      verdicts = lineup.runners.map(number => (number, squad.runners[number - 1].verdict()))
+      @reviews.insert((id, member, date), Review { verdicts })
     }
 
     for run in runs {

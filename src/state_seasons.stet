@@ -46,11 +46,12 @@ pub fn State.remove_member(edit self, edit tx: Tx, _member_id: Str) {
 
 fn State.erase_season(edit self, id: Str) {
   // A new table won't compile until it's listed here.
-  State { seasons: _, squads: _, practices: _, meets: _, lineups: _, results: _ } = self
+  State { seasons: _, squads: _, practices: _, meets: _, lineups: _, results: _, reviews: _ } = self
   @seasons.remove(id)
   _ = @squads.remove_range(:under(id))
   _ = @practices.remove_range(:under(id))
   _ = @meets.remove_range(:under(id))
   _ = @lineups.remove_range(:under(id))
   _ = @results.remove_range(:under(id))
+  _ = @reviews.remove_range(:under(id))
 }

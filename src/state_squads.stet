@@ -64,8 +64,9 @@ pub fn State.remove_squad(edit self, viewer: Viewer, member: Str) {
 
 fn State.erase_squad(edit self, season_id: Str, member: Str) {
   // A new table won't compile until it's listed here.
-  State { seasons: _, squads: _, practices: _, meets: _, lineups: _, results: _ } = self
+  State { seasons: _, squads: _, practices: _, meets: _, lineups: _, results: _, reviews: _ } = self
   @squads.remove((season_id, member))
   _ = @practices.remove_range(:under((season_id, member)))
   _ = @lineups.remove_range(:under((season_id, member)))
+  _ = @reviews.remove_range(:under((season_id, member)))
 }
