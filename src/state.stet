@@ -84,10 +84,11 @@ pub State is saved_state.Stored {
       }
     })
 
-    tx.guard_rule(
+    kept_by_its_coach = tx.keeps_rule(
       "only its coach creates or deletes a season, and it keeps its coach",
       by_its_coach,
     )
+    proved require kept_by_its_coach
 
     joins_and_leaves = squads.all_changes(before.squads, ((id, member), old_squad, new_squad) => {
       match (old_squad, new_squad) {
@@ -97,10 +98,11 @@ pub State is saved_state.Stored {
       }
     })
 
-    tx.guard_rule(
+    kept_joins_and_leaves = tx.keeps_rule(
       "only its member adds a squad, and only they or the coach remove it",
       joins_and_leaves,
     )
+    proved require kept_joins_and_leaves
 
     own_plan = squads.all_changes(before.squads, ((id, member), old_squad, new_squad) => {
       new_squad is none
@@ -108,7 +110,9 @@ pub State is saved_state.Stored {
         or (member == tx.user_id and before.is_open(id, tx.now))
     })
 
-    tx.guard_rule("only its member sets a squad's plan, and not once a day is due", own_plan)
+    kept_own_plan =
+      tx.keeps_rule("only its member sets a squad's plan, and not once a day is due", own_plan)
+    proved require kept_own_plan
 
     one_day_at_a_time = seasons.all_changes(before.seasons, (id, old_season, new_season) => {
       (some(was), some(now)) = (old_season, new_season) else return true
@@ -130,7 +134,8 @@ pub State is saved_state.Stored {
       was.runners == now.runners or before.next_day(id) != after.next_day(id)
     })
 
-    tx.guard_rule("runners change only as a day is played", only_by_playing)
+    kept_only_by_playing = tx.keeps_rule("runners change only as a day is played", only_by_playing)
+    proved require kept_only_by_playing
 
     log_is_fixed = practices.all_changes(
       before.practices,
@@ -144,14 +149,15 @@ pub State is saved_state.Stored {
     coach_schedules = meets.all_changes(before.meets, ((id, date), _, new_meet) => {
       if new_meet is none and not seasons.has(id) { return true }
       before.is_coach(id, tx.user_id)
-        and date.weekday() is 6 | 7
+        and (new_meet is none or date.weekday() is 6 | 7)
         and before.is_open_for(id, date, tx.now)
     })
 
-    tx.guard_rule(
+    kept_coach_schedules = tx.keeps_rule(
       "only the coach schedules meets, and only on weekends that are to come",
       coach_schedules,
     )
+    proved require kept_coach_schedules
 
     own_lineup = lineups.all_changes(before.lineups, ((id, member, date), _, new_lineup) => {
       if new_lineup is none {
@@ -169,7 +175,8 @@ pub State is saved_state.Stored {
       lineup.runners.all(number => not squad.runners[number - 1].needs_rest)
     })
 
-    tx.guard_rule("a runner who needs rest isn't entered", all_are_fit)
+    kept_all_are_fit = tx.keeps_rule("a runner who needs rest isn't entered", all_are_fit)
+    proved require kept_all_are_fit
 
     results_stand = meet_results.all_changes(
       before.results,

@@ -1,4 +1,4 @@
-// Who is asking. Only this file makes a Viewer, a Coach or a Player, and State's methods take
+// Who is asking. Only this module can make a Viewer, a Coach or a Player, and State's methods take
 // whichever one they need, so a route can't skip the check or ask as someone else.
 part of state
 
@@ -31,6 +31,14 @@ pub fn State.viewers(self, caller: SignedIn<Text>) -> List<Viewer> {
 
 // An outsider gets 404, as if the season didn't exist.
 fn State.admit(self, user_id: Str, season_id: Str) -> Viewer {
+  claim succeeds
+    == (@seasons.row(season_id)?.coach == user_id or @squads.row((season_id, user_id)) is not none)
+  claim if succeeds {
+    result.season_id == season_id
+      and result.user_id == user_id
+      and result.is_coach == (@seasons.row(season_id)?.coach == user_id)
+  }
+
   is_coach = @is_coach(season_id, user_id)
   if not is_coach and not @squads.has((season_id, user_id)) { fail error.not_found() }
   Viewer { season_id, user_id, is_coach }

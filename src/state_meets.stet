@@ -23,6 +23,8 @@ pub fn State.cancel(edit self, tx: Tx, coach: Coach, date: Date) {
   @check_meet_is_open(coach.season_id, date, tx.now)
   @meets.remove((coach.season_id, date))
   for (id, member) in @squads.all().under(coach.season_id).keys() {
+    invariant @has_no_new_lineup(old self)
+
     @lineups.remove((id, member, date))
   }
 }
@@ -46,4 +48,10 @@ fn State.check_meet_is_open(self, season_id: Str, date: Date, now: Moment) {
   }
 
   season.check_open(now)
+}
+
+spec fn State.has_no_new_lineup(self, before: State) -> Bool {
+  every key: SquadDay {
+    @lineups.row(key) is none or @lineups.row(key) == before.lineups.row(key)
+  }
 }

@@ -38,8 +38,19 @@ pub fn State.delete_season(edit self, coach: Coach) { @erase_season(coach.season
 
 // Deletes what a removed member had. The library calls it as that member.
 pub fn State.remove_member(edit self, edit tx: Tx, _member_id: Str) {
-  for id in @seasons.all_with_key(it => it.coach, tx.user_id).keys() { @erase_season(id) }
+  for id in @seasons.all_with_key(it => it.coach, tx.user_id).keys() {
+    invariant @has_no_new_lineup(old self)
+    invariant every key: (Text, Date) {
+      @meets.row(key) == (old @meets).row(key)
+        or (@meets.row(key) is none and @seasons.row(key.0) is none)
+    }
+
+    @erase_season(id)
+  }
+
   for (id, member) in @squads.all_with_key(it => it.member, tx.user_id).keys() {
+    invariant @has_no_new_lineup(old self)
+
     @erase_squad(id, member)
   }
 }
