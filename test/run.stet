@@ -1,14 +1,23 @@
-// Checks the built server on real sockets and files. It runs in an empty folder, with the program's
-// path in PROGRAM, a free port in PORT and its address in URL.
+// Plays the largest season that the limits allow on the built server, and then kills it and checks
+// that nothing was lost. It runs in an empty folder, with the program's path in PROGRAM and its
+// address in URL.
 import exec
 import json { Json }
 import settings
+import time { Date }
 import unix
 import web
 
+const squad_count = 100
+
 data Login is Json { name: Text, password: Text }
 data Joined is Json { token: Text }
-data Season is Json { id: Text }
+data Season is Json { id: Text, code: Text, first_day: Date, last_day: Date }
+data Team is Json { score: Int }
+data Finisher is Json { name: Text }
+data Results is Json { teams: List<Team>, finishers: List<Finisher> }
+data Session is Json { workout: Text }
+data RunnerLog is Json { sessions: List<Session> }
 
 // Starts the server, and waits until it says that it's ready.
 fn start() -> exec.Child {
@@ -19,13 +28,61 @@ fn start() -> exec.Child {
   server
 }
 
+fn sign_up(url: Url, name: Str) -> web.Client {
+  guest = web.Client { site: web.site(url) }
+  login = Login { name, password: "a long password" }
+  token = guest.post_json<Joined>("/join", json.encode(login)).token
+  web.Client { ..guest, auth: web.bearer_from_secret(token, url) }
+}
+
+// A squad with the longest name there can be.
+fn join(member: web.Client, code: Str, number: Int) -> web.SendResult {
+  name = "🦉".repeat(57) + number.zero_pad(3)
+  body = json.object().put("code", code).put("name", name).finish()
+  member.send("/squads", web.Request { method: "POST", body: :json(body) })
+}
+
 fn main() {
   url = settings.url("URL") else panic("URL isn't set")
-  var api = web.Client { site: web.site(url) }, server = start()
-  login = Login { name: "ann", password: "a long password" }
-  token = api.post_json<Joined>("/join", json.encode(login)).token
-  api.auth = web.bearer_from_secret(copy token, url)
-  _ = api.post_json<Season>("/seasons", `{"name":"Fall"}`)
+  var server = start()
+  coach = sign_up(url, "coach")
+  season = coach.post_json<Season>("/seasons", `{"name":"Fall","weeks":26}`)
+  members = List.filled_by(squad_count, i => sign_up(url, "member{i}"))
+  for i, member in members {
+    if join(member, season.code, i).status() != some(201) { panic("a squad couldn't join") }
+  }
+
+  if join(sign_up(url, "late"), season.code, squad_count).status() != some(409) {
+    panic("a full season took another squad")
+  }
+
+  days = season.first_day.through(season.last_day)
+  meet_days = days.filter(day => day.weekday() >= 6)
+  for day in meet_days {
+    meet = json.object().put("date", "{day}").put("name", "Invitational").finish()
+    _ = coach.post("/seasons/{season.id}/meets", :json(meet))
+    for member in members {
+      lineup = web.Request { method: "PUT", body: :json(`{"runners":[1,2,3,4,5,6,7]}`) }
+      _ = member.request("/seasons/{season.id}/meets/{day}/lineup", lineup)
+    }
+  }
+
+  for day in days {
+    _ = coach.post("/seasons/{season.id}/days", :json(json.object().put("date", "{day}").finish()))
+  }
+
+  opener = coach.get_json<Results>("/seasons/{season.id}/meets/{meet_days[0]}/results")
+  if opener.teams.size != squad_count { panic("a squad wasn't scored") }
+
+  _ = exec.stop(server, :kill, 0s)
+  server = start()
+  if coach.get_json<Results>("/seasons/{season.id}/meets/{meet_days[0]}/results") != opener {
+    panic("the results changed")
+  }
+
+  log = members[0].get_json<RunnerLog>("/seasons/{season.id}/squad/runners/1")
+  if log.sessions.size != days.size { panic("a day was lost") }
+  _ = coach.request("/seasons/{season.id}", web.Request { method: "DELETE" })
 
   // On Windows, :term is a kill.
   stopped = exec.stop(server, :term, 10s)
