@@ -167,14 +167,15 @@ test "a review is kept as it was, until its squad goes" {
 
 test "nothing of a season is left once its coach is removed" {
   var state = example_state(), tx = saved_state.fake_tx("coach", Moment.epoch())
-  state.remove_member(edit tx, "coach")
+  state.seasons.insert("spring", Season { ..new_season("coach"), code: "another" })
+  while state.clean_up_member(edit tx, "coach") {}
   expect state.seasons.size() + state.meets.size() + state.results.size() == 0
   expect rows_of_squads(state) == 0
 }
 
 test "a removed member's squad goes, and the season's results stay" {
   var state = example_state(), tx = saved_state.fake_tx("ann", Moment.epoch())
-  state.remove_member(edit tx, "ann")
+  while state.clean_up_member(edit tx, "ann") {}
   expect rows_of_squads(state) == 0 and state.results.size() == 1
 }
 

@@ -36,23 +36,18 @@ fn new_code() -> Text { codec.hex(Random.bytes(8)) }
 
 pub fn State.delete_season(edit self, coach: Coach) { @erase_season(coach.season_id) }
 
-// Deletes what a removed member had. The library calls it as that member.
-pub fn State.remove_member(edit self, edit tx: Tx, _member_id: Str) {
-  for id in @seasons.all_with_key(it => it.coach, tx.user_id).keys() {
-    invariant @has_no_new_lineup(old self)
-    invariant every key: (Text, Date) {
-      @meets.row(key) == (old @meets).row(key)
-        or (@meets.row(key) is none and @seasons.row(key.0) is none)
-    }
-
+// Deletes one season or squad that a removed member had, and returns false if there's none left. A
+// full season is 30,000 rows, which is enough for one change. The library calls this as that
+// member.
+pub fn State.clean_up_member(edit self, edit tx: Tx, _member_id: Str) -> Bool {
+  if @seasons.all_with_key(it => it.coach, tx.user_id).keys().first() is some(id) {
     @erase_season(id)
+    return true
   }
 
-  for (id, member) in @squads.all_with_key(it => it.member, tx.user_id).keys() {
-    invariant @has_no_new_lineup(old self)
-
-    @erase_squad(id, member)
-  }
+  (id, member) = @squads.all_with_key(it => it.member, tx.user_id).keys().first() else return false
+  @erase_squad(id, member)
+  true
 }
 
 fn State.erase_season(edit self, id: Str) {
