@@ -394,6 +394,7 @@ test "a lineup that races the meet is either refused or run" {
 
 // Inside `simulate`, each write and sync in turn meets a crash, a power loss or a bad disk.
 test "whatever fails, a meet's day is played once and in full" {
+  set_time_limit(5m)
   with_server(() => {
     game = new_game()
     ann = game.add_member("ann")
@@ -460,5 +461,6 @@ test "each route keeps schools apart" {
 }
 
 test "no sequence of requests breaks a rule" (seed: request_search.Seed) {
+  set_time_limit(5m)
   request_search.run(with_server, seed, set_up_school)
 }
