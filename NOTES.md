@@ -20,6 +20,26 @@
 3. A runner who needs rest is never entered, never starts a race and never trains.
 4. A workout tires a runner more than it builds them, and tiredness fades faster than fitness.
 5. Every day is played once, in order, even if the server was down. Once a day is due nobody can
-   change what happens in it, and a result never changes.
+   change a plan, a lineup or a meet until it's been played, and a result never changes.
 6. Only I can see or change my squad's plan and lineups, or see its practice times and reviews.
 7. Only the real coach schedules meets, and only on weekends.
+
+## Other rules
+
+- The real coach has no squad in their own season, and sees no more of a squad than its rivals do.
+- Every squad is dealt the same talent, in a different order. One that joins late starts untrained.
+- A new squad has a gentle plan, but no lineups. A squad that enters nobody doesn't race.
+- A squad's name is its own within a season, whatever the case of its letters.
+- Everyone in a season sees each squad's name, and the name that its member signs in with.
+- There's at most one meet a day. A race takes the place of that day's workout, and those who weren't
+  entered train as planned.
+- A runner who drops out isn't a finisher. A dead heat, to the tenth of a second, is settled by lot.
+- While a day is due but not yet played, joining and changes to plans, lineups and meets get 409
+  `day_in_play`. Once the season is over it can still be read, until its coach deletes it.
+- A day that the coach plays early isn't played again, so the season then waits for the calendar.
+- A squad that leaves, or is removed, loses its runners, logs and reviews. Its name and times stay in
+  past results, even if its member deletes their account.
+- When the coach removes a squad, the season gets a new code, so that its member can't just rejoin.
+- A coach who deletes their account deletes their seasons, with everyone's squads in them.
+- Quotas: a season has up to 26 weeks and 100 squads, a coach 5 seasons, and a member 20 squads. A
+  name has up to 60 characters.

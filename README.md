@@ -1,3 +1,103 @@
 # Peak in November
 
-A cross-country coaching game, as an HTTP service. SPEC.md describes it.
+A cross-country coaching game, as an HTTP service. The real coach creates a season and schedules its
+weekend meets. Each member of the team joins with a squad of ten invented runners, puts them in
+training groups, and learns from their practice times what suits each one. The service plays a day
+every evening. A team's score is the sum of its first five places, and the lowest wins.
+
+## Running it
+
+`stet build` writes the server to tmp/main. It listens on `HOST` and `PORT` (127.0.0.1:8080), and
+keeps its data in the folder `DATA` (data). With it running, this plays a first meet:
+
+```sh
+api=http://127.0.0.1:8080
+join() { curl -s $api/join --json "{\"name\": \"$1\", \"password\": \"a long password\"}" | jq -r .token; }
+as() { token=$1 path=$2; shift 2; curl -s -H "Authorization: Bearer $token" "$api$path" "$@"; }
+coach=$(join coach) ann=$(join ann)
+
+made=$(as $coach /seasons --json '{"name": "Fall", "time_zone": "America/Chicago", "first_day": "2035-08-10"}')
+season=/seasons/$(echo "$made" | jq -r .id)
+as $coach $season/meets --json '{"date": "2035-08-11", "name": "Opener", "course": "rolling"}'
+
+as $ann /squads --json "$(echo "$made" | jq '{code, name: "Owls"}')"
+as $ann $season/squad/plan -X PUT --json '{"groups": [{
+  "name": "Everyone", "runners": [1, 2, 3, 4, 5, 6, 7, 8, 9, 10],
+  "week": {"monday": "easy", "tuesday": "tempo", "wednesday": "easy", "thursday": "hills",
+           "friday": "easy", "saturday": "long", "sunday": "rest"}}]}'
+as $ann $season/meets/2035-08-11/lineup -X PUT --json '{"runners": [1, 2, 3, 4, 5, 6, 7]}'
+
+# Days play by themselves at 18:00, but the coach needn't wait.
+as $coach $season/days --json '{"date": "2035-08-10"}'
+as $coach $season/days --json '{"date": "2035-08-11"}'
+as $ann $season/meets/2035-08-11/results | jq
+as $ann $season/meets/2035-08-11/review | jq
+```
+
+## Routes
+
+`POST /join` and `POST /login` take a `name` and a `password`, and return the `token` that the other
+routes need. There are also `POST /logout`, `DELETE /me` and `GET /healthz`. An error is
+`{"error": code, "message": …}`, and someone who isn't in a season gets 404 for all of it.
+
+| Route | Who | What |
+|-|-|-|
+| `POST /seasons` | Anyone, who is then its coach | `name`, and optionally `time_zone` (UTC), `first_day` (the next 18:00) and `weeks` (14). Returns the `code` for members to join with |
+| `POST /squads` | A member | Joins a season, with its `code` and a squad `name` |
+| `GET /seasons`, `GET /seasons/:id` | Both | The dates and the squads |
+| `DELETE /seasons/:id` | Coach | Deletes everything in it |
+| **Under `/seasons/:id`** | | |
+| `POST /days` | Coach | Plays the next day now. Send its `date` |
+| `DELETE /squads/:squad` | Coach, or its member | Removes a squad |
+| `GET /squad` | Member | How each runner feels, and their latest time |
+| `GET /squad/runners/:number` | Member | One runner's times, all season |
+| `GET`, `PUT /squad/plan` | Member | The `groups`, which have each runner once. A plan repeats every week |
+| `GET /meets` | Both | The schedule |
+| `POST /meets` | Coach | `date`, `name`, and a `course` that's `flat`, `rolling` or `hilly` |
+| `DELETE /meets/:date` | Coach | Cancels a meet that hasn't been run |
+| `GET`, `PUT /meets/:date/lineup` | Member | Up to seven `runners`. An empty list withdraws |
+| `GET /meets/:date/results` | Both | Team scores, places, and the kilometer splits of the 5 km |
+| `GET /meets/:date/review` | Member | Each entered runner's verdict: `peaked_too_soon`, `stale`, `tired`, `undertrained`, `needed_rest` or `ready` |
+
+## How to coach
+
+| Workout | Distance | Time, against race pace | Builds | Tires | Wears |
+|-|-|-|-|-|-|
+| `rest` | | | nothing | nothing | nothing |
+| `easy` | 6 km | 128% | a little | a little | nothing |
+| `long` | 12 km | 125% | well | a lot | hardly |
+| `tempo` | 5 km | 107% | well | a lot | some |
+| `hills` | 4 km | 118% | better | more | some |
+| `intervals` | 4 km | 96% | best | most | a lot |
+
+- Fitness takes six weeks to come or go, and tiredness under one. Ease off before a meet that matters.
+- Wear lasts all season. Past a point it makes a runner stale, so save the intervals for October.
+- Each runner thrives on one of the four hard workouts, and struggles with another. They gain more
+  from the first, and run it 2% quicker than the table says. Some also recover or get sore sooner.
+- A hard day builds less if it follows another, or is the same workout as the last hard one.
+- Up to three partners in a group help. But a runner who is chasing a much quicker one gets more
+  tired and sore, and their log says `was_chasing`.
+- Sore runners may drop out of a race. Too sore, and they need rest until they've recovered.
+
+## What's proved, and what's only tested
+
+**Proved**
+- Given an order of finish, just the teams with five finishers are scored, and the others cost nobody
+  a place. A score is the sum of the first five places, counting rivals' sixth and seventh runners.
+  A lower score ranks higher, and then a better sixth runner.
+- No route saves a lineup with a runner who needs rest. A lineup's starters are just those who don't
+  need it that day, and a runner who does rests whatever their plan says, and gets less sore each
+  day until they've recovered.
+- A workout adds more tiredness than fitness. In a day, fitness gains under 3 seconds a kilometer and
+  loses at most a fortieth, while rest takes a seventh or more off tiredness.
+- Only its coach creates or deletes a season or schedules its meets, and those are on weekends. Only
+  its member adds a squad or sets its plan. Neither a plan nor the schedule is edited once a day is
+  due, and runners change only as the season's day does. This trusts the library's sign-in and store.
+
+**Checked on every change:** days are played one at a time, for every squad. Only its member sets a
+lineup, and only before the meet. Results, reviews and practice times never change.
+
+**Only tested:** race and practice times, putting a meet's starters in their order of finish, the
+review's verdicts, that patience beats haste, that fair requests are accepted, what each reply shows
+and to whom, time zones, and getting through crashes and outages. test/run.stet plays the largest
+season, with 100 squads and 52 meets.
