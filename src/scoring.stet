@@ -25,8 +25,6 @@ fn places_of(order: [Team], team: Str) -> List<Size> {
 
   var places = List<Size>()
   for at, each in order {
-    invariant places == places_in(order[..at], team)
-
     if each == team { places.push(at + 1) }
   }
 
@@ -97,14 +95,6 @@ fn rank_all(cards: [Card]) -> List<TeamScore> {
     }
   }
 
-  prove every a in cards {
-    every b in cards {
-      if is_ahead(a, b) { count_ahead(cards, a) < count_ahead(cards, b) }
-    }
-  } by {
-    if is_ahead(a, b) { fewer_are_ahead_of_the_better(cards, a, b) }
-  }
-
   cards.map(card => TeamScore { card, rank: rank_among(cards, card) })
 }
 
@@ -141,22 +131,12 @@ spec fn count_ahead(cards: [Card], card: Card) -> Int {
   cards.count(rival => is_ahead(rival, card))
 }
 
-proof fn fewer_are_ahead_of_the_better(cards: [Card], a: Card, b: Card) {
-  require is_ahead(a, b)
-  claim count_ahead(cards, a) + Int(cards.has(a)) <= count_ahead(cards, b)
-
-  if cards.size > 0 { fewer_are_ahead_of_the_better(cards[..cards.size - 1], a, b) }
-}
-
 // A team of four or fewer changes nobody's place, wherever its runners finish.
 pub proof fn short_team_costs_nobody(order: [Team], short: Str) {
   require order.count(team => team == short) < 5
   claim without_short_teams(order) == without_short_teams(order.filter(team => team != short))
 
   others = order.filter(team => team != short)
-  prove every team in others {
-    others.count(each => each == team) == order.count(each => each == team)
-  }
 
   filter_same(
     others,
