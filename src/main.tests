@@ -2,6 +2,7 @@
 // 2027-03-01, just after 09:00 UTC.
 import json
 import tasks
+import time
 import server/access_test { Customer }
 import server/request_search
 import server/scenarios { Reply, TestClient, anonymous, as_user, day, kill, start, wait }
@@ -401,11 +402,12 @@ test "whatever fails, a meet's day is played once and in full" {
     _ = game.schedule(saturday)
     _ = game.enter(ann, saturday, [1, 2, 3, 4, 5])
     game.play_through("2027-03-05")
-    wait(day * 5 + 8h + 50m)
+    plays_at = time.parse(ann.get(game.path).text_at("plays_at")) else panic("that's a time")
+    wait(plays_at - Clock.now() - 1s)
 
     results = "{game.path}/meets/{saturday}/results"
     seen = simulate(() => {
-      wait(15m)
+      wait(2s)
       ann.get(results)
     })
 
