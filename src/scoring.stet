@@ -67,7 +67,36 @@ pub fn score(order: [Team]) -> List<TeamScore> {
     }
   }
 
-  rank_all(cards_of(order)).sorted_by(each => each.rank)
+  // A team is listed once, and never below one that it's ahead of.
+  claim result.all_distinct(each => each.card.team)
+  claim every j in 0..result.size {
+    every i in 0..j {
+      result[i].rank <= result[j].rank and not is_ahead(result[j].card, result[i].card)
+    }
+  }
+
+  // Teams share a rank if they have the same score, and neither has a sixth runner to part them.
+  claim every a in result {
+    every b in result {
+      if first_five(a.card) == first_five(b.card) and a.card.places.get(5) == b.card.places.get(5) {
+        a.rank == b.rank
+      }
+    }
+  }
+
+  // Ranks start at 1, and skip only for teams that share one.
+  claim every each in result { each.rank == 1 + count_scores_ahead(result, each.card) }
+
+  var scores = rank_all(cards_of(order))
+  spec unsorted = scores
+  scores.sort_by(each => each.rank)
+  prove every each in scores {
+    count_scores_ahead(scores, each.card) == count_ahead(unsorted.map(it => it.card), each.card)
+  } by {
+    sorting_keeps_count_ahead(unsorted, scores, each.card)
+  }
+
+  scores
 }
 
 fn cards_of(order: [Team]) -> List<Card> {
@@ -81,6 +110,8 @@ fn cards_of(order: [Team]) -> List<Card> {
   claim every card in result {
     card.places == places_in(without_short_teams(order), card.team)
   }
+
+  claim result.all_distinct(card => card.team)
 
   scored = scoring_order(order)
   Set.of(scored).keys().map(team => Card { team, places: places_of(scored, team) })
@@ -129,6 +160,15 @@ spec fn is_ahead(a: Card, b: Card) -> Bool {
 
 spec fn count_ahead(cards: [Card], card: Card) -> Int {
   cards.count(rival => is_ahead(rival, card))
+}
+
+spec fn count_scores_ahead(scores: [TeamScore], card: Card) -> Int {
+  scores.count(rival => is_ahead(rival.card, card))
+}
+
+proof fn sorting_keeps_count_ahead(ranked: [TeamScore], sorted: [TeamScore], card: Card) {
+  require is_permutation(sorted, ranked)
+  claim count_scores_ahead(sorted, card) == count_ahead(ranked.map(each => each.card), card)
 }
 
 // A team of four or fewer changes nobody's place, wherever its runners finish.
