@@ -28,3 +28,25 @@ test "a meet that nobody entered has empty results" {
   var rng = random.new(1)
   expect Results([], edit rng) == Results { finishers: [], dropouts: [], scores: [] }
 }
+
+// Few times are possible, so dead heats and tied scores are common.
+type Split = Int where 2_000 <= it <= 2_003
+type Km = Int where 4 <= it <= 9
+type Entrants = List<(Split, Km)> where it.size <= 7
+
+// The claims say nothing of a call that panics, and a meet that can't be scored stops its season.
+test "any field can be scored, and its scoring places run from 1 with no gap" (
+  teams: [Entrants; 3],
+  seed: u32,
+) {
+  var starters = List<Starter>(), rng = random.new(seed)
+  for team, entrants in teams {
+    for (split, km) in entrants { starters.push(starter("team {team}", split, min(km, 5))) }
+  }
+
+  results = Results(starters, edit rng)
+  places = results.scoring_places().filter_map(place => place)
+  expect places == List.filled_by(places.size, i => i + 1)
+  expect places
+    == results.scores.flat_map(each => each.card.places.map(place => Int(place))).sorted()
+}

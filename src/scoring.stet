@@ -141,6 +141,42 @@ spec fn without_short_teams(order: [Team]) -> [Team] {
   order.filter(team => order.count(each => each == team) >= 5)
 }
 
+// Whether these are the cards of just the complete teams.
+pub spec fn are_cards_of(scores: [TeamScore], order: [Team]) -> Bool {
+  (every each in scores {
+    order.count(team => team == each.card.team) >= 5
+      and each.card.places == places_in(without_short_teams(order), each.card.team)
+  })
+    and (every team in order {
+      if order.count(each => each == team) >= 5 {
+        any each in scores { each.card.team == team }
+      }
+    })
+}
+
+// Whether each team is listed once, best first, and ranked by how many are ahead of it.
+pub spec fn are_ranked(scores: [TeamScore]) -> Bool {
+  scores.all_distinct(each => each.card.team)
+    and (every j in 0..scores.size {
+      every i in 0..j { scores[i].rank <= scores[j].rank }
+    })
+    and (every each in scores { each.rank == 1 + count_scores_ahead(scores, each.card) })
+}
+
+// The place of the finisher at this position, among the runners of complete teams.
+pub spec fn scoring_place(order: [Team], at: Int) -> Int {
+  require 0 <= at <= order.size
+
+  1 + order[..at].count(team => order.count(each => each == team) >= 5)
+}
+
+// How many of their own team beat the finisher at this position.
+pub spec fn teammates_ahead(order: [Team], at: Int) -> Int {
+  require 0 <= at < order.size
+
+  order[..at].count(team => team == order[at])
+}
+
 spec fn places_in(order: [Team], team: Str) -> [Int] {
   claim result.size == order.count(each => each == team)
 
@@ -194,4 +230,25 @@ proof fn short_team_is_filtered_out(order: [Team], short: Str, part: [Team]) {
   if part.size > 0 {
     short_team_is_filtered_out(order, short, part[..part.size - 1])
   }
+}
+
+// A team's card has each of its finishers' places, in their order.
+pub proof fn card_has_place(scores: [TeamScore], order: [Team], at: Int) {
+  require are_cards_of(scores, order), 0 <= at < order.size
+  claim every each in scores {
+    if each.card.team == order[at] {
+      each.card.places.get(teammates_ahead(order, at)) == scoring_place(order, at)
+    }
+  }
+
+  if order.count(each => each == order[at]) >= 5 { part_has_place(order, order, at) }
+}
+
+proof fn part_has_place(order: [Team], part: [Team], at: Int) {
+  require 0 <= at < part.size, order.count(each => each == part[at]) >= 5
+  claim places_in(part.filter(team => order.count(each => each == team) >= 5), part[at])
+      .get(part[..at].count(team => team == part[at]))
+    == 1 + part[..at].count(team => order.count(each => each == team) >= 5)
+
+  if at < part.size - 1 { part_has_place(order, part[..part.size - 1], at) }
 }
