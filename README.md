@@ -59,6 +59,11 @@ routes need. There are also `POST /logout`, `DELETE /me` and `GET /healthz`. An 
 | `GET /meets/:date/results` | Both | Team scores, places, and the kilometer splits of the 5 km |
 | `GET /meets/:date/review` | Member | Each entered runner's verdict: `peaked_too_soon`, `stale`, `tired`, `undertrained`, `needed_rest` or `ready` |
 
+In the results, a finisher's `place` counts everyone. Their `scoring_place` counts just the runners
+of complete teams, and is `null` if their own team had fewer than five finishers. In a review, only
+`peaked_too_soon` has a `peaked_on`, and only it and `tired` have `seconds_lost`, over the whole 5 km.
+The other verdicts leave those fields out.
+
 ## How to coach
 
 | Workout | Distance | Time, against race pace | Builds | Tires | Wears |

@@ -339,6 +339,89 @@ test "Saturday's meet is run and scored, without the team of four" {
   })
 }
 
+// Reads a time such as 18:02.4.
+fn tenths_in(reading: Str) -> Int {
+  [minutes, seconds, tenths] = reading.replace(".", ":")
+      .split(':')
+      .filter_map(part => part.to_int())
+    else panic("that isn't a time")
+  minutes * 600 + seconds * 10 + tenths
+}
+
+// Ann enters seven runners, Bo six and Cy four. Returns those three members, once they've raced.
+fn Game.run_three_team_meet(self) -> List<TestClient> {
+  members = ["ann", "bo", "cy"].map(name => @add_member(name))
+  _ = @schedule(saturday)
+  _ = @enter(members[0], saturday, [1, 2, 3, 4, 5, 6, 7])
+  _ = @enter(members[1], saturday, [5, 6, 7, 8, 9, 10])
+  _ = @enter(members[2], saturday, [1, 2, 3, 4])
+  @play_through(saturday)
+  members
+}
+
+test "two teams are scored from the finishers' list, where a third team's scoring places are null" {
+  with_server(() => {
+    game = new_game()
+    _ = game.run_three_team_meet()
+    results = game.coach.get("{game.path}/meets/{saturday}/results")
+    expect results.int_at("finishers.size") == 17 and results.json_at("dropouts") == "[]"
+    expect results.json_at("incomplete_teams") == `["cy"]`
+
+    var cards = Map<Text, List<Int>>(), next_place = 1
+    for i in 0..17 {
+      squad = results.text_at("finishers.{i}.squad")
+      expect results.int_at("finishers.{i}.place") == i + 1
+      if squad == "cy" {
+        expect results.json_at("finishers.{i}.scoring_place") == "null"
+        continue
+      }
+
+      expect results.int_at("finishers.{i}.scoring_place") == next_place
+      cards.get_or_insert(squad, []).push(next_place)
+      next_place += 1
+    }
+
+    teams = cards.map((squad, card) => (card[..5].sum(), card[5], squad, card)).sorted()
+    expect teams.size == 2 and results.int_at("teams.size") == 2
+    for i, (score, _, squad, card) in teams {
+      expect results.json_at("teams.{i}")
+        == json.object()
+          .put("rank", i + 1)
+          .put("squad", squad)
+          .put("score", score)
+          .put("scorers", card[..5])
+          .put("displacers", card[5..])
+          .finish()
+    }
+  })
+}
+
+test "finishers are listed by time, which is the sum of their splits and is in their own log" {
+  with_server(() => {
+    game = new_game()
+    members = game.run_three_team_meet()
+    results = game.coach.get("{game.path}/meets/{saturday}/results")
+    var times = List<Int>(), seen = Set<(Text, Int)>()
+    for i in 0..17 {
+      finisher = "finishers.{i}"
+      tenths = tenths_in(results.text_at("{finisher}.time"))
+      expect tenths
+        == [0, 1, 2, 3, 4].sum(km => tenths_in(results.text_at("{finisher}.splits.{km}")))
+      expect results.json_at("{finisher}.seconds") == "{tenths / 10}.{tenths % 10}"
+
+      (squad, number) = (results.text_at("{finisher}.squad"), results.int_at("{finisher}.number"))
+      member = members[["ann", "bo", "cy"].find(squad) else panic("those are the squads")]
+      log = member.get("{game.path}/squad/runners/{number}")
+      expect log.text_at("name") == results.text_at("{finisher}.name")
+      expect log.text_at("sessions.5.time") == results.text_at("{finisher}.time")
+      times.push(tenths)
+      seen.add((squad, number))
+    }
+
+    expect times.is_sorted() and seen.size == 17
+  })
+}
+
 test "a fifth runner who comes to need rest is scratched, which costs the team its score" {
   with_server(() => {
     game = new_game()
@@ -354,6 +437,29 @@ test "a fifth runner who comes to need rest is scratched, which costs the team i
     expect ann.get("{game.path}/squad").text_at("runners.0.latest.workout") == "rest"
     expect ann.get("{game.path}/meets/{saturday}/review").text_at("runners.0.verdict")
       == "needed_rest"
+  })
+}
+
+// What a review says that its first runner lost.
+fn seconds_lost(review: Reply) -> F64 {
+  review.json_at("runners.0.seconds_lost").to_float() else panic("that's a number")
+}
+
+test "a review says how many seconds heavy legs cost, as they were on the morning of the meet" {
+  with_server(() => {
+    game = new_game()
+    ann = game.add_member("ann")
+    _ = game.schedule(saturday)
+    _ = game.enter(ann, saturday, [1])
+    _ = game.single_out(ann, "rest")
+    game.play_through("2027-03-03")
+    _ = game.single_out(ann, "intervals")
+    game.play_through(saturday)
+
+    // Two days of intervals leave the hardiest runner 7,747 ms a kilometer slower, and the frailest
+    // 8,840 ms.
+    review = ann.get("{game.path}/meets/{saturday}/review")
+    expect review.text_at("runners.0.verdict") == "tired" and 38.7 <= seconds_lost(review) <= 44.2
   })
 }
 
@@ -373,6 +479,8 @@ test "a squad's review says who peaked too soon, and only its member sees it" {
     expect verdicts.text_at("runners.0.verdict") == "peaked_too_soon"
     expect "2027-04-12" <= verdicts.text_at("runners.0.peaked_on") <= "2027-04-22"
     expect verdicts.text_at("runners.1.verdict") == "ready"
+    expect seconds_lost(verdicts) >= 10.0
+      and not verdicts.json_at("runners.1").contains("seconds_lost")
     expect bo.get(review).json_at("runners") == "[]" and game.coach.get(review).status() == 403
   })
 }

@@ -24,12 +24,12 @@ data ResultsView {
   dropouts: List<DropoutView>,
 }
 
-ResultsView is Json { writes_null = true }
+ResultsView is Json
 
 // The `scorers` add up to the `score`, and the `displacers` are the sixth and seventh runners.
 data TeamView { rank: Int, squad: Text, score: Int, scorers: List<Size>, displacers: List<Size> }
 
-// `place` counts everyone, and `scoring_place` leaves out the incomplete teams.
+// `place` counts everyone. `scoring_place` leaves out the incomplete teams, and is null for them.
 data FinisherView {
   place: Int,
   scoring_place: Int?,
@@ -41,6 +41,8 @@ data FinisherView {
   splits: List<Text>,
 }
 
+FinisherView is Json { writes_null = true }
+
 data DropoutView { squad: Text, number: Int, name: Text, splits: List<Text> }
 
 fn show_results(caller: SignedIn<Text>, request: Request, id: Str, date: Date) -> ResultsView {
@@ -48,6 +50,26 @@ fn show_results(caller: SignedIn<Text>, request: Request, id: Str, date: Date) -
 }
 
 fn results_view(meet: Results) -> ResultsView {
+  // The reply has each finisher in order, with their own time and scoring place.
+  claim result.finishers.size == meet.finishers.size
+  claim every at, view in result.finishers {
+    view.place == at + 1
+      and view.squad == meet.finishers[at].team
+      and view.number == meet.finishers[at].run.number
+      and view.seconds == Seconds.units(meet.finishers[at].run.splits.sum())
+      and if meet.is_fair() { meet.is_scoring_place(at, view.scoring_place) }
+  }
+
+  // It has each team's rank and card, and a score that adds up just the first five places.
+  claim result.teams.size == meet.scores.size
+  claim every at, view in result.teams {
+    view.rank == meet.scores[at].rank
+      and view.squad == meet.scores[at].card.team
+      and view.scorers + view.displacers == meet.scores[at].card.places
+      and view.scorers.size == 5
+      and view.score == view.scorers.sum()
+  }
+
   scoring_places = meet.scoring_places()
   ResultsView {
     teams: meet.scores.map(team_view),

@@ -1,0 +1,30 @@
+import ./calendar { date }
+import ./race { Run }
+
+// A verdict's JSON, without the runner or the advice.
+fn shown(verdict: Verdict) -> Text {
+  view = VerdictView { ..verdict_view(1, "Ada", verdict, date("2027-11-06")), advice: "" }
+  written = json.parse(json.encode(ReviewView { runners: [view] })).at("runners").item(0).json()
+  "{written}".replace(`"number":1,"name":"Ada",`, "").replace(`,"advice":""`, "")
+}
+
+test "a verdict's loss is given over the whole 5 km, and its peak as a date" {
+  expect shown(:tired(6_180)) == `{"verdict":"tired","seconds_lost":30.9}`
+  expect shown(:peaked_too_soon(21, 2_000))
+    == `{"verdict":"peaked_too_soon","peaked_on":"2027-10-16","seconds_lost":10.0}`
+}
+
+test "the other verdicts have no numbers" {
+  expect shown(:needed_rest) == `{"verdict":"needed_rest"}`
+  expect shown(:stale) == `{"verdict":"stale"}`
+  expect shown(:undertrained) == `{"verdict":"undertrained"}`
+  expect shown(:ready) == `{"verdict":"ready"}`
+}
+
+test "a dropout is shown with the splits that they ran, and no place or time" {
+  dropout = Starter { team: "Owls", name: "Ada", run: Run { number: 3, splits: [2_301, 2_455] } }
+  view = results_view(Results { finishers: [], dropouts: [dropout], scores: [] })
+  expect json.encode(view)
+    .contains(`"dropouts":[{"squad":"Owls","number":3,"name":"Ada","splits":["3:50.1","4:05.5"]}]`)
+  expect view.incomplete_teams == ["Owls"] and view.finishers.is_empty()
+}
