@@ -79,6 +79,8 @@ pub fn Runner.train(edit self, planned: Workout, company: Company) -> Workout {
   claim if result is :rest { @tiredness <= old @tiredness - old @tiredness / 7 }
   claim if old @needs_rest and @needs_rest { @soreness < old @soreness }
 
+  claim if result is :rest { @has_rested(old self) }
+
   @peak = @peak_by_tomorrow()
   workout = if @needs_rest { Workout.rest } else { planned }
   strain = if company.is_chasing and workout.is_hard() { 125 } else { 100 }
@@ -95,6 +97,15 @@ pub fn Runner.train(edit self, planned: Workout, company: Company) -> Workout {
   @soreness = faded(@soreness, soreness_days) + percent(pounding, strain)
   @needs_rest = @soreness >= if @needs_rest { rested_soreness } else { soreness_limit }
   workout
+}
+
+// Whether the day did nothing to the runner but let every level fade.
+pub spec fn Runner.has_rested(self, morning: Runner) -> Bool {
+  @yesterday is :rest
+    and @fitness <= morning.fitness
+    and @tiredness <= morning.tiredness
+    and @soreness <= morning.soreness
+    and @wear <= morning.wear
 }
 
 fn Runner.peak_by_tomorrow(self) -> Peak? {

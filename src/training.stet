@@ -80,13 +80,31 @@ pub fn practice(
   edit rng: Rng,
   races: [Run] = [],
 ) -> List<Session> {
+  proved require every run in races { not runners[run.number - 1].needs_rest }
+  claim result.size == squad_size
+
+  // A runner who needs rest does nothing else, whatever their plan says.
+  claim every i in 0..squad_size { rests_if_needed((old runners)[i], runners[i], result[i]) }
+
+  // Everyone else runs their race, or else does their group's workout.
+  claim every i in 0..squad_size {
+    (old runners)[i].needs_rest or result[i].workout == assigned(plan, date, races, i + 1)
+  }
+
   morning = copy runners
   at_practice = everyone().filter(number => {
     not morning[number - 1].needs_rest and not races.any(run => run.number == number)
   })
 
   var sessions = List<Session>()
-  for number in everyone() {
+  for done, number in everyone() {
+    invariant sessions.size == done
+    invariant every i in done..squad_size { runners[i] == morning[i] }
+    invariant every i in 0..done { rests_if_needed(morning[i], runners[i], sessions[i]) }
+    invariant every i in 0..done {
+      morning[i].needs_rest or sessions[i].workout == assigned(plan, date, races, i + 1)
+    }
+
     edit runner = runners[number - 1]
     if races.first_where(run => run.number == number) is some(run) {
       sessions.push(Session { workout: runner.train(:race, Company {}), tenths: run.tenths() })
@@ -116,4 +134,19 @@ fn company_of(runner: Runner, partners: [Runner]) -> Company {
 fn practice_time(runner: Runner, workout: Workout, edit rng: Rng) -> Int? {
   if workout is :rest { return none }
   workout.km * runner.pace_in(workout) * rng.between(993, 1_007) / 1_000 / 100
+}
+
+// ## The rules, as the claims state them
+
+// If a runner needed rest in the morning, their log shows a rest, and so does their body.
+pub spec fn rests_if_needed(morning: Runner, evening: Runner, session: Session) -> Bool {
+  if morning.needs_rest {
+    session.workout is :rest and session.tenths is none and evening.has_rested(morning)
+  }
+}
+
+spec fn assigned(plan: Plan, date: Date, races: [Run], number: Number) -> Workout? {
+  if races.any(run => run.number == number) { return Workout.race }
+  group = try plan.groups.first_where(each => each.runners.has(number))
+  group.week.on(date)
 }
