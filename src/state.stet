@@ -124,10 +124,11 @@ pub State is saved_state.Stored {
         and squads.all().under(id).keys().all(key => practices.has((id, key.1, today.date)))
     })
 
-    tx.guard_rule(
+    kept_one_day_at_a_time = tx.keeps_rule(
       "a season plays one day at a time, for every squad, when it's due or the coach says",
       one_day_at_a_time,
     )
+    proved require kept_one_day_at_a_time
 
     only_by_playing = squads.all_changes(before.squads, ((id, _), old_squad, new_squad) => {
       (some(was), some(now)) = (old_squad, new_squad) else return true
@@ -144,7 +145,9 @@ pub State is saved_state.Stored {
       },
     )
 
-    tx.guard_rule("a practice is kept as it was, until its squad goes", log_is_fixed)
+    kept_log_is_fixed =
+      tx.keeps_rule("a practice is kept as it was, until its squad goes", log_is_fixed)
+    proved require kept_log_is_fixed
 
     coach_schedules = meets.all_changes(before.meets, ((id, date), _, new_meet) => {
       if new_meet is none and not seasons.has(id) { return true }
@@ -167,7 +170,9 @@ pub State is saved_state.Stored {
       member == tx.user_id and meets.has((id, date)) and before.is_open_for(id, date, tx.now)
     })
 
-    tx.guard_rule("only its member sets a squad's lineup, and only before the meet", own_lineup)
+    kept_own_lineup =
+      tx.keeps_rule("only its member sets a squad's lineup, and only before the meet", own_lineup)
+    proved require kept_own_lineup
 
     all_are_fit = lineups.all_changes(before.lineups, ((id, member, _), _, new_lineup) => {
       lineup = new_lineup else return true
@@ -186,10 +191,11 @@ pub State is saved_state.Stored {
       },
     )
 
-    tx.guard_rule(
+    kept_results_stand = tx.keeps_rule(
       "a meet gets its results as its day is played, and they never change",
       results_stand,
     )
+    proved require kept_results_stand
 
     reviews_stand = reviews.all_changes(
       before.reviews,
@@ -198,7 +204,9 @@ pub State is saved_state.Stored {
       },
     )
 
-    tx.guard_rule("a review is kept as it was, until its squad goes", reviews_stand)
+    kept_reviews_stand =
+      tx.keeps_rule("a review is kept as it was, until its squad goes", reviews_stand)
+    proved require kept_reviews_stand
   }
 }
 

@@ -10,8 +10,13 @@ pub fn play_days_when_due() {
   jobs.when_due(
     database,
     state => state.seasons.times(it => it.due),
-    (state, _, id) => state.play_day(id),
+    (state, tx, id) => state.play_if_due(id, tx.now),
   )
+}
+
+// The job only offers seasons that are due, but a proof can't see that.
+fn State.play_if_due(edit self, id: Str, now: Moment) {
+  if @season(id).calendar.is_due(now) { @play_day(id) }
 }
 
 pub fn State.play_early(edit self, coach: Coach, date: Date) {
@@ -30,7 +35,15 @@ fn State.play_day(edit self, id: Str) {
 
   meet = @meets.get((id, date))
   var starters = List<Starter>()
-  for (_, member) in @squads.all().under(id).keys() {
+  keys = @squads.all().under(id).keys()
+  for done, (_, member) in keys {
+    invariant @keeps_history(old self)
+    invariant every key: SquadKey {
+      (@squads.row(key) is none) == ((old self).squads.row(key) is none)
+    }
+
+    invariant every i in 0..done { @practices.row((id, keys[i].1, date)) is not none }
+
     var squad = @squads.get((id, member)) else panic("the walk has just found it")
     var runs = List<Run>()
     if meet is some(today) and @lineups.get((id, member, date)) is some(lineup) {
@@ -48,5 +61,16 @@ fn State.play_day(edit self, id: Str) {
     @squads.put((id, member), squad)
   }
 
+  prove every member: Text {
+    @squads.row((id, member)) is none or @practices.row((id, member, date)) is not none
+  }
+
   if meet is not none { @results.insert((id, date), Results(starters, edit rng)) }
+}
+
+spec fn State.keeps_history(self, before: State) -> Bool {
+  every key: SquadDay {
+    (before.practices.row(key) is none or @practices.row(key) == before.practices.row(key))
+      and (before.reviews.row(key) is none or @reviews.row(key) == before.reviews.row(key))
+  }
 }

@@ -23,7 +23,7 @@ pub fn State.cancel(edit self, tx: Tx, coach: Coach, date: Date) {
   @check_meet_is_open(coach.season_id, date, tx.now)
   @meets.remove((coach.season_id, date))
   for (id, member) in @squads.all().under(coach.season_id).keys() {
-    invariant @has_no_new_lineup(old self)
+    invariant @has_only_dropped_lineups(old self, coach.season_id, date)
 
     @lineups.remove((id, member, date))
   }
@@ -50,8 +50,10 @@ fn State.check_meet_is_open(self, season_id: Str, date: Date, now: Moment) {
   season.check_open(now)
 }
 
-spec fn State.has_no_new_lineup(self, before: State) -> Bool {
+// Whether the only change to lineups is that some of one meet's are gone.
+spec fn State.has_only_dropped_lineups(self, before: State, season_id: Str, date: Date) -> Bool {
   every key: SquadDay {
-    @lineups.row(key) is none or @lineups.row(key) == before.lineups.row(key)
+    @lineups.row(key) == before.lineups.row(key)
+      or (@lineups.row(key) is none and key.0 == season_id and key.2 == date)
   }
 }
