@@ -187,7 +187,7 @@ pub State is saved_state.Stored {
       before.results,
       ((id, date), old_results, new_results) => {
         if old_results is not none { return new_results is none and not seasons.has(id) }
-        meets.has((id, date)) and before.next_day(id) == date and after.next_day(id) != date
+        meets.has((id, date)) and after.has_just_played(before, id, date)
       },
     )
 
@@ -196,6 +196,16 @@ pub State is saved_state.Stored {
       results_stand,
     )
     proved require kept_results_stand
+
+    no_meet_is_skipped = seasons.all_changes(before.seasons, (id, old_season, new_season) => {
+      today = old_season?.calendar.next?.date else return true
+      if new_season is none or new_season?.calendar.next?.date == today { return true }
+      meet_results.has((id, today)) or not before.meets.has((id, today))
+    })
+
+    kept_no_meet_is_skipped =
+      tx.keeps_rule("a day isn't played without its meet", no_meet_is_skipped)
+    proved require kept_no_meet_is_skipped
 
     reviews_stand = reviews.all_changes(
       before.reviews,
@@ -207,6 +217,20 @@ pub State is saved_state.Stored {
     kept_reviews_stand =
       tx.keeps_rule("a review is kept as it was, until its squad goes", reviews_stand)
     proved require kept_reviews_stand
+
+    logged_in_play = practices.all_changes(before.practices, ((id, _, date), _, new_practice) => {
+      new_practice is none or after.has_just_played(before, id, date)
+    })
+
+    reviewed_in_play = reviews.all_changes(before.reviews, ((id, _, date), _, new_review) => {
+      new_review is none or after.has_just_played(before, id, date)
+    })
+
+    kept_only_in_play = tx.keeps_rule(
+      "a practice or a review is saved only as its day is played",
+      logged_in_play and reviewed_in_play,
+    )
+    proved require kept_only_in_play
   }
 }
 
@@ -215,6 +239,10 @@ fn State.is_coach(self, season_id: Str, user_id: Str) -> Bool {
 }
 
 fn State.next_day(self, season_id: Str) -> Date? { @seasons.get(season_id)?.calendar.next?.date }
+
+fn State.has_just_played(self, before: State, season_id: Str, date: Date) -> Bool {
+  before.next_day(season_id) == date and @next_day(season_id) != date
+}
 
 // Whether players and the coach may still change what will happen on the season's next day.
 fn State.is_open(self, season_id: Str, now: Moment) -> Bool {

@@ -58,11 +58,25 @@ fn is_allowed(user_id: Str, make_edit: fn(edit State)) -> Bool {
 
 // Returns whether the rules let `user_id` make this edit to the example.
 fn is_allowed_at(now: Moment, user_id: Str, make_edit: fn(edit State)) -> Bool {
-  before = example_state()
+  rule_broken_by(example_state(), now, user_id, make_edit) is none
+}
+
+fn rule_broken_by(before: State, now: Moment, user_id: Str, make_edit: fn(edit State)) -> Text? {
   var after = copy before, tx = saved_state.fake_tx(user_id, now)
   make_edit(edit after)
   saved_state.run_rules(before, after, edit tx)
-  tx.broken_rule is none
+  tx.broken_rule.map(rule => "{rule}")
+}
+
+// Plays the example's Saturday meet, and returns the rule that's broken if it's then tampered with.
+fn rule_broken_on_meet_day(tamper: fn(edit State)) -> Text? {
+  var morning = example_state()
+  for _ in 0..5 { morning.play_day("fall") }
+  _ = morning.squads.update(("fall", "ann"), squad => { squad.runners[9] = after("iiii") })
+  rule_broken_by(morning, first_evening(), "coach", state => {
+    state.play_day("fall")
+    tamper(edit state)
+  })
 }
 
 test "only its coach creates or deletes a season, and it keeps its coach" {
@@ -124,7 +138,25 @@ test "runners change only as a day is played" {
 test "a practice is kept as it was, until its squad goes" {
   key = ("fall", "ann", date("2027-08-22"))
   expect not is_allowed("ann", state => state.practices.remove(key))
-  expect not is_allowed("ann", state => state.practices.put(key, Practice { sessions: [] }))
+  expect rule_broken_by(
+    example_state(),
+    first_evening(),
+    "ann",
+    state => state.practices.put(key, Practice { sessions: [] }),
+  ) == "a practice is kept as it was, until its squad goes"
+}
+
+test "a practice or a review is saved only as its day is played" {
+  rule = "a practice or a review is saved only as its day is played"
+  practice = Practice { sessions: List.filled(10, Session { workout: :rest, tenths: none }) }
+  review = Review { verdicts: [] }
+  today = ("fall", "ann", date("2027-08-23"))
+  expect not is_allowed("ann", state => state.practices.put(today, practice))
+  expect not is_allowed("ann", state => state.reviews.put(today, review))
+
+  sunday = ("fall", "ann", date("2027-08-29"))
+  expect rule_broken_on_meet_day(state => state.practices.put(sunday, practice)) == rule
+  expect rule_broken_on_meet_day(state => state.reviews.put(sunday, review)) == rule
 }
 
 test "only the coach schedules meets, and only on weekends that are to come" {
@@ -159,10 +191,21 @@ test "a meet gets its results as its day is played, and they never change" {
   }))
 }
 
+test "a day isn't played without its meet" {
+  expect rule_broken_on_meet_day(_ => {}) is none
+  expect rule_broken_on_meet_day(state => state.results.remove(("fall", date("2027-08-28"))))
+    == "a day isn't played without its meet"
+}
+
 test "a review is kept as it was, until its squad goes" {
   key = ("fall", "ann", date("2027-08-22"))
   expect not is_allowed("ann", state => state.reviews.remove(key))
-  expect not is_allowed("ann", state => state.reviews.put(key, Review { verdicts: [] }))
+  expect rule_broken_by(
+    example_state(),
+    first_evening(),
+    "ann",
+    state => state.reviews.put(key, Review { verdicts: [] }),
+  ) == "a review is kept as it was, until its squad goes"
 }
 
 test "nothing of a season is left once its coach is removed" {

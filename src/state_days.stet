@@ -37,7 +37,7 @@ fn State.play_day(edit self, id: Str) {
   var starters = List<Starter>()
   keys = @squads.all().under(id).keys()
   for done, (_, member) in keys {
-    invariant @keeps_history(old self)
+    invariant @has_only_added_logs(old self, id, date)
     invariant every key: SquadKey {
       (@squads.row(key) is none) == ((old self).squads.row(key) is none)
     }
@@ -68,9 +68,13 @@ fn State.play_day(edit self, id: Str) {
   if meet is not none { @results.insert((id, date), Results(starters, edit rng)) }
 }
 
-spec fn State.keeps_history(self, before: State) -> Bool {
+// Whether the only change to practices and reviews is that one day of one season has new ones.
+spec fn State.has_only_added_logs(self, before: State, id: Str, date: Date) -> Bool {
   every key: SquadDay {
-    (before.practices.row(key) is none or @practices.row(key) == before.practices.row(key))
-      and (before.reviews.row(key) is none or @reviews.row(key) == before.reviews.row(key))
+    is_today = key.0 == id and key.2 == date
+    (@practices.row(key) == before.practices.row(key)
+        or (is_today and before.practices.row(key) is none))
+      and (@reviews.row(key) == before.reviews.row(key)
+        or (is_today and before.reviews.row(key) is none))
   }
 }
