@@ -100,7 +100,7 @@ pub fn Runner.train(edit self, planned: Workout, company: Company) -> Workout {
 }
 
 // Whether the day did nothing to the runner but let every level fade.
-pub spec fn Runner.has_rested(self, morning: Runner) -> Bool {
+pub fn Runner.has_rested(self, morning: Runner) -> Bool {
   @yesterday is :rest
     and @fitness <= morning.fitness
     and @tiredness <= morning.tiredness

@@ -12,6 +12,7 @@ import ./results { Results }
 import ./roster { Number, Roster }
 import ./runner { Verdict }
 import ./training { Plan, Session }
+import ./workout { Workout }
 
 pub type Name = Text where not it.is_blank() and it.char_count() <= 60, "must be 1 to 60 characters"
 
@@ -183,6 +184,21 @@ pub State is saved_state.Stored {
     kept_all_are_fit = tx.keeps_rule("a runner who needs rest isn't entered", all_are_fit)
     proved require kept_all_are_fit
 
+    logs_show_rest = practices.all_changes(before.practices, ((id, member, _), _, new_practice) => {
+      practice = new_practice else return true
+      squad = before.squads.get((id, member)) else return false
+      practice.shows_rest_for(squad.runners)
+    })
+
+    levels_fade = squads.all_changes(before.squads, (_, old_squad, new_squad) => {
+      (some(was), some(now)) = (old_squad, new_squad) else return true
+      was.runners == now.runners or have_rested(was.runners, now.runners)
+    })
+
+    kept_rest =
+      tx.keeps_rule("a runner who needs rest doesn't train", logs_show_rest and levels_fade)
+    proved require kept_rest
+
     results_stand = meet_results.all_changes(
       before.results,
       ((id, date), old_results, new_results) => {
@@ -252,4 +268,16 @@ fn State.is_open(self, season_id: Str, now: Moment) -> Bool {
 // The same, for a day that mustn't have been played.
 fn State.is_open_for(self, season_id: Str, date: Date, now: Moment) -> Bool {
   @is_open(season_id, now) and @next_day(season_id) is some(next) and next <= date
+}
+
+// Whether each runner who needed rest that morning is logged as resting.
+fn Practice.shows_rest_for(self, morning: Roster) -> Bool {
+  every i, runner in morning {
+    not runner.needs_rest or @sessions.get(i)?.workout == Workout.rest
+  }
+}
+
+// Whether each runner who needed rest that morning has had it.
+fn have_rested(morning: Roster, evening: Roster) -> Bool {
+  every i, runner in morning { not runner.needs_rest or evening[i].has_rested(runner) }
 }

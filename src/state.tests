@@ -179,6 +179,20 @@ test "a runner who needs rest isn't entered" {
   expect not is_allowed("ann", state => put_lineup(edit state, [1, 10]))
 }
 
+test "a runner who needs rest doesn't train, in their log or in their legs" {
+  rule = "a runner who needs rest doesn't train"
+  expect rule == rule_broken_on_meet_day(state => {
+    _ = state.practices.update(("fall", "ann", date("2027-08-28")), practice => {
+      practice.sessions[9] = Session { workout: :easy, tenths: 18_000 }
+    })
+  })
+
+  // This runner is less tired and sore than that morning's, but has gained fitness.
+  expect rule == rule_broken_on_meet_day(state => {
+    _ = state.squads.update(("fall", "ann"), squad => { squad.runners[9] = after("iiii----eeeee") })
+  })
+}
+
 test "a meet gets its results as its day is played, and they never change" {
   past = ("fall", date("2027-08-22"))
   coming = ("fall", date("2027-08-28"))

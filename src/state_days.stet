@@ -43,22 +43,10 @@ fn State.play_day(edit self, id: Str) {
     }
 
     invariant every i in 0..done { @practices.row((id, keys[i].1, date)) is not none }
+    invariant every i in done..keys.size { @squads.row(keys[i]) == (old self).squads.row(keys[i]) }
+    invariant @has_rested_those_in_need(old self, id)
 
-    var squad = @squads.get((id, member)) else panic("the walk has just found it")
-    var runs = List<Run>()
-    if meet is some(today) and @lineups.get((id, member, date)) is some(lineup) {
-      runs = lineup.race(squad.runners, today.course, edit rng)
-      verdicts = lineup.runners.map(number => (number, squad.runners[number - 1].verdict()))
-      @reviews.insert((id, member, date), Review { verdicts })
-    }
-
-    for run in runs {
-      starters.push(Starter { team: squad.name, name: squad.runners[run.number - 1].name, run })
-    }
-
-    sessions = training.practice(edit squad.runners, squad.plan, date, edit rng, runs)
-    @practices.insert((id, member, date), Practice { sessions })
-    @squads.put((id, member), squad)
+    starters.append(@play_squad(id, member, date, meet, edit rng))
   }
 
   prove every member: Text {
@@ -66,6 +54,48 @@ fn State.play_day(edit self, id: Str) {
   }
 
   if meet is not none { @results.insert((id, date), Results(starters, edit rng)) }
+}
+
+// Takes one squad through the day, and returns those of its runners who started the `meet`.
+fn State.play_squad(
+  edit self,
+  id: Str,
+  member: Str,
+  date: Date,
+  meet: Meet?,
+  edit rng: random.Rng,
+) -> List<Starter> {
+  claim identical(self, State {
+    ..old self,
+    squads: @squads,
+    practices: @practices,
+    reviews: @reviews,
+  })
+
+  claim @squads.differs_only_at(old @squads, (id, member))
+  claim @practices.differs_only_at(old @practices, (id, member, date))
+  claim @has_only_added_logs(old self, id, date)
+  claim (old @squads).row((id, member)) is some(was)
+    and @squads.row((id, member)) is some(now)
+    and @practices.row((id, member, date)) is some(practice)
+    and now.plan == was.plan
+    and have_rested(was.runners, now.runners)
+    and practice.shows_rest_for(was.runners)
+
+  var squad = @squads.get((id, member)) else panic("the walk has just found it")
+  var runs = List<Run>()
+  if meet is some(today) and @lineups.get((id, member, date)) is some(lineup) {
+    runs = lineup.race(squad.runners, today.course, edit rng)
+    verdicts = lineup.runners.map(number => (number, squad.runners[number - 1].verdict()))
+    @reviews.insert((id, member, date), Review { verdicts })
+  }
+
+  starters =
+    runs.map(run => Starter { team: squad.name, name: squad.runners[run.number - 1].name, run })
+  sessions = training.practice(edit squad.runners, squad.plan, date, edit rng, runs)
+  @practices.insert((id, member, date), Practice { sessions })
+  @squads.put((id, member), squad)
+  starters
 }
 
 // Whether the only change to practices and reviews is that one day of one season has new ones.
@@ -77,4 +107,18 @@ spec fn State.has_only_added_logs(self, before: State, id: Str, date: Date) -> B
       and (@reviews.row(key) == before.reviews.row(key)
         or (is_today and before.reviews.row(key) is none))
   }
+}
+
+spec fn State.has_rested_those_in_need(self, before: State, id: Str) -> Bool {
+  (every key: SquadDay {
+    if @practices.row(key) is some(practice) and before.practices.row(key) is none {
+      before.squads.row((key.0, key.1)) is some(squad) and practice.shows_rest_for(squad.runners)
+    }
+  })
+    and (every key: SquadKey {
+      if before.squads.row(key) is some(was) and @squads.row(key) is some(now) {
+        was == now
+          or (key.0 == id and now.plan == was.plan and have_rested(was.runners, now.runners))
+      }
+    })
 }
