@@ -46,6 +46,9 @@ pub fn Lineup.race(self, roster: Roster, course: Course, edit rng: Rng) -> List<
     roster[number - 1].needs_rest or any run in result { run.number == number }
   }
 
+  claim result.map(run => run.number)
+    == @runners.filter(number => not roster[number - 1].needs_rest)
+
   var runs = List<Run>()
   for number in @runners {
     runner = roster[number - 1]

@@ -247,6 +247,20 @@ pub State is saved_state.Stored {
       logged_in_play and reviewed_in_play,
     )
     proved require kept_only_in_play
+
+    // A meet's results are fair, and list just the entered runners who didn't need rest, once each.
+    // Unlike the rules above, this is only proved, and isn't checked again as the server runs.
+    if not tx.skips_proof {
+      proved require every key: (Text, Date) {
+        if before.results.row(key) is none and meet_results.row(key) is some(saved) {
+          saved.is_fair()
+            and is_permutation(
+              entries_of(saved.finishers + saved.dropouts),
+              before.field(key.0, key.1),
+            )
+        }
+      }
+    }
   }
 }
 

@@ -35,7 +35,7 @@ fn State.play_day(edit self, id: Str) {
 
   meet = @meets.get((id, date))
   var starters = List<Starter>()
-  keys = @squads.all().under(id).keys()
+  keys = @squads.keys_in(:under(id))
   for done, (_, member) in keys {
     invariant @has_only_added_logs(old self, id, date)
     invariant every key: SquadKey {
@@ -45,6 +45,8 @@ fn State.play_day(edit self, id: Str) {
     invariant every i in 0..done { @practices.row((id, keys[i].1, date)) is not none }
     invariant every i in done..keys.size { @squads.row(keys[i]) == (old self).squads.row(keys[i]) }
     invariant @has_rested_those_in_need(old self, id)
+    invariant meet is none
+      or entries_of(starters) == keys[..done].flat_map(key => (old self).fit_entries(key, date))
 
     starters.append(@play_squad(id, member, date, meet, edit rng))
   }
@@ -81,6 +83,7 @@ fn State.play_squad(
     and now.plan == was.plan
     and have_rested(was.runners, now.runners)
     and practice.shows_rest_for(was.runners)
+  claim meet is none or entries_of(result) == (old self).fit_entries((id, member), date)
 
   var squad = @squads.get((id, member)) else panic("the walk has just found it")
   var runs = List<Run>()
@@ -98,6 +101,8 @@ fn State.play_squad(
   starters
 }
 
+// ## What the proofs say of a day
+
 // Whether the only change to practices and reviews is that one day of one season has new ones.
 spec fn State.has_only_added_logs(self, before: State, id: Str, date: Date) -> Bool {
   every key: SquadDay {
@@ -109,6 +114,7 @@ spec fn State.has_only_added_logs(self, before: State, id: Str, date: Date) -> B
   }
 }
 
+// Whether each new practice, and each change to a squad, has rested those who needed it.
 spec fn State.has_rested_those_in_need(self, before: State, id: Str) -> Bool {
   (every key: SquadDay {
     if @practices.row(key) is some(practice) and before.practices.row(key) is none {
@@ -121,4 +127,23 @@ spec fn State.has_rested_those_in_need(self, before: State, id: Str) -> Bool {
           or (key.0 == id and now.plan == was.plan and have_rested(was.runners, now.runners))
       }
     })
+}
+
+// Everyone who should start a meet, by their squad's name and their number.
+spec fn State.field(self, id: Str, date: Date) -> [(Text, Number)] {
+  @squads.keys_in(:under(id)).flat_map(key => @fit_entries(key, date))
+}
+
+spec fn State.fit_entries(self, key: SquadKey, date: Date) -> [(Text, Number)] {
+  // A proof's texts can be longer than any that a program could hold.
+  if max(key.0.size, key.1.size) > 1 << 48 { return [] }
+  squad = @squads.row(key) else return []
+  lineup = @lineups.row((key.0, key.1, date)) else return []
+  lineup.runners
+    .filter(number => not squad.runners[number - 1].needs_rest)
+    .map(number => (squad.name, number))
+}
+
+spec fn entries_of(starters: [Starter]) -> [(Text, Number)] {
+  starters.map(each => (each.team, each.run.number))
 }
