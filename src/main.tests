@@ -83,6 +83,7 @@ fn Game.enter(self, member: TestClient, date: Str, runners: [Int]) -> Reply {
 }
 
 const saturday = "2027-03-06"
+const sunday = "2027-03-07"
 
 // ## Accounts and seasons
 
@@ -539,6 +540,46 @@ test "neither a rival nor the coach can tell what a squad is planning" {
       _ = game.single_out(ann, "hills")
       game.enter(ann, saturday, [1, 2, 3, 4, 5])
     })
+  })
+}
+
+// Ann trains her first runner into the ground in one world, and rests them in the other.
+test "neither a rival nor the coach can tell how a squad's practices went" {
+  set_time_limit(5m)
+  two_worlds.run(with_server, worlds => {
+    game = new_game()
+    (bo, ann, cy) = (game.add_member("bo"), game.add_member("ann"), game.add_member("cy"))
+    _ = worlds.secretly_either(
+      owner: ann,
+      outsiders: [bo, cy, game.coach, anonymous()],
+      () => game.single_out(ann, "intervals"),
+      () => game.single_out(ann, "rest"),
+    )
+
+    game.play_through("2027-03-05")
+    worlds.also_get(["{game.path}/squad/runners/1"])
+  })
+}
+
+// Ann's first runner needs rest by Sunday, whatever their traits, and was entered in only one
+// world. So the same runners race in both, but her lineup and her review differ.
+test "neither a rival nor the coach can tell what a squad's review says, or who was scratched" {
+  set_time_limit(5m)
+  two_worlds.run(with_server, worlds => {
+    game = new_game()
+    (ann, bo) = (game.add_member("ann"), game.add_member("bo"))
+    _ = game.schedule(sunday)
+    _ = game.single_out(ann, "intervals")
+    _ = game.enter(bo, sunday, [1, 2, 3, 4, 5])
+    _ = worlds.secretly_either(
+      owner: ann,
+      outsiders: [bo, game.coach, anonymous()],
+      () => game.enter(ann, sunday, [1, 2, 3, 4, 5, 6]),
+      () => game.enter(ann, sunday, [2, 3, 4, 5, 6]),
+    )
+
+    game.play_through(sunday)
+    worlds.also_get(["{game.path}/meets/{sunday}/review", "{game.path}/meets/{sunday}/results"])
   })
 }
 

@@ -48,7 +48,9 @@ fn State.play_day(edit self, id: Str) {
     invariant meet is none
       or entries_of(starters) == keys[..done].flat_map(key => (old self).fit_entries(key, date))
 
-    starters.append(@play_squad(id, member, date, meet, edit rng))
+    // If squads shared their luck, one's times would depend on how many of a rival's runners ran.
+    var own_luck = random.new(rng.next())
+    starters.append(@play_squad(id, member, date, meet, edit own_luck))
   }
 
   prove every member: Text {
