@@ -11,6 +11,7 @@ import server/members
 import server/saved_state
 import ./accounts
 import ./meets
+import ./privacy
 import ./reports
 import ./seasons
 import ./squads

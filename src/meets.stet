@@ -4,7 +4,7 @@ import time { Date }
 import server/http { Created, Reply, Request, Response, SignedIn }
 import server/verbs { Verbs }
 import ./race { Course, Entries, Lineup }
-import ./state { database, Meet, Name }
+import ./state { database, Meet, Name, State }
 
 pub fn add_routes(edit router: http.Router<Text>) {
   router.read("GET /seasons/:id/meets", list)
@@ -16,18 +16,20 @@ pub fn add_routes(edit router: http.Router<Text>) {
 
 // ## The schedule
 
-data MeetView is Json { date: Date, name: Text, course: Course }
-data MeetList is Json { meets: List<MeetView> }
+pub data MeetView is Json { date: Date, name: Text, course: Course }
+pub data MeetList is Json { meets: List<MeetView> }
 
 fn meet_view(date: Date, meet: Meet) -> MeetView {
   MeetView { date, name: meet.name, course: meet.course }
 }
 
 fn list(caller: SignedIn<Text>, request: Request, id: Str) -> MeetList {
-  database.read(request, state => {
-    meets = state.schedule_of(state.viewer(caller, id))
-    MeetList { meets: meets.map(((date, meet)) => meet_view(date, meet)) }
-  })
+  database.read(request, state => schedule_reply(state, caller, id))
+}
+
+pub fn schedule_reply(state: State, caller: SignedIn<Text>, id: Str) -> MeetList {
+  meets = state.schedule_of(state.viewer(caller, id))
+  MeetList { meets: meets.map(((date, meet)) => meet_view(date, meet)) }
 }
 
 data NewMeet is Json { date: Date, name: Name, course: Course = :flat }
@@ -49,12 +51,14 @@ fn cancel(caller: SignedIn<Text>, request: Request, id: Str, date: Date) -> Resp
 
 // ## Lineups
 
-data LineupBody is Json { runners: Entries }
+pub data LineupBody is Json { runners: Entries }
 
 fn show_lineup(caller: SignedIn<Text>, request: Request, id: Str, date: Date) -> LineupBody {
-  database.read(request, state => {
-    LineupBody { runners: state.lineup(state.viewer(caller, id).as_player(), date).runners }
-  })
+  database.read(request, state => lineup_reply(state, caller, id, date))
+}
+
+pub fn lineup_reply(state: State, caller: SignedIn<Text>, id: Str, date: Date) -> LineupBody {
+  LineupBody { runners: state.lineup(state.viewer(caller, id).as_player(), date).runners }
 }
 
 fn enter(

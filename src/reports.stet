@@ -6,7 +6,7 @@ import server/verbs { Verbs }
 import ./results { Results, Starter }
 import ./runner { Verdict }
 import ./scoring { TeamScore }
-import ./state { database }
+import ./state { database, State }
 import ./stopwatch { Seconds }
 import ./workout { Workout }
 
@@ -17,7 +17,7 @@ pub fn add_routes(edit router: http.Router<Text>) {
 
 // ## Results, for everyone in the season
 
-data ResultsView {
+pub data ResultsView {
   teams: List<TeamView>,
   incomplete_teams: List<Text>,
   finishers: List<FinisherView>,
@@ -27,10 +27,16 @@ data ResultsView {
 ResultsView is Json
 
 // The `scorers` add up to the `score`, and the `displacers` are the sixth and seventh runners.
-data TeamView { rank: Int, squad: Text, score: Int, scorers: List<Size>, displacers: List<Size> }
+pub data TeamView {
+  rank: Int,
+  squad: Text,
+  score: Int,
+  scorers: List<Size>,
+  displacers: List<Size>,
+}
 
 // `place` counts everyone. `scoring_place` leaves out the incomplete teams, and is null for them.
-data FinisherView {
+pub data FinisherView {
   place: Int,
   scoring_place: Int?,
   squad: Text,
@@ -43,10 +49,14 @@ data FinisherView {
 
 FinisherView is Json { writes_null = true }
 
-data DropoutView { squad: Text, number: Int, name: Text, splits: List<Text> }
+pub data DropoutView { squad: Text, number: Int, name: Text, splits: List<Text> }
 
 fn show_results(caller: SignedIn<Text>, request: Request, id: Str, date: Date) -> ResultsView {
-  database.read(request, state => results_view(state.results_of(state.viewer(caller, id), date)))
+  database.read(request, state => results_reply(state, caller, id, date))
+}
+
+pub fn results_reply(state: State, caller: SignedIn<Text>, id: Str, date: Date) -> ResultsView {
+  results_view(state.results_of(state.viewer(caller, id), date))
 }
 
 fn results_view(meet: Results) -> ResultsView {
@@ -117,9 +127,9 @@ fn dropout_view(dropout: Starter) -> DropoutView {
 
 // ## The review, for a squad's own member
 
-data ReviewView is Json { runners: List<VerdictView> }
+pub data ReviewView is Json { runners: List<VerdictView> }
 
-data VerdictView {
+pub data VerdictView {
   number: Int,
   name: Text,
   verdict: Text,
@@ -129,16 +139,18 @@ data VerdictView {
 }
 
 fn show_review(caller: SignedIn<Text>, request: Request, id: Str, date: Date) -> ReviewView {
-  database.read(request, state => {
-    player = state.viewer(caller, id).as_player()
-    runners = state.squad(player).runners
-    verdicts = state.review(player, date).verdicts
-    ReviewView {
-      runners: verdicts.map(
-        ((number, verdict)) => verdict_view(number, runners[number - 1].name, verdict, date)
-      ),
-    }
-  })
+  database.read(request, state => review_reply(state, caller, id, date))
+}
+
+pub fn review_reply(state: State, caller: SignedIn<Text>, id: Str, date: Date) -> ReviewView {
+  player = state.viewer(caller, id).as_player()
+  runners = state.squad(player).runners
+  verdicts = state.review(player, date).verdicts
+  ReviewView {
+    runners: verdicts.map(
+      ((number, verdict)) => verdict_view(number, runners[number - 1].name, verdict, date)
+    ),
+  }
 }
 
 fn verdict_view(number: Int, name: Str, verdict: Verdict, meet_day: Date) -> VerdictView {

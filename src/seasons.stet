@@ -17,7 +17,7 @@ pub fn add_routes(edit router: http.Router<Text>) {
 }
 
 // `next_day` and `plays_at` are null once the season is over. Only the coach gets the `code`.
-data SeasonView {
+pub data SeasonView {
   id: Text,
   name: Text,
   time_zone: Text,
@@ -29,7 +29,7 @@ data SeasonView {
   squads: List<SquadListing>,
 }
 
-data SquadListing { id: Text, name: Text, member: Text }
+pub data SquadListing { id: Text, name: Text, member: Text }
 
 SeasonView is Json { writes_null = true }
 
@@ -74,16 +74,22 @@ fn create(caller: SignedIn<Text>, request: Request, new: NewSeason) -> Response 
   })
 }
 
-data SeasonList is Json { seasons: List<SeasonView> }
+pub data SeasonList is Json { seasons: List<SeasonView> }
 
 fn list(caller: SignedIn<Text>, request: Request) -> SeasonList {
-  database.read(request, state => {
-    SeasonList { seasons: state.viewers(caller).map(viewer => season_view(state, viewer)) }
-  })
+  database.read(request, state => list_reply(state, caller))
+}
+
+pub fn list_reply(state: State, caller: SignedIn<Text>) -> SeasonList {
+  SeasonList { seasons: state.viewers(caller).map(viewer => season_view(state, viewer)) }
 }
 
 fn show(caller: SignedIn<Text>, request: Request, id: Str) -> SeasonView {
-  database.read(request, state => season_view(state, state.viewer(caller, id)))
+  database.read(request, state => season_reply(state, caller, id))
+}
+
+pub fn season_reply(state: State, caller: SignedIn<Text>, id: Str) -> SeasonView {
+  season_view(state, state.viewer(caller, id))
 }
 
 fn delete(caller: SignedIn<Text>, request: Request, id: Str) -> Response {

@@ -19,9 +19,9 @@ pub fn add_routes(edit router: http.Router<Text>) {
   router.write("DELETE /seasons/:id/squads/:squad", remove)
 }
 
-data SquadView is Json { id: Text, season: Text, name: Text, runners: List<RunnerView> }
+pub data SquadView is Json { id: Text, season: Text, name: Text, runners: List<RunnerView> }
 
-data RunnerView {
+pub data RunnerView {
   number: Int,
   name: Text,
   group: Text,
@@ -32,7 +32,7 @@ data RunnerView {
 }
 
 // A rest has no time, and nor does a race that the runner didn't finish.
-data SessionView {
+pub data SessionView {
   date: Date,
   workout: Workout,
   km: Int,
@@ -82,21 +82,31 @@ fn join(caller: SignedIn<Text>, request: Request, new: NewSquad) -> Response {
 }
 
 fn show(caller: SignedIn<Text>, request: Request, id: Str) -> SquadView {
-  database.read(request, state => squad_view(state, state.viewer(caller, id).as_player()))
+  database.read(request, state => squad_reply(state, caller, id))
 }
 
-data RunnerLog is Json { number: Int, name: Text, sessions: List<SessionView> }
+pub fn squad_reply(state: State, caller: SignedIn<Text>, id: Str) -> SquadView {
+  squad_view(state, state.viewer(caller, id).as_player())
+}
+
+pub data RunnerLog is Json { number: Int, name: Text, sessions: List<SessionView> }
 
 fn show_log(caller: SignedIn<Text>, request: Request, id: Str, number: Number) -> RunnerLog {
-  database.read(request, state => {
-    player = state.viewer(caller, id).as_player()
-    sessions = state.log_of(player, number).map(((date, session)) => session_view(date, session))
-    RunnerLog { number, name: state.squad(player).runners[number - 1].name, sessions }
-  })
+  database.read(request, state => log_reply(state, caller, id, number))
+}
+
+pub fn log_reply(state: State, caller: SignedIn<Text>, id: Str, number: Number) -> RunnerLog {
+  player = state.viewer(caller, id).as_player()
+  sessions = state.log_of(player, number).map(((date, session)) => session_view(date, session))
+  RunnerLog { number, name: state.squad(player).runners[number - 1].name, sessions }
 }
 
 fn show_plan(caller: SignedIn<Text>, request: Request, id: Str) -> Plan {
-  database.read(request, state => state.squad(state.viewer(caller, id).as_player()).plan)
+  database.read(request, state => plan_reply(state, caller, id))
+}
+
+pub fn plan_reply(state: State, caller: SignedIn<Text>, id: Str) -> Plan {
+  state.squad(state.viewer(caller, id).as_player()).plan
 }
 
 fn set_plan(caller: SignedIn<Text>, request: Request, id: Str, plan: Plan) -> Response {

@@ -1,6 +1,6 @@
 // The stored data, and the rules that every change to it follows. The tables are private, so routes
 // reach them only through this module's parts, which ask who the caller is.
-part state_access, state_days, state_meets, state_seasons, state_squads
+part state_access, state_days, state_meets, state_seasons, state_secrets, state_squads
 
 import time { Date }
 import unicode

@@ -24,9 +24,18 @@ pub fn State.writer(self, tx: Tx, season_id: Str) -> Viewer { @admit(tx.user_id,
 
 // One for each season that the caller is in, oldest first.
 pub fn State.viewers(self, caller: SignedIn<Text>) -> List<Viewer> {
+  claim succeeds
+
   coached = @seasons.all_with_key(it => it.coach, caller.id).keys()
   joined = @squads.all_with_key(it => it.member, caller.id).keys().map(key => key.0)
-  (coached + joined).sorted().map(id => @admit(caller.id, id))
+  prove every id in coached { @seasons.row(id)?.coach == caller.id }
+  prove every id in joined { @squads.row((id, caller.id)) is not none }
+  ids = (coached + joined).sorted()
+  prove every id in ids {
+    @seasons.row(id)?.coach == caller.id or @squads.row((id, caller.id)) is not none
+  }
+
+  ids.map(id => @admit(caller.id, id))
 }
 
 // An outsider gets 404, as if the season didn't exist.

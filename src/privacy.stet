@@ -1,0 +1,111 @@
+// Proves that no GET depends on what its caller may not know, which `State.looks_like` spells out.
+// Nothing calls this code. Add a lemma for each new GET route.
+import error
+import time { Date }
+import server/http { SignedIn }
+import ./meets
+import ./reports
+import ./roster { Number }
+import ./seasons
+import ./squads
+import ./state { State, Viewer }
+
+// A refusal could give a secret away too, so those are compared as well.
+type Outcome<T> = replied(T) | refused(error.Error)
+
+fn outcome<T>(reply: fn() -> T fails error.Error) -> Outcome<T> {
+  :replied(reply() catch refusal { return :refused(refusal) })
+}
+
+pub proof fn season_list_keeps_secrets(a: State, b: State, caller: SignedIn<Text>) {
+  require a.looks_like(b, caller.id)
+  claim if outcome(() => seasons.list_reply(a, caller)) returns one
+      and outcome(() => seasons.list_reply(b, caller)) returns other {
+    identical(one, other)
+  }
+
+  state.same_viewers(a, b, caller)
+  prove every viewer: Viewer { a.squad_names(viewer) == b.squad_names(viewer) } by {
+    state.same_squad_names(a, b, caller.id, viewer)
+  }
+}
+
+pub proof fn season_keeps_secrets(a: State, b: State, caller: SignedIn<Text>, id: Str) {
+  require a.looks_like(b, caller.id)
+  claim if outcome(() => seasons.season_reply(a, caller, id)) returns one
+      and outcome(() => seasons.season_reply(b, caller, id)) returns other {
+    identical(one, other)
+  }
+
+  if a.viewer(caller, id) returns viewer { state.same_squad_names(a, b, caller.id, viewer) }
+}
+
+pub proof fn schedule_keeps_secrets(a: State, b: State, caller: SignedIn<Text>, id: Str) {
+  require a.looks_like(b, caller.id)
+  claim if outcome(() => meets.schedule_reply(a, caller, id)) returns one
+      and outcome(() => meets.schedule_reply(b, caller, id)) returns other {
+    identical(one, other)
+  }
+}
+
+pub proof fn results_keep_secrets(a: State, b: State, caller: SignedIn<Text>, id: Str, date: Date) {
+  require a.looks_like(b, caller.id)
+  claim if outcome(() => reports.results_reply(a, caller, id, date)) returns one
+      and outcome(() => reports.results_reply(b, caller, id, date)) returns other {
+    identical(one, other)
+  }
+}
+
+pub proof fn squad_keeps_secrets(a: State, b: State, caller: SignedIn<Text>, id: Str) {
+  require a.looks_like(b, caller.id)
+  claim if outcome(() => squads.squad_reply(a, caller, id)) returns one
+      and outcome(() => squads.squad_reply(b, caller, id)) returns other {
+    identical(one, other)
+  }
+
+  if a.viewer(caller, id) returns viewer and viewer.as_player() returns player {
+    state.same_latest_practice(a, b, player)
+  }
+}
+
+pub proof fn log_keeps_secrets(
+  a: State,
+  b: State,
+  caller: SignedIn<Text>,
+  id: Str,
+  number: Number,
+) {
+  require a.looks_like(b, caller.id)
+  claim if outcome(() => squads.log_reply(a, caller, id, number)) returns one
+      and outcome(() => squads.log_reply(b, caller, id, number)) returns other {
+    identical(one, other)
+  }
+
+  if a.viewer(caller, id) returns viewer and viewer.as_player() returns player {
+    state.same_log(a, b, player, number)
+  }
+}
+
+pub proof fn plan_keeps_secrets(a: State, b: State, caller: SignedIn<Text>, id: Str) {
+  require a.looks_like(b, caller.id)
+  claim if outcome(() => squads.plan_reply(a, caller, id)) returns one
+      and outcome(() => squads.plan_reply(b, caller, id)) returns other {
+    identical(one, other)
+  }
+}
+
+pub proof fn lineup_keeps_secrets(a: State, b: State, caller: SignedIn<Text>, id: Str, date: Date) {
+  require a.looks_like(b, caller.id)
+  claim if outcome(() => meets.lineup_reply(a, caller, id, date)) returns one
+      and outcome(() => meets.lineup_reply(b, caller, id, date)) returns other {
+    identical(one, other)
+  }
+}
+
+pub proof fn review_keeps_secrets(a: State, b: State, caller: SignedIn<Text>, id: Str, date: Date) {
+  require a.looks_like(b, caller.id)
+  claim if outcome(() => reports.review_reply(a, caller, id, date)) returns one
+      and outcome(() => reports.review_reply(b, caller, id, date)) returns other {
+    identical(one, other)
+  }
+}
