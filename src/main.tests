@@ -193,6 +193,24 @@ test "a member sets their own squad's groups and workouts" {
   })
 }
 
+test "a member is told how their runners feel and what they ran, and nothing else about them" {
+  with_server(() => {
+    game = new_game()
+    ann = sign_up("ann")
+    told = "number name group energy legs needs_rest"
+    expect fields_of(game.join_as(ann, "Owls"), "runners.0") == told
+
+    game.play_through("2027-03-01")
+    squad = ann.get("{game.path}/squad")
+    expect fields_of(squad, "runners.0") == "{told} latest"
+    expect fields_of(squad, "runners.0.latest") == "date workout km time seconds was_chasing"
+  })
+}
+
+fn fields_of(reply: Reply, path: Str) -> Text {
+  json.parse(reply.json_at(path)).root().entries().map(field => "{field.name}").join(" ")
+}
+
 // ## Days
 
 test "each evening the runners do the day's workout, and get a time" {
