@@ -151,6 +151,22 @@ test "a member joins with the code, and gets ten runners" {
   })
 }
 
+test "a member has at most 20 squads" {
+  with_server(() => {
+    ann = sign_up("ann")
+    for school in 0..5 {
+      coach = sign_up("coach{school}")
+      for _ in 0..4 {
+        code = coach.post("/seasons", `{"name":"Fall"}`).text_at("code")
+        joined = ann.post("/squads", json.object().put("code", code).put("name", "Owls").finish())
+        expect joined.status() == 201
+      }
+    }
+
+    expect new_game().join_as(ann, "Owls").text_at("error") == "quota"
+  })
+}
+
 test "of two members who ask for one name at once, one gets it" {
   with_server(() => {
     game = new_game()
@@ -597,6 +613,10 @@ test "neither a rival nor the coach can tell what a squad's review says, or who 
     )
 
     game.play_through(sunday)
+    for outsider in [bo, game.coach, anonymous()] {
+      _ = outsider.delete("{game.path}/meets/{sunday}")
+    }
+
     worlds.also_get(["{game.path}/meets/{sunday}/review", "{game.path}/meets/{sunday}/results"])
   })
 }

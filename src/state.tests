@@ -115,6 +115,39 @@ test "a plan that comes once a day is due is refused, even if the day hasn't bee
   expect state.set_plan(tx, player, training.starting_plan()) fails error.Error { status: 409, .. }
 }
 
+test "a lineup, a change to the schedule or a new squad is refused once a day is due" {
+  var state = example_state()
+  (ann, coach, bo) = (
+    saved_state.fake_tx("ann", first_evening()),
+    saved_state.fake_tx("coach", first_evening()),
+    saved_state.fake_tx("bo", first_evening()),
+  )
+  (player, in_charge) =
+    (state.writer(ann, "fall").as_player(), state.writer(coach, "fall").as_coach())
+  (saturday, sunday) = (date("2027-08-28"), date("2027-08-29"))
+  meet = Meet { name: "Late", course: :flat }
+  expect is_in_play(() => state.enter(ann, player, saturday, Lineup { runners: [2] }))
+  expect is_in_play(() => state.schedule(coach, in_charge, sunday, meet))
+  expect is_in_play(() => state.cancel(coach, in_charge, saturday))
+  expect is_in_play(() => { _ = state.join(bo, "code of coach", "Larks") })
+}
+
+fn is_in_play(change: fn() fails error.Error) -> Bool {
+  change() catch refusal {
+    return refusal.status == 409 and refusal.client_code() == "day_in_play"
+  }
+
+  false
+}
+
+test "the evening's job plays a day only once it's due" {
+  var state = example_state()
+  state.play_if_due("fall", first_evening() - 1ms)
+  expect state.next_day("fall") == date("2027-08-23")
+  state.play_if_due("fall", first_evening())
+  expect state.next_day("fall") == date("2027-08-24")
+}
+
 fn play_first_day(edit state: State) { state.play_day("fall") }
 
 test "a day is played when it's due, or when the coach says" {
@@ -127,6 +160,18 @@ test "a season plays one day at a time, for every squad" {
   expect not is_allowed("coach", state => {
     _ = state.seasons.update("fall", season => { _ = season.calendar.advance() })
   })
+}
+
+test "a season that's over isn't played again" {
+  var ended = example_state()
+  for _ in 0..14 { ended.play_day("fall") }
+  broken = rule_broken_by(
+    ended,
+    first_evening(),
+    "coach",
+    state => state.seasons.put("fall", new_season("coach")),
+  )
+  expect broken is some(rule) and rule.starts_with("a season plays one day at a time")
 }
 
 test "runners change only as a day is played" {
