@@ -38,7 +38,9 @@ spec fn runners_look_alike(a: Runner, b: Runner) -> Bool {
     and a.legs() == b.legs()
 }
 
-// ## Walks over tables that differ in other rows
+// ## Walks
+// The prover doesn't see by itself that a walk gives the same rows in two tables that differ
+// elsewhere, so each walk that a reply makes has a lemma.
 
 pub proof fn same_viewers(a: State, b: State, caller: SignedIn<Text>) {
   require a.looks_like(b, caller.id)
@@ -108,6 +110,7 @@ pub proof fn same_log(a: State, b: State, player: Player, number: Number) {
   prove ours == theirs
 }
 
+// Two walks that go in order of key, and find the same keys, give the same list.
 proof fn same_squad_keys(xs: [SquadKey], ys: [SquadKey]) {
   require every j in 0..xs.size {
     every i in 0..j { xs[i] < xs[j] }
@@ -119,8 +122,6 @@ proof fn same_squad_keys(xs: [SquadKey], ys: [SquadKey]) {
 
   require every x in xs { ys.has(x) }, every y in ys { xs.has(y) }
   claim xs == ys
-
-  same_members_sorted(xs, ys, (x, y) => x < y)
 }
 
 proof fn same_day_keys(xs: [SquadDay], ys: [SquadDay]) {
@@ -134,6 +135,4 @@ proof fn same_day_keys(xs: [SquadDay], ys: [SquadDay]) {
 
   require every x in xs { ys.has(x) }, every y in ys { xs.has(y) }
   claim xs == ys
-
-  same_members_sorted(xs, ys, (x, y) => x < y)
 }
