@@ -11,6 +11,8 @@
 - **Who is the real coach?** Whoever creates a season. Anyone with an account may create one.
 - **Is a day a real day?** Yes. Each is played at 18:00 in the season's time zone. The coach may
   also play the next day early, which closes its lineups.
+- **How much may a review give away?** Its `seconds_lost` is exact, so a `tired` verdict tells a
+  runner's own member just what their tiredness and soreness cost together on that day.
 
 ## Rules that must always hold
 
@@ -23,6 +25,8 @@
    change a plan, a lineup or a meet until it's been played, and a result never changes.
 6. Only I can see or change my squad's plan and lineups, or see its practice times and reviews.
 7. Only the real coach schedules meets, and only on weekends.
+8. Each of my entered runners who doesn't need rest is in the results once, and finishers go by time.
+9. Nobody is shown a runner's traits or levels. I get only how mine feel, their times and reviews.
 
 ## Other rules
 
@@ -36,6 +40,7 @@
 - A runner who drops out isn't a finisher. A dead heat, to the tenth of a second, is settled by lot.
 - While a day is due but not yet played, joining and changes to plans, lineups and meets get 409
   `day_in_play`. Once the season is over it can still be read, until its coach deletes it.
+- A squad can leave or be removed even while a day is due, and then takes no part in that day.
 - A day that the coach plays early isn't played again, so the season then waits for the calendar.
 - A squad that leaves, or is removed, loses its runners, logs and reviews. Its name and times stay in
   past results, even if its member deletes their account.

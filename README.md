@@ -86,23 +86,51 @@ The other verdicts leave those fields out.
 
 ## What's proved, and what's only tested
 
-**Proved**
-- Given an order of finish, just the teams with five finishers are scored, and the others cost nobody
-  a place. A score is the sum of the first five places, counting rivals' sixth and seventh runners.
-  A lower score ranks higher, and then a better sixth runner.
-- No route saves a lineup with a runner who needs rest. A lineup's starters are just those who don't
-  need it that day, and a runner who does rests whatever their plan says, and gets less sore each
-  day until they've recovered.
+The proofs trust the library's sign-in and store. They don't rule out a panic, which saves nothing.
+
+**Proved about a meet**
+- A saved result lists each entered runner who didn't need rest that morning just once, as a finisher
+  or a dropout, and nobody else. The finishers ran all 5 km, and are in order of time.
+- Just the teams with five finishers are scored, and the others cost nobody a place. A score is the
+  sum of the first five places, counting rivals' sixth and seventh runners.
+- Each team is listed once, best first. A lower score ranks higher, and then a better sixth runner.
+  Tied teams with no sixth runner share a rank, which is one more than the number of teams ahead.
+- The reply has those places, times in `seconds`, ranks and scores. A finisher's `scoring_place` is
+  the matching one on their team's card, or is none if their team is incomplete. Writing that as
+  JSON is only tested, and so are the `time` and `splits` texts and the reply's list of dropouts.
+
+**Proved about training**
+- No route saves a lineup with a runner who needs rest. No day that's saved has them start a race or
+  train: their log shows a rest, and their fitness, tiredness, soreness and wear don't rise. They
+  get less sore each day until they've recovered.
 - A workout adds more tiredness than fitness. In a day, fitness gains under 3 seconds a kilometer and
   loses at most a fortieth, while rest takes a seventh or more off tiredness.
+
+**Proved of every route and job,** and checked again on every change
 - Only its coach creates or deletes a season or schedules its meets, and those are on weekends. Only
-  its member adds a squad or sets its plan. Neither a plan nor the schedule is edited once a day is
-  due, and runners change only as the season's day does. This trusts the library's sign-in and store.
+  its member adds a squad or sets its plan or lineups. Nobody edits a plan, a lineup or the schedule
+  while a day is due, or a meet or its lineups once it's been run. Removing a whole squad or season
+  is allowed at any time.
+- A season moves on one day at a time, when that's due or its coach says. Every squad then gets that
+  day's practice, and a meet on that day gets its results. Runners change only then, and practices,
+  reviews and results are saved only then.
+- A result never changes until its season is deleted, nor a practice or a review until its squad is.
 
-**Checked on every change:** days are played one at a time, for every squad. Only its member sets a
-lineup, and only before the meet. Results, reviews and practice times never change.
+**Proved about secrets,** in src/privacy.stet
+- No reply to a GET, and no refusal of one, depends on another squad's runners, plan, lineups,
+  practices or reviews. That holds for the real coach too.
+- None depends on the caller's own runners either, beyond each one's name, `energy`, `legs` and
+  `needs_rest`. The times and verdicts that playing a day saves are clues to the rest, on purpose.
+- This covers the nine GET routes that read the game's data, and a new one needs its own lemma. It
+  trusts each handler to pass on the real caller, and says nothing of how long a reply takes. That
+  writes give nothing away, and that a day doesn't carry one squad's secrets into another's log, is
+  only tested. package.stet stops any route from asking a runner for their pace or their traits.
 
-**Only tested:** race and practice times, putting a meet's starters in their order of finish, the
-review's verdicts, that patience beats haste, that fair requests are accepted, what each reply shows
-and to whom, time zones, and getting through crashes and outages. test/run.stet plays the largest
-season, with 100 squads and 52 meets.
+**Checked as the server runs, and not proved:** a lineup has at most seven different runners, a plan
+has each runner once, and no two squads in a season have the same name.
+
+**Only tested:** race and practice times, who drops out, the lot for a dead heat, that a saved day
+follows the plan for those who don't need rest, the review's verdicts and `seconds_lost`, that
+patience beats haste, that fair requests are accepted, quotas, that an outsider gets 404, that a day
+is due at 18:00 and is then played, and getting through crashes and outages. test/run.stet plays the
+largest season, with 100 squads and 52 meets.
