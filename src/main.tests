@@ -5,7 +5,9 @@ import tasks
 import time
 import server/access_test { Customer }
 import server/request_search
-import server/scenarios { Reply, TestClient, anonymous, as_user, day, kill, start, wait }
+import server/scenarios {
+  Reply, TestClient, anonymous, as_user, day, kill, set_disk_fault, start, wait,
+}
 import server/two_worlds
 
 with scenarios
@@ -533,6 +535,30 @@ test "a lineup that races the meet is either refused or run" {
 
     finishers = ann.get("{game.path}/meets/{saturday}/results").int_at("finishers.size")
     expect (statuses[0], statuses[1], finishers) is (200, 200, 1) | (409, 200, 0)
+  })
+}
+
+// A full disk holds Saturday up, and the server hasn't yet tried it again when the requests come.
+test "a squad that's entered in a meet that's due can't leave or be removed until it's been run" {
+  with_server(() => {
+    game = new_game(weeks: 1)
+    ann = game.add_member("ann")
+    squad = "{game.path}/squads/{ann.get("{game.path}/squad").text_at("id")}"
+    _ = game.schedule(saturday)
+    _ = game.enter(ann, saturday, [1, 2, 3, 4, 5])
+    game.play_through("2027-03-05")
+    set_disk_fault(:full)
+    wait(day * 5 + 10h)
+    set_disk_fault(:ok)
+    expect game.enter(ann, saturday, []).text_at("error") == "day_in_play"
+    for caller in [ann, game.coach] {
+      refusal = caller.delete(squad)
+      expect refusal.status() == 409 and refusal.text_at("error") == "day_in_play"
+    }
+
+    wait(day)
+    expect ann.get("{game.path}/meets/{saturday}/results").int_at("teams.0.score") == 15
+    expect ann.get(game.path).json_at("next_day") == "null" and ann.delete(squad).status() == 204
   })
 }
 

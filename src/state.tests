@@ -281,6 +281,14 @@ test "a removed member's squad goes, and the season's results stay" {
   expect rows_of_squads(state) == 0 and state.results.size() == 1
 }
 
+test "a removed member's squad first takes part in the days that were due, and in no more" {
+  var state = example_state(), tx = saved_state.fake_tx("ann", first_evening() + 24h * 5)
+  while state.clean_up_member(edit tx, "ann") {}
+  expect rows_of_squads(state) == 0 and state.next_day("fall") == date("2027-08-29")
+  expect state.results.get(("fall", date("2027-08-28"))) is some(meet)
+    and meet.finishers.size + meet.dropouts.size == 1
+}
+
 fn rows_of_squads(state: State) -> Int {
   state.squads.size() + state.practices.size() + state.lineups.size() + state.reviews.size()
 }
