@@ -105,6 +105,15 @@ pub State is saved_state.Stored {
     )
     proved require kept_joins_and_leaves
 
+    field_is_fixed = squads.all_changes(before.squads, ((id, _), old_squad, new_squad) => {
+      (old_squad is none) == (new_squad is none)
+        or not seasons.has(id)
+        or not before.is_due(id, tx.now)
+    })
+
+    kept_field_is_fixed = tx.keeps_rule("no squad comes or goes while a day is due", field_is_fixed)
+    proved require kept_field_is_fixed
+
     own_plan = squads.all_changes(before.squads, ((id, member), old_squad, new_squad) => {
       new_squad is none
         or old_squad?.plan == new_squad?.plan
@@ -272,6 +281,11 @@ fn State.next_day(self, season_id: Str) -> Date? { @seasons.get(season_id)?.cale
 
 fn State.has_just_played(self, before: State, season_id: Str, date: Date) -> Bool {
   before.next_day(season_id) == date and @next_day(season_id) != date
+}
+
+// Whether the season's next day is waiting for the server to play it.
+fn State.is_due(self, season_id: Str, now: Moment) -> Bool {
+  @seasons.get(season_id)?.calendar.next is some(day) and day.plays_at <= now
 }
 
 // Whether players and the coach may still change what will happen on the season's next day.

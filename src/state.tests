@@ -96,6 +96,17 @@ test "only its member adds a squad, and only they or the coach remove it" {
   }
 }
 
+test "no squad comes or goes while a day is due, unless the whole season goes" {
+  rule = "no squad comes or goes while a day is due"
+  (state, now) = (example_state(), first_evening())
+  expect rule == rule_broken_by(state, now, "bo", it => add_squad(edit it, "fall", "bo"))
+  for user_id in ["ann", "coach"] {
+    expect rule == rule_broken_by(state, now, user_id, it => it.erase_squad("fall", "ann"))
+  }
+
+  expect is_allowed_at(now, "coach", it => it.erase_season("fall"))
+}
+
 fn change_plan(edit state: State) {
   _ = state.squads.update(("fall", "ann"), squad => {
     squad.plan.groups = squad.plan.groups.map(group => training.Group { ..group, name: "New" })
