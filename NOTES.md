@@ -22,7 +22,8 @@
 3. A runner who needs rest is never entered, never starts a race and never trains.
 4. A workout tires a runner more than it builds them, and tiredness fades faster than fitness.
 5. Every day is played once, in order, even if the server was down. Once a day is due nobody can
-   change a plan, a lineup or a meet until it's been played, and a result never changes.
+   change a plan, a lineup, a meet or the list of squads until it's been played, and a result never
+   changes.
 6. Only I can see or change my squad's plan and lineups, or see its practice times and reviews.
 7. Only the real coach schedules meets, and only on weekends.
 8. Each of my entered runners who doesn't need rest is in the results once, and finishers go by time.
@@ -38,9 +39,10 @@
 - There's at most one meet a day. A race takes the place of that day's workout, and those who weren't
   entered train as planned.
 - A runner who drops out isn't a finisher. A dead heat, to the tenth of a second, is settled by lot.
-- While a day is due but not yet played, joining and changes to plans, lineups and meets get 409
-  `day_in_play`. Once the season is over it can still be read, until its coach deletes it.
-- A squad can leave or be removed even while a day is due, and then takes no part in that day.
+- While a day is due but not yet played, joining, removing a squad and changes to plans, lineups and
+  meets get 409 `day_in_play`. A member can still delete their account, and their squad goes once it
+  has taken part in the days that are due.
+- Once the season is over it can still be read, until its coach deletes it.
 - A day that the coach plays early isn't played again, so the season then waits for the calendar.
 - A squad that leaves, or is removed, loses its runners, logs and reviews. Its name and times stay in
   past results, even if its member deletes their account.

@@ -109,8 +109,8 @@ The proofs trust the library's sign-in and store. They don't rule out a panic, w
 **Proved of every route and job,** and checked again on every change
 - Only its coach creates or deletes a season or schedules its meets, and those are on weekends. Only
   its member adds a squad or sets its plan or lineups. Nobody edits a plan, a lineup or the schedule
-  while a day is due, or a meet or its lineups once it's been run. Removing a whole squad or season
-  is allowed at any time.
+  while a day is due, or a meet or its lineups once it's been run. No squad joins or goes while a
+  day is due, unless its whole season is deleted.
 - A season moves on one day at a time, when that's due or its coach says. Every squad then gets that
   day's practice, and a meet on that day gets its results. Runners change only then, and practices,
   reviews and results are saved only then.

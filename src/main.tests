@@ -538,19 +538,23 @@ test "a lineup that races the meet is either refused or run" {
   })
 }
 
-// A full disk holds Saturday up, and the server hasn't yet tried it again when the requests come.
+// A full disk holds up Saturday's meet. When this returns, the server hasn't yet tried it again.
+fn Game.delay_meet_of(self, member: TestClient) {
+  _ = @schedule(saturday)
+  _ = @enter(member, saturday, [1, 2, 3, 4, 5])
+  @play_through("2027-03-05")
+  set_disk_fault(:full)
+  wait(day * 5 + 10h)
+  set_disk_fault(:ok)
+  expect @enter(member, saturday, []).text_at("error") == "day_in_play"
+}
+
 test "a squad that's entered in a meet that's due can't leave or be removed until it's been run" {
   with_server(() => {
     game = new_game(weeks: 1)
     ann = game.add_member("ann")
     squad = "{game.path}/squads/{ann.get("{game.path}/squad").text_at("id")}"
-    _ = game.schedule(saturday)
-    _ = game.enter(ann, saturday, [1, 2, 3, 4, 5])
-    game.play_through("2027-03-05")
-    set_disk_fault(:full)
-    wait(day * 5 + 10h)
-    set_disk_fault(:ok)
-    expect game.enter(ann, saturday, []).text_at("error") == "day_in_play"
+    game.delay_meet_of(ann)
     for caller in [ann, game.coach] {
       refusal = caller.delete(squad)
       expect refusal.status() == 409 and refusal.text_at("error") == "day_in_play"
@@ -559,6 +563,18 @@ test "a squad that's entered in a meet that's due can't leave or be removed unti
     wait(day)
     expect ann.get("{game.path}/meets/{saturday}/results").int_at("teams.0.score") == 15
     expect ann.get(game.path).json_at("next_day") == "null" and ann.delete(squad).status() == 204
+  })
+}
+
+test "a member who deletes their account while a meet is due is still in it, and then goes" {
+  with_server(() => {
+    game = new_game()
+    ann = game.add_member("ann")
+    game.delay_meet_of(ann)
+    expect ann.call("DELETE", "/me", `{"password":"ann password"}`).status() == 204
+    wait(10m)
+    expect game.coach.get("{game.path}/meets/{saturday}/results").int_at("teams.0.score") == 15
+    expect game.coach.get(game.path).json_at("squads") == "[]"
   })
 }
 

@@ -118,7 +118,7 @@ fn set_plan(caller: SignedIn<Text>, request: Request, id: Str, plan: Plan) -> Re
 
 fn remove(caller: SignedIn<Text>, request: Request, id: Str, squad: Str) -> Response {
   database.write(request, caller, (state, tx) => {
-    state.remove_squad(state.writer(tx, id), squad)
+    state.remove_squad(tx, state.writer(tx, id), squad)
     http.empty(204)
   })
 }

@@ -294,6 +294,11 @@ test "a removed member's squad goes, and the season's results stay" {
 
 test "a removed member's squad first takes part in the days that were due, and in no more" {
   var state = example_state(), tx = saved_state.fake_tx("ann", first_evening() + 24h * 5)
+  for _ in 0..6 {
+    expect is_in_play(() => { _ = state.clean_up_member(edit tx, "ann") })
+    state.play_if_due("fall", tx.now)
+  }
+
   while state.clean_up_member(edit tx, "ann") {}
   expect rows_of_squads(state) == 0 and state.next_day("fall") == date("2027-08-29")
   expect state.results.get(("fall", date("2027-08-28"))) is some(meet)

@@ -21,12 +21,16 @@ pub fn State.add_season(
   @writer(tx, id)
 }
 
-// The server may be late in playing a day, as after an outage, and nobody may gain by that.
 fn Season.check_open(self, now: Moment) {
   if @calendar.next is none {
     fail error.conflict("the season is over", code: "season_over")
   }
 
+  @check_not_due(now)
+}
+
+// The server may be late in playing a day, as after an outage, and nobody may gain by that.
+fn Season.check_not_due(self, now: Moment) {
   if @calendar.is_due(now) {
     fail error.conflict("a day is being played, so try again in a moment", code: "day_in_play")
   }
@@ -46,6 +50,7 @@ pub fn State.clean_up_member(edit self, edit tx: Tx, _member_id: Str) -> Bool {
   }
 
   (id, member) = @squads.all_with_key(it => it.member, tx.user_id).keys().first() else return false
+  @season(id).check_not_due(tx.now)  // If this fails, the library tries again later.
   @erase_squad(id, member)
   true
 }

@@ -49,7 +49,7 @@ pub fn State.set_plan(edit self, tx: Tx, player: Player, plan: Plan) {
 }
 
 // A member may remove their own squad, and the coach anyone's.
-pub fn State.remove_squad(edit self, viewer: Viewer, member: Str) {
+pub fn State.remove_squad(edit self, tx: Tx, viewer: Viewer, member: Str) {
   if not @squads.has((viewer.season_id, member)) { fail error.not_found() }
   if member != viewer.user_id {
     coach = viewer.as_coach()
@@ -59,6 +59,7 @@ pub fn State.remove_squad(edit self, viewer: Viewer, member: Str) {
     _ = @seasons.update(coach.season_id, season => { season.code = code })
   }
 
+  @season(viewer.season_id).check_not_due(tx.now)
   @erase_squad(viewer.season_id, member)
 }
 
