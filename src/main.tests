@@ -293,6 +293,20 @@ test "a day that the coach plays early isn't played again, by them or by the clo
   })
 }
 
+test "the reply to a day that's played early isn't kept for a repeat, since it lists every squad" {
+  with_server(() => {
+    game = new_game()
+    _ = game.add_member("ann")
+    coach = game.coach.with_header("idempotency-key", "monday")
+    monday = `{"date":"2027-03-01"}`
+    expect coach.post("{game.path}/days", monday).text_at("squads.0.member") == "ann"
+    expect game.coach.delete(game.path).status() == 204
+
+    repeat = coach.post("{game.path}/days", monday)
+    expect repeat.status() == 409 and repeat.text_at("error") == "already_done"
+  })
+}
+
 // ## Meets
 
 test "the coach schedules meets on the season's remaining weekends" {
