@@ -44,6 +44,8 @@
   has taken part in the days that are due.
 - Once the season is over it can still be read, until its coach deletes it.
 - A day that the coach plays early isn't played again, so the season then waits for the calendar.
+- A write that's repeated within a day under the same `idempotency-key` gets its first reply, even if
+  the squad or season has since gone. But a repeat of `POST /days` gets 409 `already_done`.
 - A squad that leaves, or is removed, loses its runners, logs and reviews. Its name and times stay in
   past results, even if its member deletes their account.
 - When the coach removes a squad, the season gets a new code, so that its member can't just rejoin.

@@ -106,6 +106,9 @@ fn play_early(caller: SignedIn<Text>, request: Request, id: Str, day: DayToPlay)
   database.write(request, caller, (state, tx) => {
     viewer = state.writer(tx, id)
     state.play_early(viewer.as_coach(), day.date)
+
+    // The reply has the code and every squad, so it isn't kept for a request that's repeated.
+    tx.mark_response_secret()
     http.json_of(200, season_view(state, viewer))
   })
 }
