@@ -181,6 +181,31 @@ test "of two members who ask for one name at once, one gets it" {
   })
 }
 
+test "a squad can't take a name that only differs from a rival's in ways that nobody can see" {
+  with_server(() => {
+    (game, bo) = (new_game(), sign_up("bo"))
+    expect game.join_as(sign_up("ann"), "Night Owls").status() == 201
+    for name in ["Night Owls\u{200b}", "Night  Owls", "Night\u{a0}Owls", "Night Ow\u{ad}ls"] {
+      refusal = game.join_as(bo, name)
+      expect refusal.status() == 409 and refusal.text_at("error") == "name_taken"
+    }
+
+    expect game.join_as(bo, "Night Owls ❤\u{fe0f}").text_at("name") == "Night Owls ❤\u{fe0f}"
+  })
+}
+
+test "a name that others read can't be invisible, or have controls that rearrange their screen" {
+  with_server(() => {
+    (game, bo) = (new_game(), sign_up("bo"))
+    for name in ["\u{ad}", "\u{3164}", "\u{2800}", "\u{202e}slwO", "Owls\n1. Larks", "\u{1b}[2J"] {
+      meet = json.object().put("date", saturday).put("name", name).finish()
+      expect game.join_as(bo, name).status() == 400
+      expect game.coach.post("{game.path}/meets", meet).status() == 400
+      expect bo.post("/seasons", json.object().put("name", name).finish()).status() == 400
+    }
+  })
+}
+
 test "a member can leave and come back, but one whom the coach removes needs a new code" {
   with_server(() => {
     game = new_game()
