@@ -7,6 +7,7 @@ import unicode
 import server/saved_state { Tx }
 import server/store
 import ./calendar { Calendar }
+import ./names
 import ./race { Course, Lineup }
 import ./results { Results }
 import ./roster { Number, Roster }
@@ -113,6 +114,14 @@ pub State is saved_state.Stored {
 
     kept_field_is_fixed = tx.keeps_rule("no squad comes or goes while a day is due", field_is_fixed)
     proved require kept_field_is_fixed
+
+    // Results tell teams apart only by name. Names that were saved before this rule may break it.
+    own_name = squads.all_changes(before.squads, ((id, _), old_squad, new_squad) => {
+      name = new_squad?.name else return true
+      old_squad?.name == name or (names.is_legible(name) and after.squads_called(id, name) == 1)
+    })
+
+    tx.guard_rule("a squad's name can be read, and doesn't look like a rival's", own_name)
 
     own_plan = squads.all_changes(before.squads, ((id, member), old_squad, new_squad) => {
       new_squad is none
@@ -275,6 +284,11 @@ pub State is saved_state.Stored {
 
 fn State.is_coach(self, season_id: Str, user_id: Str) -> Bool {
   @seasons.get(season_id) is some(season) and season.coach == user_id
+}
+
+// How many of the season's squads have this name, or one that looks like it.
+fn State.squads_called(self, season_id: Str, name: Str) -> Int {
+  @squads.all().under(season_id).values().count(squad => names.look_alike(squad.name, name))
 }
 
 fn State.next_day(self, season_id: Str) -> Date? { @seasons.get(season_id)?.calendar.next?.date }

@@ -107,6 +107,23 @@ test "no squad comes or goes while a day is due, unless the whole season goes" {
   expect is_allowed_at(now, "coach", it => it.erase_season("fall"))
 }
 
+fn add_squad_called(edit state: State, name: Name) {
+  add_squad(edit state, "fall", "bo")
+  _ = state.squads.update(("fall", "bo"), squad => { squad.name = name })
+}
+
+test "a squad's name can be read, and doesn't look like a rival's" {
+  expect is_allowed("bo", state => add_squad_called(edit state, "Team anne"))
+  expect not is_allowed("bo", state => add_squad_called(edit state, "Team  ann"))
+  expect not is_allowed("bo", state => add_squad_called(edit state, "\u{ad}"))
+}
+
+test "squads that were saved with names that look alike can still be played" {
+  var state = example_state()
+  add_squad_called(edit state, "Team  ann")
+  expect rule_broken_by(state, first_evening(), "", play_first_day) is none
+}
+
 fn change_plan(edit state: State) {
   _ = state.squads.update(("fall", "ann"), squad => {
     squad.plan.groups = squad.plan.groups.map(group => training.Group { ..group, name: "New" })

@@ -1,0 +1,21 @@
+// How a name looks to the people who read it.
+import unicode
+
+pub fn is_legible(name: Str) -> Bool {
+  not name.chars.any(c => c.is_unsafe_to_print()) and not as_seen(name).is_empty()
+}
+
+// Whether two names differ only in case, spacing, invisible characters or the width of a letter.
+pub fn look_alike(one: Str, other: Str) -> Bool { as_seen(one) == as_seen(other) }
+
+// Unicode counts this as a symbol, though it's drawn as a space.
+const braille_blank = "\u{2800}"
+
+fn as_seen(name: Str) -> Text {
+  var visible = ""
+  for c in name.replace(braille_blank, " ").chars {
+    if not unicode.is_default_ignorable(c) { visible.push_char(c) }
+  }
+
+  unicode.name_key(unicode.words(unicode.nfkc(visible)).join(" "))
+}
