@@ -34,7 +34,9 @@
 - The real coach has no squad in their own season, and sees no more of a squad than its rivals do.
 - Every squad is dealt the same talent, in a different order. One that joins late starts untrained.
 - A new squad has a gentle plan, but no lineups. A squad that enters nobody doesn't race.
-- A squad's name is its own within a season, whatever the case of its letters.
+- A squad's name is its own within a season, whatever its case, spacing or invisible characters.
+- The name of a season, a squad or a meet has something to see, and no control characters, line
+  breaks or marks that change the direction of text.
 - Everyone in a season sees each squad's name, and the name that its member signs in with.
 - There's at most one meet a day. A race takes the place of that day's workout, and those who weren't
   entered train as planned.

@@ -127,7 +127,7 @@ The proofs trust the library's sign-in and store. They don't rule out a panic, w
   only tested. package.stet stops any route from asking a runner for their pace or their traits.
 
 **Checked as the server runs, and not proved:** a lineup has at most seven different runners, a plan
-has each runner once, and no two squads in a season have the same name.
+has each runner once, and a new squad's name can be read and doesn't look like another in its season.
 
 **Only tested:** race and practice times, who drops out, the lot for a dead heat, that a saved day
 follows the plan for those who don't need rest, the review's verdicts and `seconds_lost`, that

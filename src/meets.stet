@@ -3,8 +3,9 @@ import json { Json }
 import time { Date }
 import server/http { Created, Reply, Request, Response, SignedIn }
 import server/verbs { Verbs }
+import ./names { NewName }
 import ./race { Course, Entries, Lineup }
-import ./state { database, Meet, Name, State }
+import ./state { database, Meet, State }
 
 pub fn add_routes(edit router: http.Router<Text>) {
   router.read("GET /seasons/:id/meets", list)
@@ -32,7 +33,7 @@ pub fn schedule_reply(state: State, caller: SignedIn<Text>, id: Str) -> MeetList
   MeetList { meets: meets.map(((date, meet)) => meet_view(date, meet)) }
 }
 
-data NewMeet is Json { date: Date, name: Name, course: Course = :flat }
+data NewMeet is Json { date: Date, name: NewName, course: Course = :flat }
 
 fn schedule(caller: SignedIn<Text>, request: Request, id: Str, new: NewMeet) -> Response {
   database.write(request, caller, (state, tx) => {

@@ -1,6 +1,11 @@
 // How a name looks to the people who read it.
 import unicode
 
+// A name that's being given to a season, a squad or a meet.
+pub type NewName = Text
+  where is_legible(it) and it.char_count() <= 60,
+    "must be 1 to 60 characters, with something to see and no control characters"
+
 pub fn is_legible(name: Str) -> Bool {
   not name.chars.any(c => c.is_unsafe_to_print()) and not as_seen(name).is_empty()
 }

@@ -21,6 +21,14 @@ test "no invisible character or space makes a new name, or is a name by itself" 
   }
 }
 
+test "names that the store's index would confuse look alike" {
+  for code in 0..0x2_0000 {
+    c = Char.of(u32(code)) else continue
+    key = unicode.name_key("a{c}a")
+    if key != "a{c}a" { expect look_alike("a{c}a", key) }
+  }
+}
+
 test "a legible name is never blank, so it can be saved" (name: Text) {
   expect not is_legible(name) or not name.is_blank()
 }

@@ -5,7 +5,8 @@ import time { Date }
 import server/http { Created, Reply, Request, Response, SignedIn }
 import server/verbs { Verbs }
 import ./calendar { Calendar, TimeZone, Weeks }
-import ./state { database, Name, play_days_when_due, State, Viewer }
+import ./names { NewName }
+import ./state { database, play_days_when_due, State, Viewer }
 
 pub fn add_routes(edit router: http.Router<Text>) {
   router.read("GET /seasons", list)
@@ -51,7 +52,7 @@ fn season_view(state: State, viewer: Viewer) -> SeasonView {
 }
 
 data NewSeason is Json {
-  name: Name,
+  name: NewName,
   time_zone: TimeZone = "UTC",
   first_day: Date?,
   weeks: Weeks = 14,

@@ -3,9 +3,10 @@ import json { Json }
 import time { Date }
 import server/http { Created, Reply, Request, Response, SignedIn }
 import server/verbs { Verbs }
+import ./names { NewName }
 import ./roster { Number }
 import ./runner { Energy, Legs }
-import ./state { database, Name, Player, State }
+import ./state { database, Player, State }
 import ./stopwatch { Seconds }
 import ./training { Plan, Session }
 import ./workout { Workout }
@@ -72,7 +73,7 @@ fn session_view(date: Date, session: Session) -> SessionView {
 }
 
 type Code = Text where it.size <= 64
-data NewSquad is Json { code: Code, name: Name }
+data NewSquad is Json { code: Code, name: NewName }
 
 fn join(caller: SignedIn<Text>, request: Request, new: NewSquad) -> Response {
   database.write(request, caller, (state, tx) => {

@@ -15,6 +15,7 @@ import ./runner { Verdict }
 import ./training { Plan, Session }
 import ./workout { Workout }
 
+// A name as it's saved. A new one has to be a `names.NewName` too.
 pub type Name = Text where not it.is_blank() and it.char_count() <= 60, "must be 1 to 60 characters"
 
 // `coach` is the real coach's account id. Members join with the `code`.

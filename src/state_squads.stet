@@ -24,6 +24,10 @@ pub fn State.join(edit self, tx: Tx, code: Str, take name: Name) -> Player {
     fail error.conflict("a member has at most {max_squads_per_member} squads", code: "quota")
   }
 
+  if @squads_called(id, name) > 0 {
+    fail error.conflict("another squad has that name", code: "name_taken")
+  }
+
   var rng = fresh_luck()
   member = tx.members.get(tx.user_id) else panic("a caller who is signed in has an account")
   squad = Squad {
@@ -31,10 +35,6 @@ pub fn State.join(edit self, tx: Tx, code: Str, take name: Name) -> Player {
     member_name: member.name,
     runners: roster.invent(edit rng),
     plan: training.starting_plan(),
-  }
-
-  if @squads.has_conflict((id, tx.user_id), squad) {
-    fail error.conflict("another squad has that name", code: "name_taken")
   }
 
   @squads.insert((id, tx.user_id), squad)
