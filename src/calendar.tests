@@ -19,6 +19,10 @@ test "a season can't start in the past, or run off the calendar" {
   expect Calendar("UTC", date("9999-12-25"), 1, now).last_day == date("9999-12-31")
 }
 
+test "a season can't end on an evening that's in the year 10000 in UTC" {
+  expect Calendar("America/Los_Angeles", date("9999-12-25"), 1, Moment.epoch()) fails :ends_too_late
+}
+
 test "each day comes once, at 18:00 local time, even as the clocks change" {
   var calendar = Calendar("America/Chicago", date("2027-11-06"), 1, Moment.epoch())
   expect calendar.next?.plays_at == moment("2027-11-06T23:00:00Z")
