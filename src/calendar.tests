@@ -33,3 +33,21 @@ test "each day comes once, at 18:00 local time, even as the clocks change" {
   for day in date("2027-11-07").through(date("2027-11-12")) { expect calendar.advance() == day }
   expect calendar.next is none and not calendar.is_due(moment("2030-01-01T00:00:00Z"))
 }
+
+test "in any zone, each day of a season is played at 18:00, at a time that RFC 3339 can write" {
+  time_zone = each("UTC", "America/Chicago", "Etc/GMT+12", "Pacific/Kiritimati", "Asia/Kathmandu")
+  first_day = date(each("2027-03-10", "2027-11-03", "9999-12-24", "9999-12-25"))
+  var calendar = Calendar(time_zone, first_day, 1, Moment.epoch()) catch e {
+    expect e is :ends_too_late and first_day == date("9999-12-25")
+    expect time_zone is "America/Chicago" | "Etc/GMT+12"
+    return
+  }
+
+  for day in first_day.through(calendar.last_day) {
+    plays_at = calendar.next?.plays_at else panic("the season has this day")
+    expect time.parse("{plays_at}") == plays_at
+    local = load_zone(time_zone).to_local(plays_at)
+    expect local.date == day and local.time.hour == 18 and local.time.minute == 0
+    expect calendar.advance() == day
+  }
+}
