@@ -11,6 +11,9 @@ pub type Weeks = Int where 1 <= it <= 26
 // Practice is over by then, so the day's times are there to read in the evening.
 const time_of_play = time.TimeOfDay { hour: 18, minute: 0, second: 0, ms: 0 }
 
+// Replies give times in RFC 3339, which stops short of this.
+const year_10000 = Date { year: 9999, month: 12, day: 31 }.start_of_day() + 24h
+
 pub data GameDay { date: Date, plays_at: Moment }
 
 // `next` is the first day that hasn't been played, and is none once the season is over.
@@ -24,6 +27,7 @@ pub fn Calendar.new(time_zone: TimeZone, first_day: Date?, weeks: Weeks, now: Mo
   if first.plays_at <= now { fail CalendarError.starts_in_the_past }
 
   last_day = first.date.plus_days(7 * weeks - 1) else fail CalendarError.ends_too_late
+  if game_day(time_zone, last_day).plays_at >= year_10000 { fail CalendarError.ends_too_late }
   Calendar { time_zone, first_day: first.date, last_day, next: first }
 }
 
