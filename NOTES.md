@@ -28,6 +28,7 @@
 7. Only the real coach schedules meets, and only on weekends.
 8. Each of my entered runners who doesn't need rest is in the results once, and finishers go by time.
 9. Nobody is shown a runner's traits or levels. I get only how mine feel, their times and reviews.
+10. Only a season's coach and members see anything of it, and only the coach sees its code.
 
 ## Other rules
 

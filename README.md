@@ -117,6 +117,8 @@ The proofs trust the library's sign-in and store. They don't rule out a panic, w
 - A result never changes until its season is deleted, nor a practice or a review until its squad is.
 
 **Proved about secrets,** in src/privacy.stet
+- Someone who is neither a season's coach nor one of its members is refused every GET of it, and it
+  isn't in their list. A GET gives a season's code only to its coach.
 - No reply to a GET, and no refusal of one, depends on another squad's runners, plan, lineups,
   practices or reviews. That holds for the real coach too.
 - None depends on the caller's own runners either, beyond each one's name, `energy`, `legs` and
@@ -131,6 +133,6 @@ has each runner once, and a new squad's name can be read and doesn't look like a
 
 **Only tested:** race and practice times, who drops out, the lot for a dead heat, that a saved day
 follows the plan for those who don't need rest, the review's verdicts and `seconds_lost`, that
-patience beats haste, that fair requests are accepted, quotas, that an outsider gets 404, that a day
+patience beats haste, that fair requests are accepted, quotas, that an outsider's refusal is a 404, that a day
 is due at 18:00 and is then played, and getting through crashes and outages. test/run.stet plays the
 largest season, with 100 squads and 52 meets.

@@ -109,3 +109,39 @@ pub proof fn review_keeps_secrets(a: State, b: State, caller: SignedIn<Text>, id
     identical(one, other)
   }
 }
+
+// ## Who is let in
+// `looks_like` treats every season, meet and result as known, so these say who may read them.
+
+pub proof fn outsider_is_refused(
+  a: State,
+  caller: SignedIn<Text>,
+  id: Str,
+  date: Date,
+  number: Number,
+) {
+  require not a.is_coached_by(id, caller.id), not a.has_squad_of(id, caller.id)
+  claim not (seasons.season_reply(a, caller, id) returns _)
+  claim not (meets.schedule_reply(a, caller, id) returns _)
+  claim not (meets.lineup_reply(a, caller, id, date) returns _)
+  claim not (reports.results_reply(a, caller, id, date) returns _)
+  claim not (reports.review_reply(a, caller, id, date) returns _)
+  claim not (squads.squad_reply(a, caller, id) returns _)
+  claim not (squads.log_reply(a, caller, id, number) returns _)
+  claim not (squads.plan_reply(a, caller, id) returns _)
+}
+
+pub proof fn list_has_only_own_seasons(a: State, caller: SignedIn<Text>) {
+  claim if seasons.list_reply(a, caller) returns list {
+    every season in list.seasons {
+      a.is_coached_by(season.id, caller.id)
+        or (a.has_squad_of(season.id, caller.id) and season.code is none)
+    }
+  }
+}
+
+pub proof fn only_coach_sees_code(a: State, caller: SignedIn<Text>, id: Str) {
+  claim if seasons.season_reply(a, caller, id) returns season {
+    (season.code is not none) == a.is_coached_by(id, caller.id)
+  }
+}

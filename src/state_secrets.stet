@@ -38,6 +38,14 @@ spec fn runners_look_alike(a: Runner, b: Runner) -> Bool {
     and a.legs() == b.legs()
 }
 
+pub spec fn State.is_coached_by(self, season_id: Str, user: Str) -> Bool {
+  @seasons.row(season_id)?.coach == user
+}
+
+pub spec fn State.has_squad_of(self, season_id: Str, user: Str) -> Bool {
+  @squads.row((season_id, user)) is not none
+}
+
 // ## Walks
 // The prover doesn't see by itself that a walk gives the same rows in two tables that differ
 // elsewhere, so each walk that a reply makes has a lemma.
