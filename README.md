@@ -123,10 +123,11 @@ The proofs trust the library's sign-in and store. They don't rule out a panic, w
   practices or reviews. That holds for the real coach too.
 - None depends on the caller's own runners either, beyond each one's name, `energy`, `legs` and
   `needs_rest`. The times and verdicts that playing a day saves are clues to the rest, on purpose.
-- This covers the nine GET routes that read the game's data, and a new one needs its own lemma. It
-  trusts each handler to pass on the real caller, and says nothing of how long a reply takes. That
-  writes give nothing away, and that a day doesn't carry one squad's secrets into another's log, is
-  only tested. package.stet stops any route from asking a runner for their pace or their traits.
+- This covers the nine GET routes that read the game's data, and the proofs fail if another is added
+  without being listed beside them. It trusts each handler to call the proved function with the real
+  caller, and says nothing of how long a reply takes. That writes give nothing away, and that a day
+  doesn't carry one squad's secrets into another's log, is only tested. package.stet stops any route
+  from asking a runner for their pace or their traits.
 
 **Checked as the server runs, and not proved:** a lineup has at most seven different runners, a plan
 has each runner once, and a new squad's name can be read and doesn't look like another in its season.

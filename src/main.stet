@@ -18,6 +18,11 @@ import ./squads
 import ./state { database }
 
 fn add_routes(edit router: http.Router<Text>) {
+  // A new GET isn't released until it's been listed beside the proofs that it keeps secrets.
+  claim before http.Router.adds(_, route, _) {
+    route.writes or route.text == "GET /healthz" or privacy.covers(route.text)
+  }
+
   accounts.add_routes(edit router)
   seasons.add_routes(edit router)
   squads.add_routes(edit router)

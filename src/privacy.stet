@@ -10,6 +10,14 @@ import ./seasons
 import ./squads
 import ./state { State, Viewer }
 
+// The routes that have their lemmas here.
+pub spec fn covers(route: Str) -> Bool {
+  route is "GET /seasons" | "GET /seasons/:id" | "GET /seasons/:id/meets"
+    | "GET /seasons/:id/meets/:date/lineup" | "GET /seasons/:id/meets/:date/results"
+    | "GET /seasons/:id/meets/:date/review" | "GET /seasons/:id/squad"
+    | "GET /seasons/:id/squad/plan" | "GET /seasons/:id/squad/runners/:number"
+}
+
 // A refusal could give a secret away too, so those are compared as well.
 type Outcome<T> = replied(T) | refused(error.Error)
 
