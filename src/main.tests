@@ -306,15 +306,41 @@ test "a day that the coach plays early isn't played again, by them or by the clo
     ann = game.add_member("ann")
     monday = `{"date":"2027-03-01"}`
     expect ann.post("{game.path}/days", monday).status() == 403
-    statuses = simulate(only: [], () => {
-      tasks.map_index(2, _ => game.coach.post("{game.path}/days", monday).status())
-    })
-
-    expect statuses.sorted() == [200, 409]
+    expect game.coach.post("{game.path}/days", monday).status() == 200
+    expect game.coach.post("{game.path}/days", monday).status() == 409
     wait(day)
     expect ann.get("{game.path}/squad/runners/1").int_at("sessions.size") == 1
     wait(10h)
     expect ann.get("{game.path}/squad/runners/1").int_at("sessions.size") == 2
+  })
+}
+
+test "of two requests at once to play a day, one plays it" {
+  with_server(() => {
+    game = new_game()
+    ann = game.add_member("ann")
+    statuses = simulate(only: [], () => tasks.map_index(2, _ => {
+      game.coach.post("{game.path}/days", `{"date":"2027-03-01"}`).status()
+    }))
+
+    expect statuses.sorted() == [200, 409]
+    expect ann.get("{game.path}/squad/runners/1").int_at("sessions.size") == 1
+  })
+}
+
+test "a day that the coach plays just as it falls due is played once" {
+  with_server(() => {
+    game = new_game()
+    ann = game.add_member("ann")
+    plays_at = time.parse(ann.get(game.path).text_at("plays_at")) else panic("that's a time")
+    wait(plays_at - Clock.now() - each(1ms, 0ms))
+    status = simulate(only: [], () => {
+      game.coach.post("{game.path}/days", `{"date":"2027-03-01"}`).status()
+    })
+
+    wait(1s)
+    expect status is 200 | 409 and ann.get(game.path).text_at("next_day") == "2027-03-02"
+    expect ann.get("{game.path}/squad/runners/1").int_at("sessions.size") == 1
   })
 }
 
@@ -706,7 +732,10 @@ test "neither a rival nor the coach can tell what a squad's review says, or who 
 fn set_up_school(name: Str) -> Customer {
   game = new_game(name, weeks: 2)
   (member, spare) = (game.add_member("{name}1"), game.add_member("{name}2"))
-  _ = game.set_plan(member, [group_json("{name} pack", [1, 2, 3, 4, 5, 6, 7, 8, 9, 10], "easy")])
+  for workout in ["long", "tempo", "hills", "intervals", "easy"] {
+    _ = game.set_plan(member, [group_json("{name} pack", [1, 2, 3, 4, 5, 6, 7, 8, 9, 10], workout)])
+  }
+
   for date in [saturday, "2027-03-13"] {
     _ = game.schedule(date)
     _ = game.enter(member, date, [1, 2, 3, 4, 5])
