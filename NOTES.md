@@ -12,7 +12,17 @@
 - **Is a day a real day?** Yes. Each is played at 18:00 in the season's time zone. The coach may
   also play the next day early, which closes its lineups.
 - **How much may a review give away?** Its `seconds_lost` is exact, so a `tired` verdict tells a
-  runner's own member just what their tiredness and soreness cost together on that day.
+  runner's own member just what their tiredness and soreness cost together on that day. Someone
+  who has the formulas can often work out the runner's recovery time and fragility from one review.
+  Rounding it to five seconds would make that harder.
+- **What does a race count as for a runner who drops out?** The whole race. Their log says `km` 5 with
+  no time, and they gain and tire as a finisher does. It could go by the distance that they ran.
+- **May a squad take the name of one that has left?** Yes, and past results under that name then
+  read as its own. The name could be kept for its first member instead.
+- **Are a Latin O and a Cyrillic one the same in a name?** No, so a squad can still imitate a rival
+  that way, and the coach has to remove it. Names could be held to one script instead.
+- **What if the code gets out?** It changes only when the coach removes a squad. Someone who leaves
+  before they're removed can come back with it. The coach could have a route that changes it.
 
 ## Rules that must always hold
 
@@ -44,7 +54,7 @@
 - A runner who drops out isn't a finisher. A dead heat, to the tenth of a second, is settled by lot.
 - While a day is due but not yet played, joining, removing a squad and changes to plans, lineups and
   meets get 409 `day_in_play`. A member can still delete their account, and their squad goes once it
-  has taken part in the days that are due.
+  has taken part in the days that are due. If a full disk holds those up, that waits too.
 - Once the season is over it can still be read, until its coach deletes it.
 - A day that the coach plays early isn't played again, so the season then waits for the calendar.
 - A write that's repeated within a day under the same `idempotency-key` gets its first reply, even if

@@ -101,10 +101,11 @@ The proofs trust the library's sign-in and store. They don't rule out a panic, w
 
 **Proved about training**
 - No route saves a lineup with a runner who needs rest. No day that's saved has them start a race or
-  train: their log shows a rest, and their fitness, tiredness, soreness and wear don't rise. They
-  get less sore each day until they've recovered.
-- A workout adds more tiredness than fitness. In a day, fitness gains under 3 seconds a kilometer and
-  loses at most a fortieth, while rest takes a seventh or more off tiredness.
+  train: their log shows a rest, and their fitness, tiredness, soreness and wear don't rise.
+- In the step that takes a runner through a day, a workout adds more tiredness than fitness. Fitness
+  gains under 3 seconds a kilometer and loses at most a fortieth, while rest takes a seventh or more
+  off tiredness. A runner who needs rest gets less sore until they've recovered. That a saved day
+  takes each runner through just one such step is only tested, and so is when they need rest.
 
 **Proved of every route and job,** and checked again on every change
 - Only its coach creates or deletes a season or schedules its meets, and those are on weekends. Only
@@ -118,7 +119,7 @@ The proofs trust the library's sign-in and store. They don't rule out a panic, w
 
 **Proved about secrets,** in src/privacy.stet
 - Someone who is neither a season's coach nor one of its members is refused every GET of it, and it
-  isn't in their list. A GET gives a season's code only to its coach.
+  isn't in their list. In the list and the season's own GET, `code` is filled in only for its coach.
 - No reply to a GET, and no refusal of one, depends on another squad's runners, plan, lineups,
   practices or reviews. That holds for the real coach too.
 - None depends on the caller's own runners either, beyond each one's name, `energy`, `legs` and
