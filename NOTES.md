@@ -2,32 +2,18 @@
 
 ## Open questions about the spec
 
-- **What if the sixth runner can't break a tie?** A team that has a sixth finisher beats one that
-  has none. If neither has one, they share the rank.
-- **How many may a team enter?** The spec names no runner after the seventh, so at most seven. It
-  may enter fewer than five, who race for their own times.
-- **What if a runner comes to need rest after being entered?** They're scratched on the day, and
-  nobody replaces them unless their squad changes its lineup in time.
-- **Who is the real coach?** Whoever creates a season. Anyone with an account may create one.
-- **Is a day a real day?** Yes. Each is played at 18:00 in the season's time zone. The coach may
-  also play the next day early, which closes its lineups.
-- **How much may a review give away?** Its `seconds_lost` is exact, so a `tired` verdict tells a
-  runner's own member just what their tiredness and soreness cost together on that day. Someone
-  who has the formulas can often work out the runner's recovery time and fragility from one review.
-  Rounding it to five seconds would make that harder.
 - **What does a race count as for a runner who drops out?** The whole race. Their log says `km` 5 with
   no time, and they gain and tire as a finisher does. It could go by the distance that they ran.
 - **May a squad take the name of one that has left?** Yes, and past results under that name then
   read as its own. The name could be kept for its first member instead.
-- **Are a Latin O and a Cyrillic one the same in a name?** No, so a squad can still imitate a rival
-  that way, and the coach has to remove it. Names could be held to one script instead.
 - **What if the code gets out?** It changes only when the coach removes a squad. Someone who leaves
   before they're removed can come back with it. The coach could have a route that changes it.
 
 ## Rules that must always hold
 
 1. My team's score is the sum of its first five places, and the lowest score wins. Our sixth and
-   seventh runners push rivals down and add nothing, and our sixth breaks a tie.
+   seventh runners push rivals down and add nothing, and our sixth breaks a tie. A team with a
+   sixth finisher wins a tie against one without. If neither has one, they share the rank.
 2. A team with fewer than five finishers gets no score, and costs nobody else a place.
 3. A runner who needs rest is never entered, never starts a race and never trains.
 4. A workout tires a runner more than it builds them, and tiredness fades faster than fitness.
@@ -38,14 +24,21 @@
 7. Only the real coach schedules meets, and only on weekends.
 8. Each of my entered runners who doesn't need rest is in the results once, and finishers go by time.
 9. Nobody is shown a runner's traits or levels. I get only how mine feel, their times and reviews.
+   Working out my own runners from those is the game, so a review's `seconds_lost` is exact.
 10. Only a season's coach and members see anything of it, and only the coach sees its code.
 
 ## Other rules
 
-- The real coach has no squad in their own season, and sees no more of a squad than its rivals do.
+- Anyone with an account may create a season, and is then its real coach. They have no squad in it,
+  and see no more of a squad than its rivals do.
+- Days are real days. Each is played at 18:00 in the season's time zone, or early by the coach, which
+  closes its lineups.
 - Every squad is dealt the same talent, in a different order. One that joins late starts untrained.
 - A new squad has a gentle plan, but no lineups. A squad that enters nobody doesn't race.
+- A squad enters at most seven runners. It may enter fewer than five, who race for their own times.
+- An entered runner who comes to need rest is scratched on the day, and isn't replaced.
 - A squad's name is its own within a season, whatever its case, spacing or invisible characters.
+  Letters of different scripts are different, so it's for the coach to remove an imitator.
 - The name of a season, a squad or a meet has something to see, and no control characters, line
   breaks or marks that change the direction of text.
 - Everyone in a season sees each squad's name, and the name that its member signs in with.
