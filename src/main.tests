@@ -668,6 +668,91 @@ test "whatever fails, a meet's day is played once and in full" {
   })
 }
 
+// ## Names that have raced
+
+const opener = "2035-08-11"
+
+// A season that starts on Friday 2035-08-10, and has a meet the next day.
+fn game_with_opener(coach_name: Str = "coach") -> Game {
+  coach = sign_up(coach_name)
+  season = coach.post("/seasons", `{"name":"Fall","first_day":"2035-08-10","weeks":26}`)
+  game = Game { coach, path: "/seasons/{season.text_at("id")}", code: season.text_at("code") }
+  expect game.schedule(opener).status() == 201
+  game
+}
+
+fn Game.squad_path(self, member: TestClient) -> Text {
+  "{@path}/squads/{member.get("{@path}/squad").text_at("id")}"
+}
+
+fn Game.leave(self, member: TestClient) {
+  expect member.delete(@squad_path(member)).status() == 204
+}
+
+fn is_name_taken(reply: Reply) -> Bool {
+  reply.status() == 409 and reply.text_at("error") == "name_taken"
+}
+
+fn restart() {
+  kill()
+  start([])
+}
+
+test "nobody can take the name of a squad that raced and left, not even its own member" {
+  with_server(() => {
+    (game, ann, bo) = (game_with_opener(), sign_up("ann"), sign_up("bo"))
+    _ = game.join_as(ann, "Night Owls")
+    _ = game.enter(ann, opener, [1, 2, 3, 4, 5, 6, 7])
+    game.play_through(opener)
+    results = game.coach.get("{game.path}/meets/{opener}/results")
+    game.leave(ann)
+
+    for name in ["Night Owls", "night  OWLS", "Night Ow\u{ad}ls"] {
+      expect is_name_taken(game.join_as(bo, name))
+    }
+
+    expect is_name_taken(game.join_as(ann, "Night Owls"))
+    restart()
+    expect is_name_taken(game.join_as(ann, "Night Owls"))
+    expect game.join_as(ann, "Night Owls II").status() == 201
+    expect ann.get("{game.path}/meets/{opener}/results").body == results.body
+  })
+}
+
+test "one runner's race holds a name in that season, though the account goes or is removed" {
+  with_server(() => {
+    (game, ann, bo) = (game_with_opener(), sign_up("ann"), sign_up("bo"))
+    for (member, name) in [(ann, "Larks"), (bo, "Rooks")] {
+      _ = game.join_as(member, name)
+      _ = game.enter(member, opener, [1])
+    }
+
+    game.play_through(opener)
+    expect ann.delete("/me").status() == 204
+    expect game.coach.delete(game.squad_path(bo)).status() == 204
+    wait(1m)
+    season = game.coach.get(game.path)
+    expect season.json_at("squads") == "[]"
+
+    recoded = Game { ..game, code: season.text_at("code") }
+    expect is_name_taken(recoded.join_as(bo, "Larks"))
+    expect is_name_taken(recoded.join_as(bo, "Rooks"))
+    expect game_with_opener("other").join_as(bo, "Larks").status() == 201
+  })
+}
+
+test "the name of a squad that never started a race is free once it goes" {
+  with_server(() => {
+    (game, ann, bo) = (game_with_opener(), sign_up("ann"), sign_up("bo"))
+    expect game.join_as(ann, "Wrens").status() == 201 and game.join_as(bo, "Jays").status() == 201
+    expect game.enter(ann, opener, [1, 2, 3, 4, 5, 6, 7]).status() == 200
+    game.leave(ann)
+    game.play_through(opener)
+    game.leave(bo)
+    expect game.join_as(bo, "Wrens").status() == 201 and game.join_as(ann, "Jays").status() == 201
+  })
+}
+
 // ## Every route
 
 // This runs in two worlds, and Ann changes her plan and lineup in only one. The test fails if any
