@@ -4,8 +4,6 @@
 
 - **What does a race count as for a runner who drops out?** The whole race. Their log says `km` 5 with
   no time, and they gain and tire as a finisher does. It could go by the distance that they ran.
-- **May a squad take the name of one that has left?** Yes, and past results under that name then
-  read as its own. The name could be kept for its first member instead.
 - **What if the code gets out?** It changes only when the coach removes a squad. Someone who leaves
   before they're removed can come back with it. The coach could have a route that changes it.
 
@@ -26,6 +24,8 @@
 9. Nobody is shown a runner's traits or levels. I get only how mine feel, their times and reviews.
    Working out my own runners from those is the game, so a review's `seconds_lost` is exact.
 10. Only a season's coach and members see anything of it, and only the coach sees its code.
+11. No squad joins under a name that's already in its season's results, with a finisher or only a
+    dropout. That holds however the squad that raced has gone, and for its own member too.
 
 ## Other rules
 
@@ -39,6 +39,8 @@
 - An entered runner who comes to need rest is scratched on the day, and isn't replaced.
 - A squad's name is its own within a season, whatever its case, spacing or invisible characters.
   Letters of different scripts are different, so it's for the coach to remove an imitator.
+- The name of a squad that went without ever starting a race is free again. A squad that took a name
+  from the results before rule 11 keeps it.
 - The name of a season, a squad or a meet has something to see, and no control characters, line
   breaks or marks that change the direction of text.
 - Everyone in a season sees each squad's name, and the name that its member signs in with.

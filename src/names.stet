@@ -16,7 +16,8 @@ pub fn look_alike(one: Str, other: Str) -> Bool { as_seen(one) == as_seen(other)
 // Unicode counts this as a symbol, though it's drawn as a space.
 const braille_blank = "\u{2800}"
 
-fn as_seen(name: Str) -> Text {
+// The text that all names which look like this one have in common.
+pub fn as_seen(name: Str) -> Text {
   var visible = ""
   for c in name.replace(braille_blank, " ").chars {
     if not unicode.is_default_ignorable(c) { visible.push_char(c) }

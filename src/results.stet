@@ -57,6 +57,9 @@ pub fn Results.scoring_places(self) -> List<Int?> {
   places
 }
 
+// The teams that had a runner start, whether or not any finished.
+pub fn Results.teams(self) -> Set<Team> { Set.of((@finishers + @dropouts).map(each => each.team)) }
+
 // The teams that started but had fewer than five finishers, by name.
 pub fn Results.incomplete_teams(self) -> List<Team> {
   claim if @is_fair() {
@@ -67,8 +70,7 @@ pub fn Results.incomplete_teams(self) -> List<Team> {
     }
   }
 
-  started = Set.of((@finishers + @dropouts).map(each => each.team))
-  started.difference(Set.of(@scores.map(each => each.card.team))).keys().sorted()
+  @teams().difference(Set.of(@scores.map(each => each.card.team))).keys().sorted()
 }
 
 // ## The rules, as the claims state them

@@ -55,6 +55,32 @@ data Practice { sessions: List<Session> }
 // A meet's key is its season's id and its date.
 pub data Meet { name: Name, course: Course }
 
+// `team` finds a season's results by how the name of any squad in them looks.
+data ResultsIndexes { team: store.Index<(Text, Text)> }
+
+ResultsIndexes is store.Indexes<(Text, Date), Results> {
+  fn add_keys(edit self, key: (Text, Date), meet: Results) {
+    claim every added: (Text, Text) {
+      @team.has(added)
+        == ((old @team).has(added)
+          or (added.0 == key.0 and any starter in meet.finishers + meet.dropouts {
+            names.as_seen(starter.team) == added.1
+          }))
+    }
+
+    teams = meet.teams().keys()
+    for done, team in teams {
+      invariant every added: (Text, Text) {
+        @team.has(added)
+          == ((old @team).has(added)
+            or (added.0 == key.0 and any each in teams[..done] { names.as_seen(each) == added.1 }))
+      }
+
+      @team.add((key.0, names.as_seen(team)))
+    }
+  }
+}
+
 // The verdict on each runner that a squad entered in one meet.
 pub data Review { verdicts: List<(Number, Verdict)> }
 
@@ -64,7 +90,7 @@ pub type State {
   practices: store.Table<SquadDay, Practice> = store.Table(),
   meets: store.Table<(Text, Date), Meet> = store.Table(),
   lineups: store.Table<SquadDay, Lineup> = store.Table(),
-  results: store.Table<(Text, Date), Results> = store.Table(),
+  results: store.Table<(Text, Date), Results, store.InMemory, ResultsIndexes> = store.Table(),
   reviews: store.Table<SquadDay, Review> = store.Table(),
 }
 
@@ -123,6 +149,15 @@ pub State is saved_state.Stored {
     })
 
     tx.guard_rule("a squad's name can be read, and doesn't look like a rival's", own_name)
+
+    fresh_name = squads.all_changes(before.squads, ((id, _), old_squad, new_squad) => {
+      name = new_squad?.name else return true
+      old_squad?.name == name or not before.has_raced_as(id, name)
+    })
+
+    kept_fresh_name =
+      tx.keeps_rule("no squad takes a name that's in its season's results", fresh_name)
+    proved require kept_fresh_name
 
     own_plan = squads.all_changes(before.squads, ((id, member), old_squad, new_squad) => {
       new_squad is none
@@ -290,6 +325,17 @@ fn State.is_coach(self, season_id: Str, user_id: Str) -> Bool {
 // How many of the season's squads have this name, or one that looks like it.
 fn State.squads_called(self, season_id: Str, name: Str) -> Int {
   @squads.all().under(season_id).values().count(squad => names.look_alike(squad.name, name))
+}
+
+// Whether this name, or one that looks like it, is in the results of any of the season's meets.
+fn State.has_raced_as(self, season_id: Str, name: Str) -> Bool {
+  claim result == any key: (Text, Date) {
+    key.0 == season_id
+      and @results.row(key) is some(meet)
+      and any starter in meet.finishers + meet.dropouts { names.look_alike(starter.team, name) }
+  }
+
+  not @results.all_with_key(it => it.team, (season_id, names.as_seen(name))).keys().is_empty()
 }
 
 fn State.next_day(self, season_id: Str) -> Date? { @seasons.get(season_id)?.calendar.next?.date }

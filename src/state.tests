@@ -124,6 +124,27 @@ test "squads that were saved with names that look alike can still be played" {
   expect rule_broken_by(state, first_evening(), "", play_first_day) is none
 }
 
+// The example, once this team's only runner has run so far in last Sunday's meet.
+fn state_after_race_of(team: Str, km: Size) -> State {
+  var state = example_state(), rng = random.new(1)
+  starter = Starter { team, name: "Ada", run: Run { number: 1, splits: List.filled(km, 2_400) } }
+  state.results.put(("fall", date("2027-08-22")), Results([starter], edit rng))
+  state
+}
+
+test "no squad takes a name that's in its season's results, even if just for a dropout" {
+  (state, now) = (state_after_race_of("Night Owls", each(1, 5)), first_evening() - 1ms)
+  rule = "no squad takes a name that's in its season's results"
+  expect rule == rule_broken_by(state, now, "bo", it => add_squad_called(edit it, "night  OWLS"))
+  expect rule_broken_by(state, now, "bo", it => add_squad_called(edit it, "Night Owls II")) is none
+}
+
+test "a squad that was saved with a name from earlier results keeps it, and plays on" {
+  state = state_after_race_of("Team ann", 5)
+  expect rule_broken_by(state, first_evening(), "", play_first_day) is none
+  expect rule_broken_by(state, first_evening() - 1ms, "ann", change_plan) is none
+}
+
 fn change_plan(edit state: State) {
   _ = state.squads.update(("fall", "ann"), squad => {
     squad.plan.groups = squad.plan.groups.map(group => training.Group { ..group, name: "New" })
