@@ -43,7 +43,7 @@ routes need. There are also `POST /logout`, `DELETE /me` and `GET /healthz`. An 
 | Route | Who | What |
 |-|-|-|
 | `POST /seasons` | Anyone, who is then its coach | `name`, and optionally `time_zone` (UTC), `first_day` (the next 18:00) and `weeks` (14). Returns the `code` for members to join with |
-| `POST /squads` | A member | Joins a season, with its `code` and a squad `name` |
+| `POST /squads` | A member | Joins a season, with its `code` and a squad `name` that no squad there has, or has raced under |
 | `GET /seasons`, `GET /seasons/:id` | Both | The dates and the squads |
 | `DELETE /seasons/:id` | Coach | Deletes everything in it |
 | **Under `/seasons/:id`** | | |
@@ -112,6 +112,8 @@ The proofs trust the library's sign-in and store. They don't rule out a panic, w
   its member adds a squad or sets its plan or lineups. Nobody edits a plan, a lineup or the schedule
   while a day is due, or a meet or its lineups once it's been run. No squad joins or goes while a
   day is due, unless its whole season is deleted.
+- No squad takes a name that looks like a finisher's or a dropout's team in its season's results.
+  Which names look alike is only tested.
 - A season moves on one day at a time, when that's due or its coach says. Every squad then gets that
   day's practice, and a meet on that day gets its results. Runners change only then, and practices,
   reviews and results are saved only then.

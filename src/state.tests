@@ -139,6 +139,12 @@ test "no squad takes a name that's in its season's results, even if just for a d
   expect rule_broken_by(state, now, "bo", it => add_squad_called(edit it, "Night Owls II")) is none
 }
 
+test "a name that only a dropout raced under is refused" {
+  var state = state_after_race_of("Night Owls", 1)
+  tx = saved_state.fake_tx("bo", first_evening() - 1ms)
+  expect state.join(tx, "code of coach", "Night Owls") fails error.Error { status: 409, .. }
+}
+
 test "a squad that was saved with a name from earlier results keeps it, and plays on" {
   state = state_after_race_of("Team ann", 5)
   expect rule_broken_by(state, first_evening(), "", play_first_day) is none

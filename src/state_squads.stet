@@ -28,6 +28,10 @@ pub fn State.join(edit self, tx: Tx, code: Str, take name: Name) -> Player {
     fail error.conflict("another squad has that name", code: "name_taken")
   }
 
+  if @has_raced_as(id, name) {
+    fail error.conflict("a squad has already raced under that name", code: "name_taken")
+  }
+
   var rng = fresh_luck()
   member = tx.members.get(tx.user_id) else panic("a caller who is signed in has an account")
   squad = Squad {
