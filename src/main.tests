@@ -9,6 +9,7 @@ import server/scenarios {
   Reply, TestClient, anonymous, as_user, day, kill, set_disk_fault, start, wait,
 }
 import server/two_worlds
+import ./calendar
 
 with scenarios
 
@@ -750,6 +751,74 @@ test "the name of a squad that never started a race is free once it goes" {
     game.play_through(opener)
     game.leave(bo)
     expect game.join_as(bo, "Wrens").status() == 201 and game.join_as(ann, "Jays").status() == 201
+  })
+}
+
+// ## Dropouts
+
+// Plays a week that ends in three days of intervals and a meet, and returns its results.
+fn Game.race_sore(self, members: [TestClient], meet_day: time.Date) -> Reply {
+  for (workout, days_before) in [("rest", 4), ("intervals", 0)] {
+    for member in members {
+      _ = @set_plan(member, [group_json("All", [1, 2, 3, 4, 5, 6, 7, 8, 9, 10], workout)])
+    }
+
+    @play_through("{meet_day.plus_days(-days_before) else panic("that's a date")}")
+  }
+
+  @coach.get("{@path}/meets/{meet_day}/results")
+}
+
+// The squad and number of a runner who dropped out after 2 km, and the number of a teammate who
+// finished.
+fn dropout_at_2_km(results: Reply) -> (Text, Int, Int)? {
+  lists = json.parse(results.body)
+  for dropout in lists.at("dropouts").items() {
+    if dropout.at("splits").items().count() != 2 { continue }
+    squad = dropout.at("squad").text()
+    for finisher in lists.at("finishers").items() {
+      if finisher.at("squad").text() == squad {
+        return (squad, dropout.at("number").int(), finisher.at("number").int())
+      }
+    }
+  }
+
+  none
+}
+
+test "a dropout's log has the kilometers that the results show for them, and no time" {
+  with_server(() => {
+    game = game_with_opener()
+    squad_names = ["ann", "bo", "cy", "di", "ed", "flo"]
+    members = squad_names.map(name => game.add_member(name))
+    saturdays = calendar.date("2035-08-18")
+      .through(calendar.date("2036-01-26"))
+      .filter(date => date.weekday() == 6)
+    for date in saturdays {
+      _ = game.schedule("{date}")
+      for member in members { _ = game.enter(member, "{date}", [1, 2, 3, 4, 5, 6, 7]) }
+    }
+
+    // Who drops out is luck, and about every other meet has a runner who does so after 2 km.
+    for meet_day in saturdays {
+      (name, dropout, finisher) = dropout_at_2_km(game.race_sore(members, meet_day)) else continue
+      member = members[squad_names.find(name) else panic("those are the squads")]
+      entry = "\{\"date\":\"{meet_day}\",\"workout\":\"race\",\"km\":2,\"was_chasing\":false}"
+      squad = member.get("{game.path}/squad")
+      expect squad.json_at("runners.{dropout - 1}.latest") == entry
+      expect squad.int_at("runners.{finisher - 1}.latest.km") == 5
+
+      log = "{game.path}/squad/runners/{dropout}"
+      that_day = "sessions.{member.get(log).int_at("sessions.size") - 1}"
+      expect member.get(log).json_at(that_day) == entry
+      game.play_through("{meet_day.plus_days(7) else panic("that's a date")}")
+      expect member.get(log).json_at(that_day) == entry
+      restart()
+      expect member.get(log).json_at(that_day) == entry
+      return
+    }
+
+    panic("nobody dropped out after 2 km all season")
   })
 }
 
