@@ -2,8 +2,6 @@
 
 ## Open questions about the spec
 
-- **What does a race count as for a runner who drops out?** The whole race. Their log says `km` 5 with
-  no time, and they gain and tire as a finisher does. It could go by the distance that they ran.
 - **What if the code gets out?** It changes only when the coach removes a squad. Someone who leaves
   before they're removed can come back with it. The coach could have a route that changes it.
 
@@ -26,6 +24,8 @@
 10. Only a season's coach and members see anything of it, and only the coach sees its code.
 11. No squad joins under a name that's already in its season's results, with a finisher or only a
     dropout. That holds however the squad that raced has gone, and for its own member too.
+12. My runner's log of a race agrees with its results. A dropout's `km` is the number of their
+    splits, and they have no time. Days that were logged before this rule keep their 5.
 
 ## Other rules
 
@@ -46,7 +46,9 @@
 - Everyone in a season sees each squad's name, and the name that its member signs in with.
 - There's at most one meet a day. A race takes the place of that day's workout, and those who weren't
   entered train as planned.
-- A runner who drops out isn't a finisher. A dead heat, to the tenth of a second, is settled by lot.
+- A runner who drops out isn't a finisher. The whole race still builds, tires and wears them, so that
+  dropping out is never a rest.
+- A dead heat, to the tenth of a second, is settled by lot.
 - While a day is due but not yet played, joining, removing a squad and changes to plans, lineups and
   meets get 409 `day_in_play`. A member can still delete their account, and their squad goes once it
   has taken part in the days that are due. If a full disk holds those up, that waits too.

@@ -49,6 +49,9 @@ pub fn Lineup.race(self, roster: Roster, course: Course, edit rng: Rng) -> List<
   claim result.map(run => run.number)
     == @runners.filter(number => not roster[number - 1].needs_rest)
 
+  // Nobody runs twice.
+  claim result.all_distinct(run => run.number)
+
   var runs = List<Run>()
   for number in @runners {
     runner = roster[number - 1]

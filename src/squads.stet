@@ -62,10 +62,13 @@ fn squad_view(state: State, player: Player) -> SquadView {
 }
 
 fn session_view(date: Date, session: Session) -> SessionView {
+  claim result.km == session.km()
+  claim if session.tenths is none { result.time is none and result.seconds is none }
+
   SessionView {
     date,
     workout: session.workout,
-    km: session.workout.km,
+    km: session.km(),
     time: session.tenths.map(stopwatch.reading),
     seconds: session.tenths.map(stopwatch.seconds),
     was_chasing: session.was_chasing,

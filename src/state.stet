@@ -314,6 +314,15 @@ pub State is saved_state.Stored {
             )
         }
       }
+
+      // Each of those runners' own logs agrees with them.
+      proved require every key: (Text, Date) {
+        if before.results.row(key) is none and meet_results.row(key) is some(saved) {
+          every starter in saved.finishers + saved.dropouts {
+            any member: Text { after.logs_race_of(starter, (key.0, member, key.1)) }
+          }
+        }
+      }
     }
   }
 }

@@ -47,6 +47,9 @@ fn State.play_day(edit self, id: Str) {
     invariant @has_rested_those_in_need(old self, id)
     invariant meet is none
       or entries_of(starters) == keys[..done].flat_map(key => (old self).fit_entries(key, date))
+    invariant every starter in starters {
+      any i in 0..done { @logs_race_of(starter, (id, keys[i].1, date)) }
+    }
 
     // If squads shared their luck, one's times would depend on how many of a rival's runners ran.
     var own_luck = random.new(rng.next())
@@ -86,6 +89,7 @@ fn State.play_squad(
     and have_rested(was.runners, now.runners)
     and practice.shows_rest_for(was.runners)
   claim meet is none or entries_of(result) == (old self).fit_entries((id, member), date)
+  claim every starter in result { @logs_race_of(starter, (id, member, date)) }
 
   var squad = @squads.get((id, member)) else panic("the walk has just found it")
   var runs = List<Run>()
@@ -129,6 +133,14 @@ spec fn State.has_rested_those_in_need(self, before: State, id: Str) -> Bool {
           or (key.0 == id and now.plan == was.plan and have_rested(was.runners, now.runners))
       }
     })
+}
+
+// Whether this is the starter's own squad, and its log for the day agrees with their run.
+spec fn State.logs_race_of(self, starter: Starter, key: SquadDay) -> Bool {
+  @squads.row((key.0, key.1))?.name == starter.team
+    and @practices.row(key) is some(practice)
+    and practice.sessions.get(starter.run.number - 1) is some(session)
+    and session.agrees_with(starter.run)
 }
 
 // Everyone who should start a meet, by their squad's name and their number.

@@ -68,6 +68,9 @@ pub fn Plan.group_of(self, number: Number) -> read Group {
 // rested, or didn't finish a race.
 pub data Session { workout: Workout, tenths: Int?, was_chasing: Bool = false }
 
+// How far the runner ran.
+pub fn Session.km(self) -> Int { @workout.km }
+
 // A runner chases a partner whose race pace is this much quicker, in milliseconds a kilometer.
 const chasing_gap = 20_000
 
@@ -81,6 +84,7 @@ pub fn practice(
   races: [Run] = [],
 ) -> List<Session> {
   proved require every run in races { not runners[run.number - 1].needs_rest }
+  proved require races.all_distinct(run => run.number)
   claim result.size == squad_size
 
   // A runner who needs rest does nothing else, whatever their plan says.
@@ -90,6 +94,9 @@ pub fn practice(
   claim every i in 0..squad_size {
     (old runners)[i].needs_rest or result[i].workout == assigned(plan, date, races, i + 1)
   }
+
+  // A race is logged as it was run.
+  claim every run in races { result[run.number - 1].agrees_with(run) }
 
   morning = copy runners
   at_practice = everyone().filter(number => {
@@ -103,6 +110,10 @@ pub fn practice(
     invariant every i in 0..done { rests_if_needed(morning[i], runners[i], sessions[i]) }
     invariant every i in 0..done {
       morning[i].needs_rest or sessions[i].workout == assigned(plan, date, races, i + 1)
+    }
+
+    invariant every run in races {
+      run.number > done or sessions[run.number - 1].agrees_with(run)
     }
 
     edit runner = runners[number - 1]
@@ -143,6 +154,17 @@ pub spec fn rests_if_needed(morning: Runner, evening: Runner, session: Session) 
   if morning.needs_rest {
     session.workout is :rest and session.tenths is none and evening.has_rested(morning)
   }
+}
+
+// A race's log has a kilometer for each split, and a time only if there are all five.
+pub spec fn Session.agrees_with(self, run: Run) -> Bool {
+  @workout is :race
+    and @km() == run.splits.size
+    and if run.splits.size == 5 {
+      @tenths is some(tenths) and tenths == run.splits.sum()
+    } else {
+      @tenths is none
+    }
 }
 
 spec fn assigned(plan: Plan, date: Date, races: [Run], number: Number) -> Workout? {
