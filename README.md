@@ -82,7 +82,8 @@ The other verdicts leave those fields out.
 - A hard day builds less if it follows another, or is the same workout as the last hard one.
 - Up to three partners in a group help. But a runner who is chasing a much quicker one gets more
   tired and sore, and their log says `was_chasing`.
-- Sore runners may drop out of a race. Too sore, and they need rest until they've recovered.
+- Sore runners may drop out of a race. Their log then has the `km` that they ran, though it takes as
+  much out of them as finishing. Too sore, and they need rest until they've recovered.
 
 ## What's proved, and what's only tested
 
@@ -98,6 +99,9 @@ The proofs trust the library's sign-in and store. They don't rule out a panic, w
 - The reply has those places, times in `seconds`, ranks and scores. A finisher's `scoring_place` is
   the matching one on their team's card, or is none if their team is incomplete. Writing that as
   JSON is only tested, and so are the `time` and `splits` texts and the reply's list of dropouts.
+- Each starter's own log is saved with a race that day, which has a kilometer for each split, and
+  the result's time, or none for a dropout. A log's entry is shown with that `km`. That the replies
+  pick the right runner's entry is only tested.
 
 **Proved about training**
 - No route saves a lineup with a runner who needs rest. No day that's saved has them start a race or

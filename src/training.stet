@@ -65,11 +65,17 @@ pub fn Plan.group_of(self, number: Number) -> read Group {
 // ## A day of practice
 
 // What one runner did on one day. `tenths` is their time in tenths of a second. It's none if they
-// rested, or didn't finish a race.
-pub data Session { workout: Workout, tenths: Int?, was_chasing: Bool = false }
+// rested, or didn't finish a race. `stopped_at_km` is how far they got in such a race, and is
+// none in logs that were saved without it.
+pub data Session {
+  workout: Workout,
+  tenths: Int?,
+  was_chasing: Bool = false,
+  stopped_at_km: u8? = none,
+}
 
 // How far the runner ran.
-pub fn Session.km(self) -> Int { @workout.km }
+pub fn Session.km(self) -> Int { @stopped_at_km else @workout.km }
 
 // A runner chases a partner whose race pace is this much quicker, in milliseconds a kilometer.
 const chasing_gap = 20_000
@@ -118,7 +124,12 @@ pub fn practice(
 
     edit runner = runners[number - 1]
     if races.first_where(run => run.number == number) is some(run) {
-      sessions.push(Session { workout: runner.train(:race, Company {}), tenths: run.tenths() })
+      sessions.push(Session {
+        workout: runner.train(:race, Company {}),
+        tenths: run.tenths(),
+        stopped_at_km: if run.is_finished() { none } else { u8(run.splits.size) },
+      })
+
       continue
     }
 

@@ -67,6 +67,16 @@ test "a race takes the place of a runner's workout" {
   expect runners[0] == after("r") and runners[1] == after("l")
 }
 
+test "a dropout logs the kilometers that they ran, and is built, tired and worn by the whole race" {
+  var runners: Roster = List.filled(squad_size, after("")), rng = random.new(1)
+  km = each(1..5)
+  run = Run { number: 1, splits: List.filled(km, 2_400) }
+  sessions = practice(edit runners, starting_plan(), date("2027-08-28"), edit rng, [run])
+
+  expect sessions[0].workout == :race and sessions[0].km() == km and sessions[0].tenths is none
+  expect runners[0] == after("r") and sessions[1].km() == 6
+}
+
 test "a runner chases a partner who is over 20 seconds a kilometer quicker, on hard days" {
   var runners: Roster = List.filled(squad_size, with_pace(250_000)), rng = random.new(1)
   runners[0] = with_pace(230_000)
