@@ -2,8 +2,7 @@
 
 ## Open questions about the spec
 
-- **What if the code gets out?** It changes only when the coach removes a squad. Someone who leaves
-  before they're removed can come back with it. The coach could have a route that changes it.
+None.
 
 ## Rules that must always hold
 
@@ -21,7 +20,8 @@
 8. Each of my entered runners who doesn't need rest is in the results once, and finishers go by time.
 9. Nobody is shown a runner's traits or levels. I get only how mine feel, their times and reviews.
    Working out my own runners from those is the game, so a review's `seconds_lost` is exact.
-10. Only a season's coach and members see anything of it, and only the coach sees its code.
+10. Only a season's coach and members see anything of it, and only the coach sees or changes its
+    code. A code that's been replaced lets nobody in.
 11. No squad joins under a name that's already in its season's results, with a finisher or only a
     dropout. That holds however the squad that raced has gone, and for its own member too.
 12. My runner's log of a race agrees with its results. A dropout's `km` is the number of their
@@ -55,10 +55,13 @@
 - Once the season is over it can still be read, until its coach deletes it.
 - A day that the coach plays early isn't played again, so the season then waits for the calendar.
 - A write that's repeated within a day under the same `idempotency-key` gets its first reply, even if
-  the squad or season has since gone. But a repeat of `POST /days` gets 409 `already_done`.
+  the squad or season has since gone. But a repeat of `POST /days` or `POST /code` gets 409
+  `already_done`.
 - A squad that leaves, or is removed, loses its runners, logs and reviews. Its name and times stay in
   past results, even if its member deletes their account.
 - When the coach removes a squad, the season gets a new code, so that its member can't just rejoin.
+  Leaving doesn't change the code. The coach may also change it at any time, even while a day is due
+  or once the season is over, and every squad stays.
 - A coach who deletes their account deletes their seasons, with everyone's squads in them.
 - Quotas: a season has up to 26 weeks and 100 squads, a coach 5 seasons, and a member 20 squads. A
   name has up to 60 characters.

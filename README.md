@@ -48,6 +48,7 @@ routes need. There are also `POST /logout`, `DELETE /me` and `GET /healthz`. An 
 | `DELETE /seasons/:id` | Coach | Deletes everything in it |
 | **Under `/seasons/:id`** | | |
 | `POST /days` | Coach | Plays the next day now. Send its `date` |
+| `POST /code` | Coach | Gives the season a new `code`, and returns the season. The old code then gets 404 |
 | `DELETE /squads/:squad` | Coach, or its member | Removes a squad |
 | `GET /squad` | Member | How each runner feels, and their latest time |
 | `GET /squad/runners/:number` | Member | One runner's times, all season |

@@ -822,6 +822,110 @@ test "a dropout's log has the kilometers that the results show for them, and no 
   })
 }
 
+// ## Changing the code
+
+fn Game.change_code(self, caller: TestClient) -> Reply { caller.call("POST", "{@path}/code", "") }
+
+test "the coach changes the code, and the old one is then like any unknown one" {
+  with_server(() => {
+    game = game_with_opener()
+    ann = game.add_member("ann")
+    game.leave(ann)
+    expect game.coach.get(game.path).text_at("code") == game.code
+
+    season = game.change_code(game.coach)
+    expect season.status() == 200 and season.text_at("code") != game.code
+    expect game.coach.get(game.path).body == season.body
+
+    unknown = Game { ..game, code: "guess" }.join_as(ann, "ann")
+    expect unknown.status() == 404 and game.join_as(ann, "ann").body == unknown.body
+    restart()
+    expect game.join_as(ann, "ann").status() == 404
+    expect Game { ..game, code: season.text_at("code") }.join_as(ann, "ann").status() == 201
+  })
+}
+
+// A member's season, runners, plan and lineup for the opener.
+fn Game.seen_by(self, member: TestClient) -> List<Text> {
+  ["", "/squad", "/squad/plan", "/meets/{opener}/lineup"].map(
+    page => member.get("{@path}{page}").body
+  )
+}
+
+test "only the coach changes the code, and nothing that a member sees changes with it" {
+  with_server(() => {
+    game = game_with_opener()
+    members = [game.add_member("ann"), game.add_member("bo")]
+    for i, member in members {
+      expect game.single_out(member, "hills").status() == 200
+      expect game.enter(member, opener, [i + 1]).status() == 200
+    }
+
+    refusal = game.change_code(members[0])
+    expect refusal.status() == 403 and refusal.text_at("error") == "coach_only"
+    expect game.change_code(sign_up("cy")).status() == 404
+    expect game.change_code(anonymous()).status() == 401
+    expect game.coach.get(game.path).text_at("code") == game.code
+
+    before = members.map(member => game.seen_by(member))
+    expect game.change_code(game.coach).int_at("squads.size") == 2
+    expect members.map(member => game.seen_by(member)) == before
+    for member in members { expect member.get(game.path).json_at("code") == "null" }
+  })
+}
+
+test "the code can be changed while a day is due, and once the season is over" {
+  with_server(() => {
+    game = new_game(weeks: 1)
+    ann = game.add_member("ann")
+    game.delay_meet_of(ann)
+    while_due = game.change_code(game.coach)
+    expect while_due.text_at("next_day") == saturday and while_due.text_at("code") != game.code
+
+    wait(day)
+    expect ann.get("{game.path}/meets/{saturday}/results").int_at("teams.0.score") == 15
+    once_over = game.change_code(game.coach)
+    expect once_over.json_at("next_day") == "null"
+    expect once_over.text_at("code") != while_due.text_at("code")
+  })
+}
+
+test "a join that races a change of code is either listed in its reply or refused" {
+  with_server(() => {
+    (game, ann) = (new_game(), sign_up("ann"))
+    replies = simulate(only: [], () => tasks.map_index(2, i => {
+      if i == 0 { game.join_as(ann, "Owls") } else { game.change_code(game.coach) }
+    }))
+
+    expect (replies[0].status(), replies[1].int_at("squads.size")) is (201, 1) | (404, 0)
+    expect game.coach.get(game.path).body == replies[1].body
+  })
+}
+
+test "a change of code that's repeated under one key isn't made twice, and its reply isn't kept" {
+  with_server(() => {
+    game = new_game()
+    coach = game.coach.with_header("idempotency-key", "leak")
+    code = game.change_code(coach).text_at("code")
+    repeat = game.change_code(coach)
+    expect repeat.status() == 409 and repeat.text_at("error") == "already_done"
+    expect game.coach.get(game.path).text_at("code") == code
+  })
+}
+
+test "a change of code that can't be saved is refused, and works once there's room" {
+  with_server(() => {
+    game = new_game()
+    set_disk_fault(:full)
+    expect game.change_code(game.coach).status() == 507
+    expect game.coach.get(game.path).text_at("code") == game.code
+
+    set_disk_fault(:ok)
+    wait(1m)
+    expect game.change_code(game.coach).text_at("code") != game.code
+  })
+}
+
 // ## Every route
 
 // This runs in two worlds, and Ann changes her plan and lineup in only one. The test fails if any

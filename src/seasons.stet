@@ -13,6 +13,7 @@ pub fn add_routes(edit router: http.Router<Text>) {
   router.write("POST /seasons", create)
   router.read("GET /seasons/:id", show)
   router.write("DELETE /seasons/:id", delete)
+  router.write("POST /seasons/:id/code", change_code)
   router.write("POST /seasons/:id/days", play_early)
   router.background(() => play_days_when_due())
 }
@@ -97,6 +98,17 @@ fn delete(caller: SignedIn<Text>, request: Request, id: Str) -> Response {
   database.write(request, caller, (state, tx) => {
     state.delete_season(state.writer(tx, id).as_coach())
     http.empty(204)
+  })
+}
+
+fn change_code(caller: SignedIn<Text>, request: Request, id: Str) -> Response {
+  database.write(request, caller, (state, tx) => {
+    viewer = state.writer(tx, id)
+    state.change_code(viewer.as_coach())
+
+    // The reply has the code and every squad, so it isn't kept for a request that's repeated.
+    tx.mark_response_secret()
+    http.json_of(200, season_view(state, viewer))
   })
 }
 

@@ -38,6 +38,11 @@ fn Season.check_not_due(self, now: Moment) {
 
 fn new_code() -> Text { codec.hex(Random.bytes(8)) }
 
+pub fn State.change_code(edit self, coach: Coach) {
+  code = new_code()
+  _ = @seasons.update(coach.season_id, season => { season.code = code })
+}
+
 pub fn State.delete_season(edit self, coach: Coach) { @erase_season(coach.season_id) }
 
 // Deletes one season or squad that a removed member had, and returns false if there's none left. A

@@ -56,11 +56,8 @@ pub fn State.set_plan(edit self, tx: Tx, player: Player, plan: Plan) {
 pub fn State.remove_squad(edit self, tx: Tx, viewer: Viewer, member: Str) {
   if not @squads.has((viewer.season_id, member)) { fail error.not_found() }
   if member != viewer.user_id {
-    coach = viewer.as_coach()
-
     // With the old code, they could come straight back.
-    code = new_code()
-    _ = @seasons.update(coach.season_id, season => { season.code = code })
+    @change_code(viewer.as_coach())
   }
 
   @season(viewer.season_id).check_not_due(tx.now)
