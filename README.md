@@ -113,16 +113,21 @@ The proofs trust the library's sign-in and store. They don't rule out a panic, w
   takes each runner through just one such step is only tested, and so is when they need rest.
 
 **Proved of every route and job,** and checked again on every change
-- Only its coach creates or deletes a season or schedules its meets, and those are on weekends. Only
-  its member adds a squad or sets its plan or lineups. Nobody edits a plan, a lineup or the schedule
-  while a day is due, or a meet or its lineups once it's been run. No squad joins or goes while a
-  day is due, unless its whole season is deleted.
+- Only its coach creates or deletes a season, changes its code or schedules its meets, and those are
+  on weekends. Only its member adds a squad or sets its plan or lineups. Nobody edits a plan, a
+  lineup or the schedule while a day is due, or a meet or its lineups once it's been run. No squad
+  joins or goes while a day is due, unless its whole season is deleted.
 - No squad takes a name that looks like a finisher's or a dropout's team in its season's results.
   Which names look alike is only tested.
 - A season moves on one day at a time, when that's due or its coach says. Every squad then gets that
   day's practice, and a meet on that day gets its results. Runners change only then, and practices,
   reviews and results are saved only then.
 - A result never changes until its season is deleted, nor a practice or a review until its squad is.
+
+**Proved about the code**
+- The function that joins a season adds a squad only if it's given the code that the season has now.
+- The one that changes a code changes nothing else. That the new code is different rests on its 64
+  random bits, and is only tested, as is that the routes call those two functions.
 
 **Proved about secrets,** in src/privacy.stet
 - Someone who is neither a season's coach nor one of its members is refused every GET of it, and it

@@ -119,6 +119,14 @@ pub State is saved_state.Stored {
     )
     proved require kept_by_its_coach
 
+    coach_sets_code = seasons.all_changes(before.seasons, (_, old_season, new_season) => {
+      (some(was), some(now)) = (old_season, new_season) else return true
+      was.code == now.code or was.coach == tx.user_id
+    })
+
+    kept_coach_sets_code = tx.keeps_rule("only its coach changes a season's code", coach_sets_code)
+    proved require kept_coach_sets_code
+
     joins_and_leaves = squads.all_changes(before.squads, ((id, member), old_squad, new_squad) => {
       match (old_squad, new_squad) {
         (none, some(_)) => member == tx.user_id and seasons.has(id)

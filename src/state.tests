@@ -86,6 +86,14 @@ test "only its coach creates or deletes a season, and it keeps its coach" {
   expect not is_allowed("ann", state => state.seasons.put("fall", new_season("ann")))
 }
 
+test "only its coach changes a season's code, and may do so while a day is due" {
+  for user_id in ["coach", "ann", "bo", ""] {
+    expect is_allowed_at(first_evening(), user_id, state => {
+      _ = state.seasons.update("fall", season => { season.code = "another" })
+    }) == (user_id == "coach")
+  }
+}
+
 test "only its member adds a squad, and only they or the coach remove it" {
   expect is_allowed("bo", state => add_squad(edit state, "fall", "bo"))
   expect not is_allowed("coach", state => add_squad(edit state, "fall", "bo"))

@@ -9,6 +9,13 @@ const max_squads_per_season = 100
 const max_squads_per_member = 20
 
 pub fn State.join(edit self, tx: Tx, code: Str, take name: Name) -> Player {
+  // A squad is added only to the season whose code this is now, so an old code lets nobody in.
+  claim every key: SquadKey {
+    if (old @squads).row(key) is none and @squads.row(key) is not none {
+      (old @seasons).row(key.0)?.code == code
+    }
+  }
+
   (id, season) =
     @seasons.find(it => it.code, code) else fail error.not_found("no season has that code")
   if season.coach == tx.user_id or @squads.has((id, tx.user_id)) {
