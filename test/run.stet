@@ -13,6 +13,7 @@ const squad_count = 100
 data Login is Json { name: Text, password: Text }
 data Joined is Json { token: Text }
 data Season is Json { id: Text, code: Text, first_day: Date, last_day: Date }
+data Squad is Json { id: Text }
 data Team is Json { score: Int }
 data Finisher is Json { name: Text }
 data Results is Json { teams: List<Team>, finishers: List<Finisher> }
@@ -42,6 +43,17 @@ fn join(member: web.Client, code: Str, number: Int) -> web.SendResult {
   member.send("/squads", web.Request { method: "POST", body: :json(body) })
 }
 
+// Squad 1 leaves, the coach changes the code, and its member needs that code and a new name.
+fn replace_a_squad(coach: web.Client, member: web.Client, season: Season) {
+  squad = member.get_json<Squad>("/seasons/{season.id}/squad")
+  _ = member.request("/seasons/{season.id}/squads/{squad.id}", web.Request { method: "DELETE" })
+  _ = coach.request("/seasons/{season.id}/code", web.Request { method: "POST" })
+  code = coach.get_json<Season>("/seasons/{season.id}").code
+  if join(member, season.code, squad_count).status() != some(404) { panic("an old code worked") }
+  if join(member, code, 1).status() != some(409) { panic("a name that has raced was taken") }
+  if join(member, code, squad_count).status() != some(201) { panic("a new name was refused") }
+}
+
 fn main() {
   url = settings.url("URL") else panic("URL isn't set")
   var server = start()
@@ -68,6 +80,7 @@ fn main() {
   }
 
   for day in days {
+    if day == season.last_day { replace_a_squad(coach, members[1], season) }
     _ = coach.post("/seasons/{season.id}/days", :json(json.object().put("date", "{day}").finish()))
   }
 
