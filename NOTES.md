@@ -18,6 +18,7 @@ None.
 6. Only I can see or change my squad's plan and lineups, or see its practice times and reviews.
 7. Only the real coach schedules meets, and only on weekends.
 8. Each of my entered runners who doesn't need rest is in the results once, and finishers go by time.
+   The one exception is a championship that my squad hasn't qualified for.
 9. Nobody is shown a runner's traits or levels. I get only how mine feel, their times and reviews.
    Working out my own runners from those is the game, so a review's `seconds_lost` is exact.
 10. Only a season's coach and members see anything of it, and only the coach sees or changes its
@@ -26,6 +27,13 @@ None.
     dropout. That holds however the squad that raced has gone, and for its own member too.
 12. My runner's log of a race agrees with its results. A dropout's `km` is the number of their
     splits, and they have no time. Days that were logged before this rule keep their 5.
+13. Only squads that qualified start the championship, and each of their entered runners who doesn't
+    need rest does. What decides is the standings at the moment that it's run.
+14. The standings agree with the meets' results. They're final once the championship has been run,
+    and then never change, whoever joins or goes, until the season is deleted.
+15. Only a season's coach and members see its standings, which give away nothing that a squad keeps
+    private.
+16. The championship is its season's last meet, even once it's been run, so there's at most one.
 
 ## Other rules
 
@@ -49,6 +57,13 @@ None.
 - A runner who drops out isn't a finisher. The whole race still builds, tires and wears them, so that
   dropping out is never a rest.
 - A dead heat, to the tenth of a second, is settled by lot.
+- Points go to squads by exact name, also for meets that were run before there were standings. So a
+  squad that took a name from the results before rule 11 has that name's points.
+- Names in the standings and in `champions` are sorted by code point, so "Wrens" is before "owls".
+- Any squad may set a lineup for the championship. If it hasn't qualified on the day, its runners
+  train as planned, and each entered one gets `not_qualified`, even one who needed rest.
+- A qualified squad that enters nobody in the championship isn't replaced.
+- The days after the championship are still played, and a squad may still join or go in them.
 - While a day is due but not yet played, joining, removing a squad and changes to plans, lineups and
   meets get 409 `day_in_play`. A member can still delete their account, and their squad goes once it
   has taken part in the days that are due. If a full disk holds those up, that waits too.
@@ -58,7 +73,8 @@ None.
   the squad or season has since gone. But a repeat of `POST /days` or `POST /code` gets 409
   `already_done`.
 - A squad that leaves, or is removed, loses its runners, logs and reviews. Its name and times stay in
-  past results, even if its member deletes their account.
+  past results, even if its member deletes their account. It drops out of the standings unless
+  they're final, and others keep the points that they earned by beating it.
 - When the coach removes a squad, the season gets a new code, so that its member can't just rejoin.
   Leaving doesn't change the code. The coach may also change it at any time, even while a day is due
   or once the season is over, and every squad stays.
