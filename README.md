@@ -53,6 +53,7 @@ routes need. There are also `POST /logout`, `DELETE /me` and `GET /healthz`. An 
 | `GET /squad` | Member | How each runner feels, and their latest time |
 | `GET /squad/runners/:number` | Member | One runner's times, all season |
 | `GET`, `PUT /squad/plan` | Member | The `groups`, which have each runner once. A plan repeats every week |
+| `GET /standings` | Both | Each squad that has a point, with its `rank`, its total `points` and the `meets` where it earned them |
 | `GET /meets` | Both | The schedule |
 | `POST /meets` | Coach | `date`, `name`, and a `course` that's `flat`, `rolling` or `hilly` |
 | `DELETE /meets/:date` | Coach | Cancels a meet that hasn't been run |

@@ -674,9 +674,10 @@ test "whatever fails, a meet's day is played once and in full" {
 const opener = "2035-08-11"
 
 // A season that starts on Friday 2035-08-10, and has a meet the next day.
-fn game_with_opener(coach_name: Str = "coach") -> Game {
+fn game_with_opener(coach_name: Str = "coach", weeks: Int = 26) -> Game {
   coach = sign_up(coach_name)
-  season = coach.post("/seasons", `{"name":"Fall","first_day":"2035-08-10","weeks":26}`)
+  fall = json.object().put("name", "Fall").put("first_day", "2035-08-10").put("weeks", weeks)
+  season = coach.post("/seasons", fall.finish())
   game = Game { coach, path: "/seasons/{season.text_at("id")}", code: season.text_at("code") }
   expect game.schedule(opener).status() == 201
   game
@@ -923,6 +924,91 @@ test "a change of code that can't be saved is refused, and works once there's ro
     set_disk_fault(:ok)
     wait(1m)
     expect game.change_code(game.coach).text_at("code") != game.code
+  })
+}
+
+// ## Standings
+
+const seven = [1, 2, 3, 4, 5, 6, 7]
+
+fn Game.standings(self) -> Reply { @coach.get("{@path}/standings") }
+
+// The standings' lines, as in "1. ann 3, 2. bo 2".
+fn Game.table(self) -> Text {
+  lines = json.parse(@standings().body).at("squads").items().map(line => {
+    "{line.at("rank").int()}. {line.at("squad").text()} {line.at("points").int()}"
+  })
+
+  lines.join(", ")
+}
+
+// The scored teams of a meet, best first.
+fn Game.teams_in(self, date: Str) -> List<Text> {
+  results = @coach.get("{@path}/meets/{date}/results")
+  List.filled_by(results.int_at("teams.size"), i => results.text_at("teams.{i}.squad"))
+}
+
+// Three squads enter seven runners in the opener. Returns their members, by their squads' names.
+fn Game.enter_three(self) -> Map<Text, TestClient> {
+  members = Map.of(["ann", "bo", "cy"], name => ("{name}", @add_member(name)))
+  for _, member in members { expect @enter(member, opener, seven).status() == 200 }
+  members
+}
+
+test "three teams earn 3, 2 and 1, as everyone in the season sees, and a team of four nothing" {
+  with_server(() => {
+    game = game_with_opener(weeks: 14)
+    (members, di) = (game.enter_three(), game.add_member("di"))
+    _ = game.enter(di, opener, [1, 2, 3, 4])
+    expect game.standings().body == `{"squads":[]}`
+
+    game.play_through(opener)
+    standings = game.standings()
+    expect standings.int_at("squads.size") == 3 and game.teams_in(opener).size == 3
+    for i, team in game.teams_in(opener) {
+      earned = "\{\"date\":\"{opener}\",\"points\":{3 - i}}"
+      expect standings.json_at("squads.{i}")
+        == "\{\"rank\":{i + 1},\"squad\":\"{team}\",\"points\":{3 - i},\"meets\":[{earned}]}"
+    }
+
+    path = "{game.path}/standings"
+    for member in members.values() + [di] { expect member.get(path).body == standings.body }
+    expect sign_up("ed").get(path).status() == 404 and anonymous().get(path).status() == 401
+  })
+}
+
+test "a squad that goes in any way drops out of the standings, and the others keep their points" {
+  with_server(() => {
+    game = game_with_opener(weeks: 14)
+    members = game.enter_three()
+    game.play_through(opener)
+    [first, second, third] = game.teams_in(opener) else panic("three teams were scored")
+    leaver = members.get(second) else panic("that's one of them")
+    match each("leaves", "is removed", "deletes their account") {
+      "leaves" => game.leave(leaver)
+      "is removed" => expect game.coach.delete(game.squad_path(leaver)).status() == 204
+      else => expect leaver.delete("/me").status() == 204
+    }
+
+    wait(1m)
+    expect game.table() == "1. {first} 3, 2. {third} 1"
+  })
+}
+
+test "the standings count just their own season's meets, and list all of those by date" {
+  with_server(() => {
+    (game, other) = (game_with_opener(weeks: 14), game_with_opener("other"))
+    ann = game.add_member("ann")
+    _ = other.join_as(ann, "ann")
+    dates = [opener, "2035-08-18", "2035-08-25", "2035-09-01", "2035-09-08", "2035-09-15"]
+    for date in reverse dates[1..] { _ = game.schedule(date) }
+    for date in dates { _ = game.enter(ann, date, seven) }
+    game.play_through("2035-11-15")
+
+    standings = game.standings()
+    expect game.table() == "1. ann 5" and other.table() == ""
+    expect standings.int_at("squads.0.meets.size") == 6
+    for i, date in dates { expect standings.text_at("squads.0.meets.{i}.date") == date }
   })
 }
 

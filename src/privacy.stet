@@ -16,6 +16,7 @@ pub spec fn covers(route: Str) -> Bool {
     | "GET /seasons/:id/meets/:date/lineup" | "GET /seasons/:id/meets/:date/results"
     | "GET /seasons/:id/meets/:date/review" | "GET /seasons/:id/squad"
     | "GET /seasons/:id/squad/plan" | "GET /seasons/:id/squad/runners/:number"
+    | "GET /seasons/:id/standings"
 }
 
 // A refusal could give a secret away too, so those are compared as well.
@@ -62,6 +63,16 @@ pub proof fn results_keep_secrets(a: State, b: State, caller: SignedIn<Text>, id
       and outcome(() => reports.results_reply(b, caller, id, date)) returns other {
     identical(one, other)
   }
+}
+
+pub proof fn standings_keep_secrets(a: State, b: State, caller: SignedIn<Text>, id: Str) {
+  require a.looks_like(b, caller.id)
+  claim if outcome(() => reports.standings_reply(a, caller, id)) returns one
+      and outcome(() => reports.standings_reply(b, caller, id)) returns other {
+    identical(one, other)
+  }
+
+  if a.viewer(caller, id) returns viewer { state.same_team_names(a, b, caller.id, viewer) }
 }
 
 pub proof fn squad_keeps_secrets(a: State, b: State, caller: SignedIn<Text>, id: Str) {
@@ -134,6 +145,7 @@ pub proof fn outsider_is_refused(
   claim not (meets.lineup_reply(a, caller, id, date) returns _)
   claim not (reports.results_reply(a, caller, id, date) returns _)
   claim not (reports.review_reply(a, caller, id, date) returns _)
+  claim not (reports.standings_reply(a, caller, id) returns _)
   claim not (squads.squad_reply(a, caller, id) returns _)
   claim not (squads.log_reply(a, caller, id, number) returns _)
   claim not (squads.plan_reply(a, caller, id) returns _)

@@ -1,4 +1,4 @@
-// The routes for what came of a meet.
+// The routes for what came of a meet, and of the season so far.
 import json { Json }
 import time { Date }
 import server/http { Request, SignedIn }
@@ -6,6 +6,7 @@ import server/verbs { Verbs }
 import ./results { Results, Starter }
 import ./runner { Verdict }
 import ./scoring { TeamScore }
+import ./standings { Standing }
 import ./state { database, State }
 import ./stopwatch { Seconds }
 import ./workout { Workout }
@@ -13,6 +14,7 @@ import ./workout { Workout }
 pub fn add_routes(edit router: http.Router<Text>) {
   router.read("GET /seasons/:id/meets/:date/results", show_results)
   router.read("GET /seasons/:id/meets/:date/review", show_review)
+  router.read("GET /seasons/:id/standings", show_standings)
 }
 
 // ## Results, for everyone in the season
@@ -176,5 +178,29 @@ fn wording(verdict: Verdict) -> (Text, Text) {
     :tired(_) => ("tired", "Raced on heavy legs. Ease off before a meet that matters.")
     :undertrained => ("undertrained", "Fresh, but not yet fit. Keep building.")
     :ready => ("ready", "Fit and fresh on the day.")
+  }
+}
+
+// ## Standings, for everyone in the season
+
+pub data StandingsView is Json { squads: List<StandingView> }
+
+pub data StandingView { rank: Int, squad: Text, points: Int, meets: List<EarnedView> }
+pub data EarnedView { date: Date, points: Int }
+
+fn show_standings(caller: SignedIn<Text>, request: Request, id: Str) -> StandingsView {
+  database.read(request, state => standings_reply(state, caller, id))
+}
+
+pub fn standings_reply(state: State, caller: SignedIn<Text>, id: Str) -> StandingsView {
+  StandingsView { squads: state.standings_of(state.viewer(caller, id)).map(standing_view) }
+}
+
+fn standing_view(standing: Standing) -> StandingView {
+  StandingView {
+    rank: standing.rank,
+    squad: standing.squad,
+    points: standing.total,
+    meets: standing.meets.map(meet => EarnedView { date: meet.date, points: meet.points }),
   }
 }

@@ -1,6 +1,12 @@
 // The stored data, and the rules that every change to it follows. The tables are private, so routes
 // reach them only through this module's parts, which ask who the caller is.
-part state_access, state_days, state_meets, state_seasons, state_secrets, state_squads
+part state_access
+part state_days
+part state_meets
+part state_seasons
+part state_secrets
+part state_squads
+part state_standings
 
 import time { Date }
 import unicode

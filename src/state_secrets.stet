@@ -91,6 +91,15 @@ pub proof fn same_squad_names(a: State, b: State, user: Str, viewer: Viewer) {
   }
 }
 
+pub proof fn same_team_names(a: State, b: State, user: Str, viewer: Viewer) {
+  require a.looks_like(b, user)
+  claim a.team_names(viewer.season_id) == b.team_names(viewer.season_id)
+
+  same_squad_names(a, b, user, viewer)
+  prove a.team_names(viewer.season_id) == a.squad_names(viewer).map(each => each.1)
+  prove b.team_names(viewer.season_id) == b.squad_names(viewer).map(each => each.1)
+}
+
 pub proof fn same_log(a: State, b: State, player: Player, number: Number) {
   require a.looks_like(b, player.member)
   claim if a.log_of(player, number) returns one and b.log_of(player, number) returns other {

@@ -1,0 +1,20 @@
+// A season's standings.
+part of state
+
+import ./standings { ScoredMeet, Standing }
+
+pub fn State.standings_of(self, viewer: Viewer) -> List<Standing> { @rank_squads(viewer.season_id) }
+
+// Ranks the squads that are in the season now, by the meets that have been run.
+fn State.rank_squads(self, id: Str) -> List<Standing> {
+  standings.rank(@team_names(id), @scored_meets(id))
+}
+
+fn State.team_names(self, id: Str) -> List<Text> {
+  @squads.all().under(id).to_list().map(((_, squad)) => squad.name)
+}
+
+fn State.scored_meets(self, id: Str) -> List<ScoredMeet> {
+  meets = @results.all().under(id).to_list()
+  meets.map(((key, meet)) => ScoredMeet { date: key.1, scores: meet.scores })
+}
