@@ -55,7 +55,7 @@ routes need. There are also `POST /logout`, `DELETE /me` and `GET /healthz`. An 
 | `GET`, `PUT /squad/plan` | Member | The `groups`, which have each runner once. A plan repeats every week |
 | `GET /standings` | Both | Each squad that has a point, with its `rank`, its total `points` and the `meets` where it earned them |
 | `GET /meets` | Both | The schedule |
-| `POST /meets` | Coach | `date`, `name`, and a `course` that's `flat`, `rolling` or `hilly` |
+| `POST /meets` | Coach | `date`, `name`, and a `course` that's `flat`, `rolling` or `hilly`. With `qualifiers`, from 2 to 100, it's the championship, which no meet may follow |
 | `DELETE /meets/:date` | Coach | Cancels a meet that hasn't been run |
 | `GET`, `PUT /meets/:date/lineup` | Member | Up to seven `runners`. An empty list withdraws |
 | `GET /meets/:date/results` | Both | Team scores, places, and the kilometer splits of the 5 km |

@@ -1012,6 +1012,77 @@ test "the standings count just their own season's meets, and list all of those b
   })
 }
 
+// ## The championship
+
+// `qualifiers` is JSON, so that it can be of the wrong type.
+fn Game.schedule_championship(self, date: Str, qualifiers: Str = "2") -> Reply {
+  meet = "\{\"date\":\"{date}\",\"name\":\"State\",\"qualifiers\":{qualifiers}}"
+  @coach.post("{@path}/meets", meet)
+}
+
+fn is_refused_as_not_last(reply: Reply) -> Bool {
+  reply.status() == 409 and reply.text_at("error") == "championship_is_last"
+}
+
+test "a championship takes 2 to 100 qualifiers, and null makes an ordinary meet" {
+  with_server(() => {
+    game = game_with_opener(weeks: 14)
+    for bad in ["1", "101", "2.5", `"2"`, "0", "-2", "true", "[2]", "1e99"] {
+      expect game.schedule_championship("2035-09-01", bad).status() == 400
+    }
+
+    for (date, qualifiers) in [("2035-08-25", "null"), ("2035-09-01", "100")] {
+      meet = game.schedule_championship(date, qualifiers)
+      expect meet.status() == 201 and meet.json_at("qualifiers") == qualifiers
+    }
+  })
+}
+
+test "the championship is the season's last meet, until it's canceled" {
+  with_server(() => {
+    game = game_with_opener(weeks: 14)
+    expect game.coach.delete("{game.path}/meets/{opener}").status() == 204
+    expect game.schedule("2035-08-25").json_at("qualifiers") == "null"
+    expect is_refused_as_not_last(game.schedule_championship("2035-08-18"))
+    expect game.schedule_championship("2035-09-01").status() == 201
+
+    expect is_refused_as_not_last(game.schedule("2035-09-02"))
+    expect is_refused_as_not_last(game.schedule_championship("2035-08-26"))
+    expect is_refused_as_not_last(game.schedule_championship("2035-09-08"))
+    for (date, status, code) in [
+      ("2035-09-01", 409, "date_taken"),
+      ("2035-09-03", 400, "not_a_weekend"),
+      ("2035-11-17", 400, "not_in_season"),
+    ] {
+      refusal = game.schedule(date)
+      expect refusal.status() == status and refusal.text_at("error") == code
+    }
+
+    expect game.schedule("2035-08-26").status() == 201
+    expect game_with_opener("other").schedule("2035-09-02").status() == 201
+    restart()
+    schedule = game.coach.get("{game.path}/meets")
+    expect schedule.int_at("meets.size") == 3
+    expect [0, 1, 2].map(i => schedule.json_at("meets.{i}.qualifiers")) == ["null", "null", "2"]
+
+    expect game.coach.delete("{game.path}/meets/2035-09-01").status() == 204
+    expect game.schedule("2035-09-02").status() == 201
+    expect game.schedule_championship("2035-09-08").status() == 201
+  })
+}
+
+test "of a championship and a later meet that are scheduled at once, one is refused" {
+  with_server(() => {
+    game = new_game()
+    replies = simulate(only: [], () => tasks.map_index(2, i => {
+      if i == 0 { game.schedule_championship(saturday) } else { game.schedule(sunday) }
+    }))
+
+    expect replies.count(is_refused_as_not_last) == 1
+    expect game.coach.get("{game.path}/meets").int_at("meets.size") == 1
+  })
+}
+
 // ## Every route
 
 // This runs in two worlds, and Ann changes her plan and lineup in only one. The test fails if any

@@ -5,6 +5,7 @@ import server/http { Created, Reply, Request, Response, SignedIn }
 import server/verbs { Verbs }
 import ./names { NewName }
 import ./race { Course, Entries, Lineup }
+import ./standings { Qualifiers }
 import ./state { database, Meet, State }
 
 pub fn add_routes(edit router: http.Router<Text>) {
@@ -17,11 +18,14 @@ pub fn add_routes(edit router: http.Router<Text>) {
 
 // ## The schedule
 
-pub data MeetView is Json { date: Date, name: Text, course: Course }
+// `qualifiers` is null for an ordinary meet.
+pub data MeetView { date: Date, name: Text, course: Course, qualifiers: Int? }
+pub MeetView is Json { writes_null = true }
+
 pub data MeetList is Json { meets: List<MeetView> }
 
 fn meet_view(date: Date, meet: Meet) -> MeetView {
-  MeetView { date, name: meet.name, course: meet.course }
+  MeetView { date, name: meet.name, course: meet.course, qualifiers: meet.qualifiers }
 }
 
 fn list(caller: SignedIn<Text>, request: Request, id: Str) -> MeetList {
@@ -33,11 +37,11 @@ pub fn schedule_reply(state: State, caller: SignedIn<Text>, id: Str) -> MeetList
   MeetList { meets: meets.map(((date, meet)) => meet_view(date, meet)) }
 }
 
-data NewMeet is Json { date: Date, name: NewName, course: Course = :flat }
+data NewMeet is Json { date: Date, name: NewName, course: Course = :flat, qualifiers: Qualifiers? }
 
 fn schedule(caller: SignedIn<Text>, request: Request, id: Str, new: NewMeet) -> Response {
   database.write(request, caller, (state, tx) => {
-    meet = Meet { name: new.name, course: new.course }
+    meet = Meet { name: new.name, course: new.course, qualifiers: new.qualifiers }
     state.schedule(tx, state.writer(tx, id).as_coach(), new.date, meet)
     Created(meet_view(new.date, meet)).respond()
   })

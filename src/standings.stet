@@ -2,6 +2,9 @@
 import time { Date }
 import ./scoring { Team, TeamScore }
 
+// The lowest rank that gets a squad into the championship.
+pub type Qualifiers = Int where 2 <= it <= 100
+
 // The complete teams of an ordinary meet that has been run.
 pub data ScoredMeet { date: Date, scores: List<TeamScore> }
 

@@ -18,6 +18,7 @@ import ./race { Course, Lineup }
 import ./results { Results }
 import ./roster { Number, Roster }
 import ./runner { Verdict }
+import ./standings { Qualifiers }
 import ./training { Plan, Session }
 import ./workout { Workout }
 
@@ -58,8 +59,8 @@ type SquadDay = (Text, Text, Date)
 // What a squad's runners did on one day, in the roster's order.
 data Practice { sessions: List<Session> }
 
-// A meet's key is its season's id and its date.
-pub data Meet { name: Name, course: Course }
+// A meet's key is its season's id and its date. Only the championship has `qualifiers`.
+pub data Meet { name: Name, course: Course, qualifiers: Qualifiers? = none }
 
 // `team` finds a season's results by how the name of any squad in them looks.
 data ResultsIndexes { team: store.Index<(Text, Text)> }
@@ -230,6 +231,17 @@ pub State is saved_state.Stored {
       coach_schedules,
     )
     proved require kept_coach_schedules
+
+    nothing_follows = meets.all_changes(before.meets, ((id, date), _, new_meet) => {
+      meet = new_meet else return true
+      meets.all().under(id).to_list().all(((key, other)) => {
+        (key.1 >= date or other.qualifiers is none) and (key.1 <= date or meet.qualifiers is none)
+      })
+    })
+
+    kept_nothing_follows =
+      tx.keeps_rule("the championship is its season's last meet", nothing_follows)
+    proved require kept_nothing_follows
 
     own_lineup = lineups.all_changes(before.lineups, ((id, member, date), _, new_lineup) => {
       if new_lineup is none {

@@ -276,6 +276,22 @@ test "only the coach schedules meets, and only on weekends that are to come" {
   expect not is_allowed("ann", state => state.meets.remove(("fall", date("2027-08-28"))))
 }
 
+fn add_championship(edit state: State, day: Str) {
+  state.meets.put(("fall", date(day)), Meet { name: "State", course: :flat, qualifiers: 2 })
+}
+
+test "the championship is its season's last meet" {
+  var state = example_state()
+  add_championship(edit state, "2027-09-04")
+  (rule, now) = ("the championship is its season's last meet", first_evening() - 1ms)
+  expect is_allowed("coach", it => add_championship(edit it, "2027-09-04"))
+  expect rule_broken_by(state, now, "coach", it => add_meet(edit it, "2027-08-29")) is none
+  expect rule == rule_broken_by(state, now, "coach", it => add_meet(edit it, "2027-09-05"))
+  for day in ["2027-08-28", "2027-08-29", "2027-09-05"] {
+    expect rule == rule_broken_by(state, now, "coach", it => add_championship(edit it, day))
+  }
+}
+
 test "only its member sets a squad's lineup, and only before the meet" {
   expect is_allowed("ann", state => put_lineup(edit state, [2]))
   expect not is_allowed("coach", state => put_lineup(edit state, [2]))

@@ -16,7 +16,19 @@ pub fn State.schedule(edit self, tx: Tx, coach: Coach, date: Date, take meet: Me
     fail error.conflict("there's already a meet that day", code: "date_taken")
   }
 
+  if @would_follow_championship(coach.season_id, date, meet) {
+    fail error.conflict("the championship is the season's last meet", code: "championship_is_last")
+  }
+
   @meets.insert((coach.season_id, date), meet)
+}
+
+// Whether adding this meet would leave any meet, old or new, after a championship.
+fn State.would_follow_championship(self, season_id: Str, date: Date, meet: Meet) -> Bool {
+  @meets.all().under(season_id).to_list().any(((key, other)) => {
+    earlier = if key.1 < date { other } else { meet }
+    earlier.qualifiers is not none
+  })
 }
 
 pub fn State.cancel(edit self, tx: Tx, coach: Coach, date: Date) {
