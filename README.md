@@ -53,13 +53,13 @@ routes need. There are also `POST /logout`, `DELETE /me` and `GET /healthz`. An 
 | `GET /squad` | Member | How each runner feels, and their latest time |
 | `GET /squad/runners/:number` | Member | One runner's times, all season |
 | `GET`, `PUT /squad/plan` | Member | The `groups`, which have each runner once. A plan repeats every week |
-| `GET /standings` | Both | Each squad that has a point, with its `rank`, its total `points` and the `meets` where it earned them |
+| `GET /standings` | Both | Each squad that has a point, with its `rank`, its total `points`, the `meets` where it earned them, and whether it's `qualified` |
 | `GET /meets` | Both | The schedule |
 | `POST /meets` | Coach | `date`, `name`, and a `course` that's `flat`, `rolling` or `hilly`. With `qualifiers`, from 2 to 100, it's the championship, which no meet may follow |
 | `DELETE /meets/:date` | Coach | Cancels a meet that hasn't been run |
 | `GET`, `PUT /meets/:date/lineup` | Member | Up to seven `runners`. An empty list withdraws |
 | `GET /meets/:date/results` | Both | Team scores, places, and the kilometer splits of the 5 km |
-| `GET /meets/:date/review` | Member | Each entered runner's verdict: `peaked_too_soon`, `stale`, `tired`, `undertrained`, `needed_rest` or `ready` |
+| `GET /meets/:date/review` | Member | Each entered runner's verdict: `peaked_too_soon`, `stale`, `tired`, `undertrained`, `needed_rest`, `ready` or `not_qualified` |
 
 In the results, a finisher's `place` counts everyone. Their `scoring_place` counts just the runners
 of complete teams, and is `null` if their own team had fewer than five finishers. In a review, only

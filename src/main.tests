@@ -933,10 +933,11 @@ const seven = [1, 2, 3, 4, 5, 6, 7]
 
 fn Game.standings(self) -> Reply { @coach.get("{@path}/standings") }
 
-// The standings' lines, as in "1. ann 3, 2. bo 2".
+// The standings' lines, as in "1. ann 3 Q, 2. bo 2", where a Q is `qualified`.
 fn Game.table(self) -> Text {
   lines = json.parse(@standings().body).at("squads").items().map(line => {
-    "{line.at("rank").int()}. {line.at("squad").text()} {line.at("points").int()}"
+    mark = if line.at("qualified").bool() { " Q" } else { "" }
+    "{line.at("rank").int()}. {line.at("squad").text()} {line.at("points").int()}{mark}"
   })
 
   lines.join(", ")
@@ -967,8 +968,8 @@ test "three teams earn 3, 2 and 1, as everyone in the season sees, and a team of
     expect standings.int_at("squads.size") == 3 and game.teams_in(opener).size == 3
     for i, team in game.teams_in(opener) {
       earned = "\{\"date\":\"{opener}\",\"points\":{3 - i}}"
-      expect standings.json_at("squads.{i}")
-        == "\{\"rank\":{i + 1},\"squad\":\"{team}\",\"points\":{3 - i},\"meets\":[{earned}]}"
+      line = "\"rank\":{i + 1},\"squad\":\"{team}\",\"points\":{3 - i},\"qualified\":false"
+      expect standings.json_at("squads.{i}") == "\{{line},\"meets\":[{earned}]}"
     }
 
     path = "{game.path}/standings"
@@ -1080,6 +1081,152 @@ test "of a championship and a later meet that are scheduled at once, one is refu
 
     expect replies.count(is_refused_as_not_last) == 1
     expect game.coach.get("{game.path}/meets").int_at("meets.size") == 1
+  })
+}
+
+// The squad of each runner who started a meet, by name.
+fn Game.starters_in(self, date: Str) -> List<Text> {
+  results = @coach.get("{@path}/meets/{date}/results")
+  ["finishers", "dropouts"]
+    .flat_map(list => {
+      List.filled_by(results.int_at("{list}.size"), i => results.text_at("{list}.{i}.squad"))
+    })
+    .sorted()
+}
+
+fn seven_of_each(squads: [Str]) -> List<Text> {
+  squads.sorted().flat_map(squad => List.filled(7, "{squad}"))
+}
+
+fn Game.verdicts_of(self, member: TestClient, date: Str) -> List<Text> {
+  review = member.get("{@path}/meets/{date}/review")
+  List.filled_by(review.int_at("runners.size"), i => review.text_at("runners.{i}.verdict"))
+}
+
+const birds: List<Text> = ["Wrens", "Owls", "Larks", "Jays"]
+
+// Wrens races alone twice, Owls and Larks once each, and Jays never. All four are entered in a
+// championship on 08-25. Returns their members, in the order of `birds`, after the last of those
+// races.
+fn Game.qualify_birds(self) -> List<TestClient> {
+  members = birds.map(name => @add_member(name))
+  for date in ["2035-08-12", "2035-08-18", "2035-08-19"] { _ = @schedule(date) }
+  for (bird, date) in [(0, opener), (0, "2035-08-18"), (1, "2035-08-12"), (2, "2035-08-19")] {
+    _ = @enter(members[bird], date, seven)
+  }
+
+  expect @schedule_championship("2035-08-25").status() == 201
+  for member in members { expect @enter(member, "2035-08-25", seven).status() == 200 }
+  @play_through("2035-08-19")
+  members
+}
+
+test "all who share the last qualifying rank start, and a squad with no points trains instead" {
+  with_server(() => {
+    game = game_with_opener(weeks: 14)
+    members = game.qualify_birds()
+    expect game.table() == "1. Wrens 2 Q, 2. Larks 1 Q, 2. Owls 1 Q"
+
+    game.play_through("2035-08-25")
+    expect game.starters_in("2035-08-25") == seven_of_each(["Wrens", "Larks", "Owls"])
+    expect not game.coach.get("{game.path}/meets/2035-08-25/results").contains("Jays")
+    jays = members[3].get("{game.path}/squad")
+    for i in 0..10 { expect jays.text_at("runners.{i}.latest.workout") == "easy" }
+    expect game.verdicts_of(members[3], "2035-08-25") == List.filled(7, "not_qualified")
+
+    verdicts = game.verdicts_of(members[0], "2035-08-25")
+    expect verdicts.size == 7 and not verdicts.has("not_qualified")
+  })
+}
+
+const title_day = "2035-08-18"
+
+// Three squads are entered in the opener, and in a championship for two of them a week later.
+fn Game.enter_three_for_title(self) -> Map<Text, TestClient> {
+  members = @enter_three()
+  expect @schedule_championship(title_day).status() == 201
+  for _, member in members { expect @enter(member, title_day, seven).status() == 200 }
+  members
+}
+
+// Plays the opener of those three. Returns their names and members, in the order that they ranked.
+fn Game.race_three_for_title(self) -> (List<Text>, List<TestClient>) {
+  members = @enter_three_for_title()
+  @play_through(opener)
+  teams = @teams_in(opener)
+  expect @table() == "1. {teams[0]} 3 Q, 2. {teams[1]} 2 Q, 3. {teams[2]} 1"
+  (teams, teams.map(team => members.get(team) else panic("that's one of them")))
+}
+
+test "a squad that leaves on the eve of the championship gives its place to the next" {
+  with_server(() => {
+    game = game_with_opener(weeks: 14)
+    (teams, members) = game.race_three_for_title()
+    game.play_through("2035-08-16")
+    game.leave(members[0])
+    expect game.table() == "1. {teams[1]} 2 Q, 2. {teams[2]} 1 Q"
+
+    game.play_through(title_day)
+    expect game.starters_in(title_day) == seven_of_each([teams[1], teams[2]])
+  })
+}
+
+test "a qualified squad that enters nobody isn't replaced" {
+  with_server(() => {
+    game = game_with_opener(weeks: 14)
+    (teams, members) = game.race_three_for_title()
+    _ = game.enter(members[0], title_day, [])
+    _ = game.enter(members[1], title_day, [1, 2, 3, 4])
+    game.play_through(title_day)
+    expect game.starters_in(title_day) == List.filled(4, teams[1])
+    expect game.table() == "1. {teams[0]} 3 Q, 2. {teams[1]} 2 Q, 3. {teams[2]} 1"
+  })
+}
+
+test "a runner who needs rest misses the championship, and is told so if their squad qualified" {
+  with_server(() => {
+    game = game_with_opener(weeks: 14)
+    (teams, members) = game.race_three_for_title()
+    game.play_through("2035-08-12")
+    for member in members[1..] { _ = game.single_out(member, "intervals") }
+    game.play_through("2035-08-17")
+    for member in members[1..] {
+      expect member.get("{game.path}/squad").json_at("runners.0.needs_rest") == "true"
+    }
+
+    game.play_through(title_day)
+    expect game.starters_in(title_day).count(team => team == teams[1]) == 6
+    expect game.verdicts_of(members[1], title_day)[0] == "needed_rest"
+    expect game.verdicts_of(members[2], title_day) == List.filled(7, "not_qualified")
+    expect members[2].get("{game.path}/squad").text_at("runners.0.latest.workout") == "rest"
+  })
+}
+
+test "once the championship is canceled nobody is qualified, and a new one has its own cut" {
+  with_server(() => {
+    game = game_with_opener(weeks: 14)
+    (teams, _) = game.race_three_for_title()
+    expect game.coach.delete("{game.path}/meets/{title_day}").status() == 204
+    expect game.table() == "1. {teams[0]} 3, 2. {teams[1]} 2, 3. {teams[2]} 1"
+    expect game.schedule_championship(title_day, "3").status() == 201
+    expect game.table() == "1. {teams[0]} 3 Q, 2. {teams[1]} 2 Q, 3. {teams[2]} 1 Q"
+  })
+}
+
+test "a leave that races the championship gives up its place just if it came first" {
+  with_server(() => {
+    game = game_with_opener(weeks: 14)
+    (teams, members) = game.race_three_for_title()
+    game.play_through("2035-08-17")
+    squad = game.squad_path(members[0])
+    statuses = simulate(only: [], () => tasks.map_index(2, i => {
+      if i == 0 { return members[0].delete(squad).status() }
+      game.coach.post("{game.path}/days", `{"date":"2035-08-18"}`).status()
+    }))
+
+    starters = game.starters_in(title_day)
+    other = if starters.has(teams[0]) { teams[0] } else { teams[2] }
+    expect statuses == [204, 200] and starters == seven_of_each([teams[1], other])
   })
 }
 

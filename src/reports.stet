@@ -178,6 +178,7 @@ fn wording(verdict: Verdict) -> (Text, Text) {
     :tired(_) => ("tired", "Raced on heavy legs. Ease off before a meet that matters.")
     :undertrained => ("undertrained", "Fresh, but not yet fit. Keep building.")
     :ready => ("ready", "Fit and fresh on the day.")
+    :not_qualified => ("not_qualified", "The squad didn't qualify. Earn points at earlier meets.")
   }
 }
 
@@ -185,7 +186,14 @@ fn wording(verdict: Verdict) -> (Text, Text) {
 
 pub data StandingsView is Json { squads: List<StandingView> }
 
-pub data StandingView { rank: Int, squad: Text, points: Int, meets: List<EarnedView> }
+pub data StandingView {
+  rank: Int,
+  squad: Text,
+  points: Int,
+  qualified: Bool,
+  meets: List<EarnedView>,
+}
+
 pub data EarnedView { date: Date, points: Int }
 
 fn show_standings(caller: SignedIn<Text>, request: Request, id: Str) -> StandingsView {
@@ -201,6 +209,7 @@ fn standing_view(standing: Standing) -> StandingView {
     rank: standing.rank,
     squad: standing.squad,
     points: standing.total,
+    qualified: standing.is_qualified,
     meets: standing.meets.map(meet => EarnedView { date: meet.date, points: meet.points }),
   }
 }

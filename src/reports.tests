@@ -19,6 +19,7 @@ test "the other verdicts have no numbers" {
   expect shown(:stale) == `{"verdict":"stale"}`
   expect shown(:undertrained) == `{"verdict":"undertrained"}`
   expect shown(:ready) == `{"verdict":"ready"}`
+  expect shown(:not_qualified) == `{"verdict":"not_qualified"}`
 }
 
 test "a dropout is shown with the splits that they ran, and no place or time" {

@@ -193,6 +193,7 @@ pub type Verdict =
   | tired(pace_lost: Int)
   | undertrained
   | ready
+  | not_qualified
 
 // What most held the runner back, if they were entered in a meet today.
 pub fn Runner.verdict(self) -> Verdict {

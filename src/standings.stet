@@ -12,15 +12,22 @@ pub data ScoredMeet { date: Date, scores: List<TeamScore> }
 pub data Earned { date: Date, points: Int }
 
 // `meets` has every meet where the squad earned a point, and `total` counts just the best of them.
-pub data Standing { rank: Int, squad: Team, total: Int, meets: List<Earned> }
+pub data Standing { rank: Int, squad: Team, total: Int, is_qualified: Bool, meets: List<Earned> }
 
 const counted_meets = 5
 
 // Lists those of the `squads` that have a point, by rank and then by name. The `meets` are in order
 // of date, and may have other teams too, which are beaten like any but aren't ranked.
-pub fn rank(squads: [Team], meets: [ScoredMeet]) -> List<Standing> {
+// `qualifiers` is none if the season has no championship.
+pub fn rank(squads: [Team], meets: [ScoredMeet], qualifiers: Qualifiers?) -> List<Standing> {
   tallies = squads.map(squad => tally_of(squad, meets)).filter(tally => not tally.meets.is_empty())
-  tallies.map(tally => standing_among(tallies, tally)).sorted_by(each => (each.rank, each.squad))
+  tallies
+    .map(tally => standing_among(tallies, tally, qualifiers))
+    .sorted_by(each => (each.rank, each.squad))
+}
+
+pub fn has_qualified(ranked: [Standing], squad: Str) -> Bool {
+  ranked.any(each => each.squad == squad and each.is_qualified)
 }
 
 data Tally { squad: Team, meets: List<Earned>, total: Int, tiebreak: Int }
@@ -43,7 +50,8 @@ fn ScoredMeet.earned_by(self, squad: Str) -> Earned? {
 
 fn Tally.beats(self, rival: Tally) -> Bool { (@total, @tiebreak) > (rival.total, rival.tiebreak) }
 
-fn standing_among(tallies: [Tally], tally: Tally) -> Standing {
+fn standing_among(tallies: [Tally], tally: Tally, qualifiers: Qualifiers?) -> Standing {
   rank = 1 + tallies.count(rival => rival.beats(tally))
-  Standing { rank, squad: tally.squad, total: tally.total, meets: tally.meets }
+  is_qualified = qualifiers is some(last_rank) and rank <= last_rank
+  Standing { rank, squad: tally.squad, total: tally.total, is_qualified, meets: tally.meets }
 }

@@ -17,7 +17,9 @@ fn earning(squad: Str, points: [Int]) -> List<List<(Team, Int)>> {
 }
 
 fn shown(squads: [Team], meets: [List<(Team, Int)>]) -> Text {
-  rank(squads, season_of(meets)).map(each => "{each.rank}. {each.squad} {each.total}").join(", ")
+  rank(squads, season_of(meets), none)
+    .map(each => "{each.rank}. {each.squad} {each.total}")
+    .join(", ")
 }
 
 test "a team earns a point, and one for each team that ranks below it" {
@@ -41,7 +43,7 @@ test "a total is the best five meets, and the sixth best breaks a tie" {
     + earning("Larks", [4, 4, 4, 2, 2])
   expect shown(["Larks", "Owls", "Wrens"], meets) == "1. Wrens 16, 2. Owls 16, 3. Larks 16"
 
-  wrens = rank(["Larks", "Owls", "Wrens"], season_of(meets))[0]
+  wrens = rank(["Larks", "Owls", "Wrens"], season_of(meets), none)[0]
   expect wrens.meets.map(each => each.points) == [2, 4, 1, 4, 3, 3, 2]
   expect wrens.meets.map(each => each.date) == season_of(meets)[..7].map(meet => meet.date)
 }
@@ -56,6 +58,19 @@ test "points go by exact name, and names are sorted by code point" {
   expect shown(["owls"], earning("Owls", [3])) == ""
   expect shown(["owls", "Wrens"], earning("owls", [1]) + earning("Wrens", [1]))
     == "1. Wrens 1, 1. owls 1"
+}
+
+fn qualified(squads: [Team], meets: [List<(Team, Int)>], qualifiers: Qualifiers?) -> Text {
+  ranked = rank(squads, season_of(meets), qualifiers)
+  squads.filter(squad => has_qualified(ranked, squad)).join(" ")
+}
+
+test "all who share the last qualifying rank go through, and nobody without a point" {
+  squads: List<Team> = ["A", "B", "C", "D", "E"]
+  meet: List<(Team, Int)> = [("A", 1), ("B", 2), ("C", 2), ("D", 4)]
+  expect qualified(squads, [meet], 2) == "A B C" and qualified(squads, [meet], 3) == "A B C"
+  expect qualified(squads, [meet], 4) == "A B C D" and qualified(squads, [meet], 100) == "A B C D"
+  expect qualified(squads, [meet], none) == "" and qualified(squads, [], 100) == ""
 }
 
 // Works the standings out as the coach would. Returns each line's rank, name, total and points.
@@ -103,7 +118,7 @@ test "squads are ranked as they would be by hand" (
   })
 
   squads = [0, 1, 2, 3, 4].filter(i => not has_gone[i]).map(i => teams[i])
-  lines = rank(squads, season_of(meets))
+  lines = rank(squads, season_of(meets), none)
     .map(each => (each.rank, each.squad, each.total, each.meets.map(meet => meet.points)))
   expect lines == rank_by_hand(squads, meets)
 }

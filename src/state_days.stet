@@ -34,6 +34,7 @@ fn State.play_day(edit self, id: Str) {
   @seasons.put(id, season)
 
   meet = @meets.get((id, date))
+  qualifying = meet?.qualifiers.map(qualifiers => @rank_squads(id, qualifiers))
   var starters = List<Starter>()
   keys = @squads.keys_in(:under(id))
   for done, (_, member) in keys {
@@ -53,7 +54,7 @@ fn State.play_day(edit self, id: Str) {
 
     // If squads shared their luck, one's times would depend on how many of a rival's runners ran.
     var own_luck = random.new(rng.next())
-    starters.append(@play_squad(id, member, date, meet, edit own_luck))
+    starters.append(@play_squad(id, member, date, meet, qualifying, edit own_luck))
   }
 
   prove every member: Text {
@@ -64,12 +65,14 @@ fn State.play_day(edit self, id: Str) {
 }
 
 // Takes one squad through the day, and returns those of its runners who started the `meet`.
+// If that's the championship, `qualifying` is the standings that say who may start it.
 fn State.play_squad(
   edit self,
   id: Str,
   member: Str,
   date: Date,
   meet: Meet?,
+  qualifying: List<Standing>?,
   edit rng: random.Rng,
 ) -> List<Starter> {
   claim identical(self, State {
@@ -94,8 +97,15 @@ fn State.play_squad(
   var squad = @squads.get((id, member)) else panic("the walk has just found it")
   var runs = List<Run>()
   if meet is some(today) and @lineups.get((id, member, date)) is some(lineup) {
-    runs = lineup.race(squad.runners, today.course, edit rng)
-    verdicts = lineup.runners.map(number => (number, squad.runners[number - 1].verdict()))
+    is_left_out = qualifying is some(ranked) and not standings.has_qualified(ranked, squad.name)
+    if not is_left_out { runs = lineup.race(squad.runners, today.course, edit rng) }
+    verdicts = lineup.runners.map(number => {
+      (
+        number,
+        if is_left_out { Verdict.not_qualified } else { squad.runners[number - 1].verdict() },
+      )
+    })
+
     @reviews.insert((id, member, date), Review { verdicts })
   }
 

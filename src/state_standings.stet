@@ -3,11 +3,18 @@ part of state
 
 import ./standings { ScoredMeet, Standing }
 
-pub fn State.standings_of(self, viewer: Viewer) -> List<Standing> { @rank_squads(viewer.season_id) }
+pub fn State.standings_of(self, viewer: Viewer) -> List<Standing> {
+  @rank_squads(viewer.season_id, @qualifiers_of(viewer.season_id))
+}
+
+// This is none unless the season has a championship, which is then its last meet.
+fn State.qualifiers_of(self, id: Str) -> Qualifiers? {
+  @meets.all().under(id).values().last()?.qualifiers
+}
 
 // Ranks the squads that are in the season now, by the meets that have been run.
-fn State.rank_squads(self, id: Str) -> List<Standing> {
-  standings.rank(@team_names(id), @scored_meets(id))
+fn State.rank_squads(self, id: Str, qualifiers: Qualifiers?) -> List<Standing> {
+  standings.rank(@team_names(id), @scored_meets(id), qualifiers)
 }
 
 fn State.team_names(self, id: Str) -> List<Text> {
