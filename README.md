@@ -53,7 +53,7 @@ routes need. There are also `POST /logout`, `DELETE /me` and `GET /healthz`. An 
 | `GET /squad` | Member | How each runner feels, and their latest time |
 | `GET /squad/runners/:number` | Member | One runner's times, all season |
 | `GET`, `PUT /squad/plan` | Member | The `groups`, which have each runner once. A plan repeats every week |
-| `GET /standings` | Both | Each squad that has a point, with its `rank`, its total `points`, the `meets` where it earned them, and whether it's `qualified` |
+| `GET /standings` | Both | Each squad that has a point, with its `rank`, its total `points`, the `meets` where it earned them, and whether it's `qualified`. After the championship they're `final`, and have its `champions` |
 | `GET /meets` | Both | The schedule |
 | `POST /meets` | Coach | `date`, `name`, and a `course` that's `flat`, `rolling` or `hilly`. With `qualifiers`, from 2 to 100, it's the championship, which no meet may follow |
 | `DELETE /meets/:date` | Coach | Cancels a meet that hasn't been run |

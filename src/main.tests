@@ -961,7 +961,7 @@ test "three teams earn 3, 2 and 1, as everyone in the season sees, and a team of
     game = game_with_opener(weeks: 14)
     (members, di) = (game.enter_three(), game.add_member("di"))
     _ = game.enter(di, opener, [1, 2, 3, 4])
-    expect game.standings().body == `{"squads":[]}`
+    expect game.standings().body == `{"final":false,"champions":[],"squads":[]}`
 
     game.play_through(opener)
     standings = game.standings()
@@ -1008,7 +1008,7 @@ test "the standings count just their own season's meets, and list all of those b
 
     standings = game.standings()
     expect game.table() == "1. ann 5" and other.table() == ""
-    expect standings.int_at("squads.0.meets.size") == 6
+    expect standings.json_at("final") == "false" and standings.int_at("squads.0.meets.size") == 6
     for i, date in dates { expect standings.text_at("squads.0.meets.{i}.date") == date }
   })
 }
@@ -1139,6 +1139,36 @@ test "all who share the last qualifying rank start, and a squad with no points t
   })
 }
 
+test "the championship names a champion and earns no points, and the standings then never change" {
+  with_server(() => {
+    game = game_with_opener(weeks: 14)
+    members = game.qualify_birds()
+    before = game.standings()
+    game.play_through("2035-08-25")
+    (standings, teams) = (game.standings(), game.teams_in("2035-08-25"))
+    expect before.json_at("final") == "false" and standings.json_at("final") == "true"
+    expect standings.json_at("champions") == json.encode([teams[0]])
+    expect standings.json_at("squads") == before.json_at("squads")
+
+    [champion, runner_up] = teams[..2].map(team => members[birds.find(team) else panic("it raced")])
+      else panic("that's two teams")
+    game.leave(champion)
+    expect runner_up.delete("/me").status() == 204
+    newcomer = game.add_member("Rooks")
+    wait(1m)
+    expect game.coach.get(game.path).int_at("squads.size") == 3
+    expect game.standings().body == standings.body
+    expect champion.get("{game.path}/standings").status() == 404
+
+    restart()
+    expect newcomer.get("{game.path}/standings").body == standings.body
+    expect is_refused_as_not_last(game.schedule("2035-09-01"))
+    expect game.coach.delete("{game.path}/meets/2035-08-25").text_at("error") == "meet_over"
+    game.play_through("2035-11-15")
+    expect game.standings().body == standings.body
+  })
+}
+
 const title_day = "2035-08-18"
 
 // Three squads are entered in the opener, and in a championship for two of them a week later.
@@ -1179,6 +1209,7 @@ test "a qualified squad that enters nobody isn't replaced" {
     _ = game.enter(members[1], title_day, [1, 2, 3, 4])
     game.play_through(title_day)
     expect game.starters_in(title_day) == List.filled(4, teams[1])
+    expect game.standings().body.starts_with(`{"final":true,"champions":[],`)
     expect game.table() == "1. {teams[0]} 3 Q, 2. {teams[1]} 2 Q, 3. {teams[2]} 1"
   })
 }
@@ -1227,6 +1258,29 @@ test "a leave that races the championship gives up its place just if it came fir
     starters = game.starters_in(title_day)
     other = if starters.has(teams[0]) { teams[0] } else { teams[2] }
     expect statuses == [204, 200] and starters == seven_of_each([teams[1], other])
+    expect game.table()
+      == if other == teams[0] {
+        "1. {teams[0]} 3 Q, 2. {teams[1]} 2 Q, 3. {teams[2]} 1"
+      } else {
+        "1. {teams[1]} 2 Q, 2. {teams[2]} 1 Q"
+      }
+  })
+}
+
+test "after an outage, the meet that was missed decides who starts the championship" {
+  with_server(() => {
+    game = game_with_opener(weeks: 14)
+    _ = game.enter_three_for_title()
+    kill()
+    wait(calendar.date("2035-08-20").start_of_day() - Clock.now())
+    start([])
+    wait(1m)
+
+    back = Game { ..game, coach: log_in("coach") }
+    teams = back.teams_in(opener)
+    expect back.starters_in(title_day) == seven_of_each([teams[0], teams[1]])
+    expect back.table() == "1. {teams[0]} 3 Q, 2. {teams[1]} 2 Q, 3. {teams[2]} 1"
+    expect back.standings().json_at("final") == "true"
   })
 }
 

@@ -130,7 +130,8 @@ pub proof fn review_keeps_secrets(a: State, b: State, caller: SignedIn<Text>, id
 }
 
 // ## Who is let in
-// `looks_like` treats every season, meet and result as known, so these say who may read them.
+// `looks_like` treats seasons, meets, results and standings as known, so these say who may read
+// them.
 
 pub proof fn outsider_is_refused(
   a: State,

@@ -7,7 +7,7 @@ import ./results { Results, Starter }
 import ./runner { Verdict }
 import ./scoring { TeamScore }
 import ./standings { Standing }
-import ./state { database, State }
+import ./state { database, Standings, State }
 import ./stopwatch { Seconds }
 import ./workout { Workout }
 
@@ -184,7 +184,7 @@ fn wording(verdict: Verdict) -> (Text, Text) {
 
 // ## Standings, for everyone in the season
 
-pub data StandingsView is Json { squads: List<StandingView> }
+pub data StandingsView is Json { final: Bool, champions: List<Text>, squads: List<StandingView> }
 
 pub data StandingView {
   rank: Int,
@@ -201,7 +201,8 @@ fn show_standings(caller: SignedIn<Text>, request: Request, id: Str) -> Standing
 }
 
 pub fn standings_reply(state: State, caller: SignedIn<Text>, id: Str) -> StandingsView {
-  StandingsView { squads: state.standings_of(state.viewer(caller, id)).map(standing_view) }
+  Standings { is_final, champions, squads } = state.standings_of(state.viewer(caller, id))
+  StandingsView { final: is_final, champions, squads: squads.map(standing_view) }
 }
 
 fn standing_view(standing: Standing) -> StandingView {

@@ -60,6 +60,12 @@ pub fn Results.scoring_places(self) -> List<Int?> {
 // The teams that had a runner start, whether or not any finished.
 pub fn Results.teams(self) -> Set<Team> { Set.of((@finishers + @dropouts).map(each => each.team)) }
 
+// The teams that ranked 1, by name. There's more than one if they tied, and none if none was
+// scored.
+pub fn Results.winners(self) -> List<Team> {
+  @scores.filter(each => each.rank == 1).map(each => each.card.team).sorted()
+}
+
 // The teams that started but had fewer than five finishers, by name.
 pub fn Results.incomplete_teams(self) -> List<Team> {
   claim if @is_fair() {

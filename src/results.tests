@@ -24,6 +24,13 @@ test "a dead heat goes either way" {
   expect 30 < winners.count(team => team == "Owls") < 70
 }
 
+test "teams that tie for first both win, and are listed by name" {
+  // B has 1, 4, 5, 9 and 11, and A has 2, 3, 7, 8 and 10.
+  var starters = List<Starter>(), rng = random.new(1)
+  for at, team in "BAABBCAABABCCCC".char_list() { starters.push(starter("{team}", 2_000 + at)) }
+  expect Results(starters, edit rng).winners() == ["A", "B"]
+}
+
 test "a meet that nobody entered has empty results" {
   var rng = random.new(1)
   expect Results([], edit rng) == Results { finishers: [], dropouts: [], scores: [] }

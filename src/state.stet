@@ -18,7 +18,7 @@ import ./race { Course, Lineup }
 import ./results { Results }
 import ./roster { Number, Roster }
 import ./runner { Verdict }
-import ./standings { Qualifiers }
+import ./standings { Qualifiers, Standing }
 import ./training { Plan, Session }
 import ./workout { Workout }
 
@@ -91,6 +91,9 @@ ResultsIndexes is store.Indexes<(Text, Date), Results> {
 // The verdict on each runner that a squad entered in one meet.
 pub data Review { verdicts: List<(Number, Verdict)> }
 
+// There are no `champions` until the standings are final, and only then are they saved.
+pub data Standings { is_final: Bool, champions: List<Text>, squads: List<Standing> }
+
 pub type State {
   seasons: store.Table<Text, Season, store.InMemory, SeasonIndexes> = store.Table(),
   squads: store.Table<SquadKey, Squad, store.InMemory, SquadIndexes> = store.Table(),
@@ -99,6 +102,7 @@ pub type State {
   lineups: store.Table<SquadDay, Lineup> = store.Table(),
   results: store.Table<(Text, Date), Results, store.InMemory, ResultsIndexes> = store.Table(),
   reviews: store.Table<SquadDay, Review> = store.Table(),
+  final_standings: store.Table<Text, Standings> = store.Table(),
 }
 
 pub State is store.Tables
@@ -110,7 +114,16 @@ pub State is saved_state.Stored {
 
   fn rules(before: State, after: State, edit tx: Tx) {
     // A new table won't compile until it's listed here.
-    State { seasons, squads, practices, meets, lineups, results: meet_results, reviews } = after
+    State {
+      seasons,
+      squads,
+      practices,
+      meets,
+      lineups,
+      results: meet_results,
+      reviews,
+      final_standings,
+    } = after
 
     by_its_coach = seasons.all_changes(before.seasons, (_, old_season, new_season) => {
       match (old_season, new_season) {
@@ -302,6 +315,27 @@ pub State is saved_state.Stored {
     kept_no_meet_is_skipped =
       tx.keeps_rule("a day isn't played without its meet", no_meet_is_skipped)
     proved require kept_no_meet_is_skipped
+
+    standings_stand = final_standings.all_changes(
+      before.final_standings,
+      (id, old_standings, new_standings) => {
+        if old_standings is not none { return new_standings is none and not seasons.has(id) }
+        today = before.next_day(id) else return false
+        before.meets.get((id, today))?.qualifiers is not none and meet_results.has((id, today))
+      },
+    )
+
+    title_is_final = meet_results.all_changes(before.results, ((id, date), _, new_results) => {
+      new_results is none
+        or before.meets.get((id, date))?.qualifiers is none
+        or (final_standings.has(id) and not before.final_standings.has(id))
+    })
+
+    kept_standings_stand = tx.keeps_rule(
+      "the standings become final as the championship is run, and then never change",
+      standings_stand and title_is_final,
+    )
+    proved require kept_standings_stand
 
     reviews_stand = reviews.all_changes(
       before.reviews,

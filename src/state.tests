@@ -335,6 +335,56 @@ test "a day isn't played without its meet" {
     == "a day isn't played without its meet"
 }
 
+// The example on the morning of Sunday's championship. Ann won Saturday's meet, which Bo missed,
+// and both have entered five runners.
+fn championship_morning() -> State {
+  var state = example_state()
+  add_squad(edit state, "fall", "bo")
+  put_lineup(edit state, [1, 2, 3, 4, 5])
+  add_championship(edit state, "2027-08-29")
+  for member in ["ann", "bo"] {
+    state.lineups.put(("fall", member, date("2027-08-29")), Lineup { runners: [1, 2, 3, 4, 5] })
+  }
+
+  for _ in 0..6 { state.play_day("fall") }
+  state
+}
+
+// Plays that championship, and returns the rule that's broken if it's then tampered with.
+fn rule_broken_at_championship(tamper: fn(edit State)) -> Text? {
+  rule_broken_by(championship_morning(), first_evening(), "coach", state => {
+    state.play_day("fall")
+    tamper(edit state)
+  })
+}
+
+fn put_final_standings(edit state: State) {
+  state.final_standings.put("fall", Standings { is_final: true, champions: [], squads: [] })
+}
+
+const final_rule = "the standings become final as the championship is run, and then never change"
+
+test "the standings become final as the championship is run, and at no other time" {
+  expect rule_broken_at_championship(_ => {}) is none
+  expect final_rule == rule_broken_at_championship(state => state.final_standings.remove("fall"))
+  expect final_rule == rule_broken_on_meet_day(put_final_standings)
+  for state in [example_state(), championship_morning()] {
+    expect final_rule == rule_broken_by(state, first_evening(), "coach", put_final_standings)
+  }
+}
+
+test "final standings never change, and go only with their season" {
+  var state = championship_morning()
+  state.play_day("fall")
+  now = first_evening()
+  expect final_rule == rule_broken_by(state, now, "coach", put_final_standings)
+  expect final_rule == rule_broken_by(state, now, "coach", it => it.final_standings.remove("fall"))
+  expect rule_broken_by(state, now, "coach", it => it.erase_season("fall")) is none
+
+  state.erase_season("fall")
+  expect state.final_standings.size() == 0
+}
+
 test "a review is kept as it was, until its squad goes" {
   key = ("fall", "ann", date("2027-08-22"))
   expect not is_allowed("ann", state => state.reviews.remove(key))

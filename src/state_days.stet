@@ -61,7 +61,13 @@ fn State.play_day(edit self, id: Str) {
     @squads.row((id, member)) is none or @practices.row((id, member, date)) is not none
   }
 
-  if meet is not none { @results.insert((id, date), Results(starters, edit rng)) }
+  if meet is none { return }
+  outcome = Results(starters, edit rng)
+  if qualifying is some(squads) {
+    @final_standings.insert(id, Standings { is_final: true, champions: outcome.winners(), squads })
+  }
+
+  @results.insert((id, date), outcome)
 }
 
 // Takes one squad through the day, and returns those of its runners who started the `meet`.

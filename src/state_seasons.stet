@@ -69,7 +69,17 @@ pub fn State.clean_up_member(edit self, edit tx: Tx, _member_id: Str) -> Bool {
 
 fn State.erase_season(edit self, id: Str) {
   // A new table won't compile until it's listed here.
-  State { seasons: _, squads: _, practices: _, meets: _, lineups: _, results: _, reviews: _ } = self
+  State {
+    seasons: _,
+    squads: _,
+    practices: _,
+    meets: _,
+    lineups: _,
+    results: _,
+    reviews: _,
+    final_standings: _,
+  } = self
+
   @seasons.remove(id)
   _ = @squads.remove_range(:under(id))
   _ = @practices.remove_range(:under(id))
@@ -77,4 +87,5 @@ fn State.erase_season(edit self, id: Str) {
   _ = @lineups.remove_range(:under(id))
   _ = @results.remove_range(:under(id))
   _ = @reviews.remove_range(:under(id))
+  @final_standings.remove(id)
 }

@@ -9,6 +9,7 @@ pub spec fn State.looks_like(self, other: State, user: Str) -> Bool {
   identical(@seasons, other.seasons)
     and identical(@meets, other.meets)
     and identical(@results, other.results)
+    and identical(@final_standings, other.final_standings)
     and (every key: SquadKey {
       squads_look_alike(@squads.row(key), other.squads.row(key), key.1 == user)
     })
