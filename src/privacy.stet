@@ -72,7 +72,7 @@ pub proof fn standings_keep_secrets(a: State, b: State, caller: SignedIn<Text>, 
     identical(one, other)
   }
 
-  if a.viewer(caller, id) returns viewer { state.same_team_names(a, b, caller.id, viewer) }
+  state.same_team_names(a, b, caller.id, id)
 }
 
 pub proof fn squad_keeps_secrets(a: State, b: State, caller: SignedIn<Text>, id: Str) {

@@ -201,8 +201,27 @@ fn show_standings(caller: SignedIn<Text>, request: Request, id: Str) -> Standing
 }
 
 pub fn standings_reply(state: State, caller: SignedIn<Text>, id: Str) -> StandingsView {
-  Standings { is_final, champions, squads } = state.standings_of(state.viewer(caller, id))
-  StandingsView { final: is_final, champions, squads: squads.map(standing_view) }
+  standings_view(state.standings_of(state.viewer(caller, id)))
+}
+
+fn standings_view(season: Standings) -> StandingsView {
+  // The reply has each squad in order, with its own rank, total and meets.
+  claim result.final == season.is_final and result.champions == season.champions
+  claim result.squads.size == season.squads.size
+  claim every at, view in result.squads {
+    view.rank == season.squads[at].rank
+      and view.squad == season.squads[at].squad
+      and view.points == season.squads[at].total
+      and view.qualified == season.squads[at].is_qualified
+      and view.meets.map(meet => (meet.date, meet.points))
+        == season.squads[at].meets.map(meet => (meet.date, meet.points))
+  }
+
+  StandingsView {
+    final: season.is_final,
+    champions: season.champions,
+    squads: season.squads.map(standing_view),
+  }
 }
 
 fn standing_view(standing: Standing) -> StandingView {

@@ -63,6 +63,8 @@ pub fn Results.teams(self) -> Set<Team> { Set.of((@finishers + @dropouts).map(ea
 // The teams that ranked 1, by name. There's more than one if they tied, and none if none was
 // scored.
 pub fn Results.winners(self) -> List<Team> {
+  claim @are_winners(result)
+
   @scores.filter(each => each.rank == 1).map(each => each.card.team).sorted()
 }
 
@@ -93,6 +95,13 @@ pub spec fn Results.is_fair(self) -> Bool {
     })
     and scoring.are_cards_of(@scores, @order())
     and scoring.are_ranked(@scores)
+}
+
+// Whether these are just the teams that ranked 1, by name.
+pub spec fn Results.are_winners(self, teams: [Team]) -> Bool {
+  teams.is_sorted() and every team: Team {
+    teams.has(team) == any each in @scores { each.card.team == team and each.rank == 1 }
+  }
 }
 
 spec fn Results.order(self) -> [Team] { @finishers.map(each => each.team) }

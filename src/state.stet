@@ -363,6 +363,7 @@ pub State is saved_state.Stored {
     proved require kept_only_in_play
 
     // A meet's results are fair, and list just the entered runners who didn't need rest, once each.
+    // At the championship, that's only in the squads that the final standings have as qualified.
     // Unlike the rules above, this is only proved, and isn't checked again as the server runs.
     if not tx.skips_proof {
       proved require every key: (Text, Date) {
@@ -370,7 +371,7 @@ pub State is saved_state.Stored {
           saved.is_fair()
             and is_permutation(
               entries_of(saved.finishers + saved.dropouts),
-              before.field(key.0, key.1),
+              before.field(key.0, key.1, after.qualifying_for(key)),
             )
         }
       }
@@ -381,6 +382,18 @@ pub State is saved_state.Stored {
           every starter in saved.finishers + saved.dropouts {
             any member: Text { after.logs_race_of(starter, (key.0, member, key.1)) }
           }
+        }
+      }
+
+      // Final standings are those of the championship's morning, and its winners are the champions.
+      proved require every key: (Text, Date) {
+        if before.results.row(key) is none
+            and meet_results.row(key) is some(saved)
+            and meets.row(key)?.qualifiers is some(qualifiers) {
+          final_standings.row(key.0) is some(final)
+            and final.is_final
+            and saved.are_winners(final.champions)
+            and before.ranks_as(key.0, qualifiers, final.squads)
         }
       }
     }

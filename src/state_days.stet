@@ -47,7 +47,8 @@ fn State.play_day(edit self, id: Str) {
     invariant every i in done..keys.size { @squads.row(keys[i]) == (old self).squads.row(keys[i]) }
     invariant @has_rested_those_in_need(old self, id)
     invariant meet is none
-      or entries_of(starters) == keys[..done].flat_map(key => (old self).fit_entries(key, date))
+      or entries_of(starters)
+        == keys[..done].flat_map(key => (old self).fit_entries(key, date, qualifying))
     invariant every starter in starters {
       any i in 0..done { @logs_race_of(starter, (id, keys[i].1, date)) }
     }
@@ -97,7 +98,7 @@ fn State.play_squad(
     and now.plan == was.plan
     and have_rested(was.runners, now.runners)
     and practice.shows_rest_for(was.runners)
-  claim meet is none or entries_of(result) == (old self).fit_entries((id, member), date)
+  claim meet is none or entries_of(result) == (old self).fit_entries((id, member), date, qualifying)
   claim every starter in result { @logs_race_of(starter, (id, member, date)) }
 
   var squad = @squads.get((id, member)) else panic("the walk has just found it")
@@ -159,15 +160,30 @@ spec fn State.logs_race_of(self, starter: Starter, key: SquadDay) -> Bool {
     and session.agrees_with(starter.run)
 }
 
-// Everyone who should start a meet, by their squad's name and their number.
-spec fn State.field(self, id: Str, date: Date) -> [(Text, Number)] {
-  @squads.keys_in(:under(id)).flat_map(key => @fit_entries(key, date))
+// The standings that said who may start this meet, which has been run, if it was the championship.
+spec fn State.qualifying_for(self, key: (Text, Date)) -> List<Standing>? {
+  if @meets.row(key)?.qualifiers is none { none } else { @final_standings.row(key.0)?.squads }
 }
 
-spec fn State.fit_entries(self, key: SquadKey, date: Date) -> [(Text, Number)] {
+// Everyone who should start a meet, by their squad's name and their number.
+spec fn State.field(self, id: Str, date: Date, qualifying: List<Standing>?) -> [(Text, Number)] {
+  @squads.keys_in(:under(id)).flat_map(key => @fit_entries(key, date, qualifying))
+}
+
+spec fn State.fit_entries(
+  self,
+  key: SquadKey,
+  date: Date,
+  qualifying: List<Standing>?,
+) -> [(Text, Number)] {
   // A proof's texts can be longer than any that a program could hold.
   if max(key.0.size, key.1.size) > 1 << 48 { return [] }
   squad = @squads.row(key) else return []
+  if qualifying is some(ranked)
+      and not any each in ranked { each.squad == squad.name and each.is_qualified } {
+    return []
+  }
+
   lineup = @lineups.row((key.0, key.1, date)) else return []
   lineup.runners
     .filter(number => not squad.runners[number - 1].needs_rest)

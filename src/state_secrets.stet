@@ -92,13 +92,20 @@ pub proof fn same_squad_names(a: State, b: State, user: Str, viewer: Viewer) {
   }
 }
 
-pub proof fn same_team_names(a: State, b: State, user: Str, viewer: Viewer) {
+pub proof fn same_team_names(a: State, b: State, user: Str, id: Str) {
   require a.looks_like(b, user)
-  claim a.team_names(viewer.season_id) == b.team_names(viewer.season_id)
+  claim a.team_names(id) == b.team_names(id)
 
-  same_squad_names(a, b, user, viewer)
-  prove a.team_names(viewer.season_id) == a.squad_names(viewer).map(each => each.1)
-  prove b.team_names(viewer.season_id) == b.squad_names(viewer).map(each => each.1)
+  ours = a.squads.all().under(id).to_list()
+  theirs = b.squads.all().under(id).to_list()
+  same_squad_keys(ours.map(row => row.0), theirs.map(row => row.0))
+  prove ours.size == theirs.size
+  prove every i in 0..ours.size { ours[i].0 == theirs[i].0 }
+  prove every i in 0..ours.size {
+    a.squads.row(ours[i].0) == ours[i].1 and b.squads.row(ours[i].0) == theirs[i].1
+  }
+
+  prove every i in 0..ours.size { ours[i].1.name == theirs[i].1.name }
 }
 
 pub proof fn same_log(a: State, b: State, player: Player, number: Number) {
