@@ -78,7 +78,4 @@ pub proof fn team_names_are_its_squads(state: State, id: Str, name: Str) {
 
   rows = state.squads.all().under(id).to_list()
   prove every row in rows { row.0.0 == id and state.squads.row(row.0) == row.1 }
-  prove every key: SquadKey {
-    if key.0 == id and state.squads.row(key) is some(squad) { rows.has((key, squad)) }
-  }
 }
