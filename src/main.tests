@@ -1344,6 +1344,29 @@ test "neither a rival nor the coach can tell what a squad's review says, or who 
   })
 }
 
+// Ann has no points, and has a lineup for the championship in only one world.
+test "neither a rival nor the coach can tell that a squad which didn't qualify was entered" {
+  set_time_limit(5m)
+  two_worlds.run(with_server, worlds => {
+    game = new_game()
+    (ann, bo) = (game.add_member("ann"), game.add_member("bo"))
+    _ = game.schedule(saturday)
+    _ = game.schedule_championship(sunday)
+    _ = game.single_out(bo, "easy")
+    for date in [saturday, sunday] { _ = game.enter(bo, date, seven) }
+    _ = worlds.secretly(owner: ann, outsiders: [bo, game.coach, anonymous()], () => {
+      game.enter(ann, sunday, seven)
+    })
+
+    game.play_through(sunday)
+    for outsider in [bo, game.coach, anonymous()] {
+      _ = outsider.delete("{game.path}/meets/{sunday}")
+    }
+
+    worlds.also_get(["{game.path}/meets/{sunday}/review", "{game.path}/meets/{sunday}/results"])
+  })
+}
+
 // A customer is one school. The tests below find each route by themselves.
 fn set_up_school(name: Str) -> Customer {
   game = new_game(name, weeks: 2)
@@ -1357,6 +1380,8 @@ fn set_up_school(name: Str) -> Customer {
     _ = game.enter(member, date, [1, 2, 3, 4, 5])
   }
 
+  _ = game.schedule_championship("2027-03-14")
+  _ = game.enter(member, "2027-03-14", [1, 2, 3, 4, 5])
   game.play_through(saturday)
   spare_id = spare.get("{game.path}/squad").text_at("id")
   Customer {

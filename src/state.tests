@@ -358,6 +358,20 @@ fn rule_broken_at_championship(tamper: fn(edit State)) -> Text? {
   })
 }
 
+test "a squad that hasn't qualified trains exactly as if it had entered nobody" {
+  key = ("fall", "bo", date("2027-08-29"))
+  morning = championship_morning()
+  (meet, ranked) = (morning.meets.get(("fall", key.2)), morning.rank_squads("fall", 2))
+  days = [true, false].map(is_entered => {
+    var state = copy morning, rng = random.new(1)
+    if not is_entered { state.lineups.remove(key) }
+    starters = state.play_squad("fall", "bo", key.2, meet, ranked, edit rng)
+    (starters.size, state.squads.get(("fall", "bo")), state.practices.get(key))
+  })
+
+  expect days[0] == days[1] and days[0].0 == 0
+}
+
 fn put_final_standings(edit state: State) {
   state.final_standings.put("fall", Standings { is_final: true, champions: [], squads: [] })
 }
