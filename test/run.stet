@@ -14,9 +14,11 @@ data Login is Json { name: Text, password: Text }
 data Joined is Json { token: Text }
 data Season is Json { id: Text, code: Text, first_day: Date, last_day: Date }
 data Squad is Json { id: Text }
-data Team is Json { score: Int }
-data Finisher is Json { name: Text }
+data Team is Json { rank: Int, squad: Text, score: Int }
+data Finisher is Json { squad: Text, name: Text }
 data Results is Json { teams: List<Team>, finishers: List<Finisher> }
+data Standing is Json { rank: Int, squad: Text, points: Int, qualified: Bool }
+data Standings is Json { final: Bool, champions: List<Text>, squads: List<Standing> }
 data Session is Json { workout: Text }
 data RunnerLog is Json { sessions: List<Session> }
 
@@ -54,6 +56,20 @@ fn replace_a_squad(coach: web.Client, member: web.Client, season: Season) {
   if join(member, code, squad_count).status() != some(201) { panic("a new name was refused") }
 }
 
+// `morning` is the standings just before the championship.
+fn check_championship(morning: Standings, results: Results, standings: Standings) {
+  if morning.final or morning.squads.size < squad_count - 1 { panic("a squad wasn't ranked") }
+  qualified = Set.of(morning.squads.filter(each => each.qualified).map(each => each.squad))
+  if not results.finishers.all(each => qualified.has(each.squad)) {
+    panic("a squad raced unqualified")
+  }
+
+  champions = results.teams.filter(team => team.rank == 1).map(team => team.squad).sorted()
+  if champions.is_empty() or standings != Standings { ..morning, final: true, champions } {
+    panic("the final standings are wrong")
+  }
+}
+
 fn main() {
   url = settings.url("URL") else panic("URL isn't set")
   var server = start()
@@ -70,17 +86,22 @@ fn main() {
 
   days = season.first_day.through(season.last_day)
   meet_days = days.filter(day => day.weekday() >= 6)
+  title_day = meet_days[meet_days.size - 1]
   for day in meet_days {
-    meet = json.object().put("date", "{day}").put("name", "Invitational").finish()
-    _ = coach.post("/seasons/{season.id}/meets", :json(meet))
+    var meet = json.object().put("date", "{day}").put("name", "Invitational")
+    if day == title_day { meet = meet.put("qualifiers", 90) }
+    _ = coach.post("/seasons/{season.id}/meets", :json(meet.finish()))
     for member in members {
       lineup = web.Request { method: "PUT", body: :json(`{"runners":[1,2,3,4,5,6,7]}`) }
       _ = member.request("/seasons/{season.id}/meets/{day}/lineup", lineup)
     }
   }
 
+  standings: Url = "/seasons/{season.id}/standings"
+  var morning = coach.get_json<Standings>(standings)
   for day in days {
     if day == season.last_day { replace_a_squad(coach, members[1], season) }
+    if day == title_day { morning = coach.get_json<Standings>(standings) }
     _ = coach.post("/seasons/{season.id}/days", :json(json.object().put("date", "{day}").finish()))
   }
 
@@ -92,6 +113,9 @@ fn main() {
   if coach.get_json<Results>("/seasons/{season.id}/meets/{meet_days[0]}/results") != opener {
     panic("the results changed")
   }
+
+  championship = coach.get_json<Results>("/seasons/{season.id}/meets/{title_day}/results")
+  check_championship(morning, championship, coach.get_json<Standings>(standings))
 
   log = members[0].get_json<RunnerLog>("/seasons/{season.id}/squad/runners/1")
   if log.sessions.size != days.size { panic("a day was lost") }
