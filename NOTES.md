@@ -62,6 +62,8 @@ None.
 - Names in the standings and in `champions` are sorted by code point, so "Wrens" is before "owls".
 - Any squad may set a lineup for the championship. If it hasn't qualified on the day, its runners
   train as planned, and each entered one gets `not_qualified`, even one who needed rest.
+- A deleted account's squad is in the standings until it goes, so it can still qualify for a
+  championship that was already due.
 - A qualified squad that enters nobody in the championship isn't replaced.
 - The days after the championship are still played, and a squad may still join or go in them.
 - While a day is due but not yet played, joining, removing a squad and changes to plans, lineups and

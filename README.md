@@ -3,7 +3,8 @@
 A cross-country coaching game, as an HTTP service. The real coach creates a season and schedules its
 weekend meets. Each member of the team joins with a squad of ten invented runners, puts them in
 training groups, and learns from their practice times what suits each one. The service plays a day
-every evening. A team's score is the sum of its first five places, and the lowest wins.
+every evening. A team's score is the sum of its first five places, and the lowest wins. Meets earn
+points, and the squads with the most qualify for a championship that ends the season.
 
 ## Running it
 
@@ -32,6 +33,7 @@ as $coach $season/days --json '{"date": "2035-08-10"}'
 as $coach $season/days --json '{"date": "2035-08-11"}'
 as $ann $season/meets/2035-08-11/results | jq
 as $ann $season/meets/2035-08-11/review | jq
+as $ann $season/standings | jq
 ```
 
 ## Routes
@@ -66,6 +68,19 @@ of complete teams, and is `null` if their own team had fewer than five finishers
 `peaked_too_soon` has a `peaked_on`, and only it and `tired` have `seconds_lost`, over the whole 5 km.
 The other verdicts leave those fields out.
 
+## Standings and the championship
+
+- At an ordinary meet, a scored team earns one point, and one more for each scored team that ranks
+  below it. An incomplete team earns nothing, and gives nobody a point.
+- A squad's total is its best five meets, and its sixth best breaks a tie. Squads that are still
+  level share a rank. The standings list those that are in the season and have a point.
+- A squad is `qualified` while its rank is at most the championship's `qualifiers`. Any squad may
+  set a lineup for it, but only those that are qualified when it's run will start.
+- Scheduling a meet after the championship, or a championship before another meet, gets 409
+  `championship_is_last`. The schedule shows `qualifiers`, which is `null` for an ordinary meet.
+- The championship earns no points. The teams that rank 1 in it are the `champions`, and the
+  standings are then `final`. A season without one never has final standings.
+
 ## How to coach
 
 | Workout | Distance | Time, against race pace | Builds | Tires | Wears |
@@ -93,7 +108,8 @@ The proofs trust the library's sign-in and store. They don't rule out a panic, w
 
 **Proved about a meet**
 - A saved result lists each entered runner who didn't need rest that morning just once, as a finisher
-  or a dropout, and nobody else. The finishers ran all 5 km, and are in order of time.
+  or a dropout, and nobody else. At the championship, that's only the runners of the squads that
+  qualified. The finishers ran all 5 km, and are in order of time.
 - Just the teams with five finishers are scored, and the others cost nobody a place. A score is the
   sum of the first five places, counting rivals' sixth and seventh runners.
 - Each team is listed once, best first. A lower score ranks higher, and then a better sixth runner.
@@ -104,6 +120,17 @@ The proofs trust the library's sign-in and store. They don't rule out a panic, w
 - Each starter's own log is saved with a race that day, which has a kilometer for each split, and
   the result's time, or none for a dropout. A log's entry is shown with that `km`. That the replies
   pick the right runner's entry is only tested.
+
+**Proved about the standings**
+- Until they're final, they list just the season's squads that were scored in a saved result, by
+  rank and then by name. Each has the meets, points, total, rank and `qualified` that the rules above
+  give. No squad is left out of the championship while one with a lower total is qualified. That no
+  squad is listed twice rests on the store's refusing two squads of one name.
+- The change that runs the championship saves the standings as they were just before it, with its
+  winners as the champions. The squads that are `qualified` in those are the ones that may start.
+  From then on the reply is made from that copy.
+- The reply has those ranks, points and meets. Writing it as JSON is only tested, and so are the
+  practice and the review of a squad that didn't qualify.
 
 **Proved about training**
 - No route saves a lineup with a runner who needs rest. No day that's saved has them start a race or
@@ -123,6 +150,9 @@ The proofs trust the library's sign-in and store. They don't rule out a panic, w
 - A season moves on one day at a time, when that's due or its coach says. Every squad then gets that
   day's practice, and a meet on that day gets its results. Runners change only then, and practices,
   reviews and results are saved only then.
+- No meet is scheduled after a championship, nor a championship before another meet.
+- Final standings are saved when the championship is run and at no other time, and never change until
+  their season is deleted.
 - A result never changes until its season is deleted, nor a practice or a review until its squad is.
 
 **Proved about the code**
@@ -137,7 +167,7 @@ The proofs trust the library's sign-in and store. They don't rule out a panic, w
   practices or reviews. That holds for the real coach too.
 - None depends on the caller's own runners either, beyond each one's name, `energy`, `legs` and
   `needs_rest`. The times and verdicts that playing a day saves are clues to the rest, on purpose.
-- This covers the nine GET routes that read the game's data, and the proofs fail if another is added
+- This covers the ten GET routes that read the game's data, and the proofs fail if another is added
   without being listed beside them. It trusts each handler to call the proved function with the real
   caller, and says nothing of how long a reply takes. That writes give nothing away, and that a day
   doesn't carry one squad's secrets into another's log, is only tested. package.stet stops any route
@@ -150,4 +180,4 @@ has each runner once, and a new squad's name can be read and doesn't look like a
 follows the plan for those who don't need rest, the review's verdicts and `seconds_lost`, that
 patience beats haste, that fair requests are accepted, quotas, that an outsider's refusal is a 404, that a day
 is due at 18:00 and is then played, and getting through crashes and outages. test/run.stet plays the
-largest season, with 100 squads and 52 meets.
+largest season, with 100 squads and 52 meets, of which the last is a championship.
