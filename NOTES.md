@@ -2,7 +2,9 @@
 
 ## Open questions about the spec
 
-None.
+- May a move put a meet after the championship, or the championship before another meet? The ticket
+  for moves allows any free weekend day, but rule 16 forbids those. The rule is kept, so they get
+  409 `championship_is_last`, as in scheduling, once none of the ticket's refusals applies.
 
 ## Rules that must always hold
 
@@ -16,6 +18,7 @@ None.
    change a plan, a lineup, a meet or the list of squads until it's been played, and a result never
    changes.
 6. Only I can see or change my squad's plan and lineups, or see its practice times and reviews.
+   When the coach moves a meet, my lineup goes with it, unseen and unchanged.
 7. Only the real coach schedules meets, and only on weekends.
 8. Each of my entered runners who doesn't need rest is in the results once, and finishers go by time.
    The one exception is a championship that my squad hasn't qualified for.
@@ -34,6 +37,9 @@ None.
 15. Only a season's coach and members see its standings, which give away nothing that a squad keeps
     private.
 16. The championship is its season's last meet, even once it's been run, so there's at most one.
+17. A meet and all of its lineups move together, or nothing moves.
+18. A moved meet is run once, on its new date.
+19. Only the coach moves a meet.
 
 ## Other rules
 
@@ -45,6 +51,9 @@ None.
 - A new squad has a gentle plan, but no lineups. A squad that enters nobody doesn't race.
 - A squad enters at most seven runners. It may enter fewer than five, who race for their own times.
 - An entered runner who comes to need rest is scratched on the day, and isn't replaced.
+- Moving a meet enters nobody. A runner who has come to need rest stays in the lineup that moves, and
+  starts if they've recovered by the new date.
+- A move with a missing or malformed `date` gets 400 whoever is signed in, before any other refusal.
 - A squad's name is its own within a season, whatever its case, spacing or invisible characters.
   Letters of different scripts are different, so it's for the coach to remove an imitator.
 - The name of a squad that went without ever starting a race is free again. A squad that took a name
