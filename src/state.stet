@@ -256,22 +256,37 @@ pub State is saved_state.Stored {
       tx.keeps_rule("the championship is its season's last meet", nothing_follows)
     proved require kept_nothing_follows
 
+    // A change that takes one meet off a season's schedule and puts one on is a move.
+    moves_whole = meets.all_changes(before.meets, ((id, to), old_meet, new_meet) => {
+      if old_meet is not none { return true }
+      after.vacated_dates(before, id).all(from => {
+        new_meet == before.meets.get((id, from)) and after.has_moved_lineups(before, id, from, to)
+      })
+    })
+
+    kept_moves_whole = tx.keeps_rule("a meet and all of its lineups move together", moves_whole)
+    proved require kept_moves_whole
+
     own_lineup = lineups.all_changes(before.lineups, ((id, member, date), _, new_lineup) => {
       if new_lineup is none {
         return not squads.has((id, member)) or not meets.has((id, date))
       }
 
-      member == tx.user_id and meets.has((id, date)) and before.is_open_for(id, date, tx.now)
+      (member == tx.user_id or after.came_with_meet(before, (id, member, date)))
+        and meets.has((id, date))
+        and before.is_open_for(id, date, tx.now)
     })
 
     kept_own_lineup =
       tx.keeps_rule("only its member sets a squad's lineup, and only before the meet", own_lineup)
     proved require kept_own_lineup
 
-    all_are_fit = lineups.all_changes(before.lineups, ((id, member, _), _, new_lineup) => {
+    // A lineup that moves with its meet enters nobody who wasn't entered already.
+    all_are_fit = lineups.all_changes(before.lineups, ((id, member, date), _, new_lineup) => {
       lineup = new_lineup else return true
       squad = squads.get((id, member)) else return false
       lineup.runners.all(number => not squad.runners[number - 1].needs_rest)
+        or after.came_with_meet(before, (id, member, date))
     })
 
     kept_all_are_fit = tx.keeps_rule("a runner who needs rest isn't entered", all_are_fit)
@@ -439,6 +454,27 @@ fn State.is_open(self, season_id: Str, now: Moment) -> Bool {
 // The same, for a day that mustn't have been played.
 fn State.is_open_for(self, season_id: Str, date: Date, now: Moment) -> Bool {
   @is_open(season_id, now) and @next_day(season_id) is some(next) and next <= date
+}
+
+// The season's dates that had a meet before this change, and now have none.
+fn State.vacated_dates(self, before: State, season_id: Str) -> List<Date> {
+  dates = before.meets.all().under(season_id).keys().map(key => key.1)
+  dates.filter(date => not @meets.has((season_id, date)))
+}
+
+// Whether each squad has at `to` just what it had at `from`, and has nothing left there.
+fn State.has_moved_lineups(self, before: State, season_id: Str, from: Date, to: Date) -> Bool {
+  @squads.all().under(season_id).keys().all(((id, member)) => {
+    @lineups.get((id, member, to)) == before.lineups.get((id, member, from))
+      and not @lineups.has((id, member, from))
+  })
+}
+
+// Whether this lineup's meet has just been moved here, and it's the one that its squad had for it.
+fn State.came_with_meet(self, before: State, key: SquadDay) -> Bool {
+  (id, member, to) = key
+  not before.meets.has((id, to)) and @vacated_dates(before, id)
+    .any(from => { @lineups.get(key) == before.lineups.get((id, member, from)) })
 }
 
 // Whether each runner who needed rest that morning is logged as resting.

@@ -303,6 +303,88 @@ test "a runner who needs rest isn't entered" {
   expect not is_allowed("ann", state => put_lineup(edit state, [1, 10]))
 }
 
+// The example, in which Ann's tenth runner was entered before they came to need rest. Bo has a
+// lineup too, and Cy has none. There's another meet a week later.
+fn state_before_move() -> State {
+  var state = example_state()
+  for member in ["bo", "cy"] { add_squad(edit state, "fall", member) }
+  put_lineup(edit state, [10, 1])
+  state.lineups.put(("fall", "bo", date("2027-08-28")), Lineup { runners: [2, 3] })
+  add_meet(edit state, "2027-09-04")
+  state
+}
+
+fn copy_lineups(edit state: State, to: Str) {
+  for member in ["ann", "bo"] {
+    lineup = state.lineups.get(("fall", member, date("2027-08-28"))) else panic("they have one")
+    state.lineups.put(("fall", member, date(to)), lineup)
+  }
+}
+
+// Moves Saturday's meet and its lineups, with none of the route's checks.
+fn move_by_hand(edit state: State, to: Str) {
+  add_meet(edit state, to)
+  copy_lineups(edit state, to)
+  state.meets.remove(("fall", date("2027-08-28")))
+  for member in ["ann", "bo"] { state.lineups.remove(("fall", member, date("2027-08-28"))) }
+}
+
+// Moves that meet to Sunday, and returns the rule that's broken if it's then tampered with.
+fn rule_broken_by_move(tamper: fn(edit State)) -> Text? {
+  rule_broken_by(state_before_move(), first_evening() - 1ms, "coach", state => {
+    move_by_hand(edit state, "2027-08-29")
+    tamper(edit state)
+  })
+}
+
+test "a meet and all of its lineups move together, just as they were" {
+  (rule, sunday) = ("a meet and all of its lineups move together", date("2027-08-29"))
+  expect rule_broken_by_move(_ => {}) is none
+  expect rule == rule_broken_by_move(state => state.lineups.remove(("fall", "bo", sunday)))
+  expect rule == rule_broken_by_move(state => put_lineup(edit state, [10, 1]))
+  for member in ["bo", "cy"] {
+    expect rule == rule_broken_by_move(state => {
+      state.lineups.put(("fall", member, sunday), Lineup { runners: [3, 2] })
+    })
+  }
+
+  expect rule == rule_broken_by_move(state => {
+    state.meets.put(("fall", sunday), Meet { name: "Opener", course: :hilly })
+  })
+}
+
+test "only the coach moves a meet, and not once it's been run or while a day is due" {
+  rule = "only the coach schedules meets, and only on weekends that are to come"
+  var state = state_before_move()
+  now = first_evening() - 1ms
+  for user_id in ["ann", "di", ""] {
+    expect rule == rule_broken_by(state, now, user_id, it => move_by_hand(edit it, "2027-08-29"))
+  }
+
+  expect rule
+    == rule_broken_by(state, now + 1ms, "coach", it => move_by_hand(edit it, "2027-08-29"))
+  for _ in 0..6 { state.play_day("fall") }
+  expect rule == rule_broken_by(state, now, "coach", it => move_by_hand(edit it, "2027-08-29"))
+}
+
+test "the coach can't copy lineups to a meet that hasn't moved" {
+  rule = "only its member sets a squad's lineup, and only before the meet"
+  (state, now) = (state_before_move(), first_evening() - 1ms)
+  expect rule == rule_broken_by(state, now, "coach", it => move_by_hand(edit it, "2027-09-04"))
+  expect rule == rule_broken_by(state, now, "coach", it => {
+    add_meet(edit it, "2027-08-29")
+    copy_lineups(edit it, "2027-08-29")
+  })
+}
+
+test "a member can't copy a runner who needs rest from one of their lineups to another" {
+  broken = rule_broken_by(state_before_move(), first_evening() - 1ms, "ann", state => {
+    state.lineups.put(("fall", "ann", date("2027-09-04")), Lineup { runners: [10, 1] })
+  })
+
+  expect broken == "a runner who needs rest isn't entered"
+}
+
 test "a runner who needs rest doesn't train, in their log or in their legs" {
   rule = "a runner who needs rest doesn't train"
   expect rule == rule_broken_on_meet_day(state => {
