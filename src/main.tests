@@ -1284,6 +1284,203 @@ test "after an outage, the meet that was missed decides who starts the champions
   })
 }
 
+// ## Moving a meet
+
+fn Game.move_as(self, caller: TestClient, from: Str, to: Str) -> Reply {
+  caller.post("{@path}/meets/{from}/move", json.object().put("date", to).finish())
+}
+
+fn Game.move_meet(self, from: Str, to: Str) -> Reply { @move_as(@coach, from, to) }
+
+fn Game.meet_dates(self) -> List<Text> {
+  schedule = @coach.get("{@path}/meets")
+  List.filled_by(schedule.int_at("meets.size"), i => schedule.text_at("meets.{i}.date"))
+}
+
+fn Game.lineup_of(self, member: TestClient, date: Str) -> Text {
+  member.get("{@path}/meets/{date}/lineup").json_at("runners")
+}
+
+// The numbers of a squad's runners who started a meet, in order.
+fn Game.numbers_in(self, date: Str, squad: Str) -> List<Int> {
+  results = json.parse(@coach.get("{@path}/meets/{date}/results").body)
+  var numbers = List<Int>()
+  for list in ["finishers", "dropouts"] {
+    for starter in results.at(list).items() {
+      if starter.at("squad").text() == squad { numbers.push(starter.at("number").int()) }
+    }
+  }
+
+  numbers.sorted()
+}
+
+// A refusal's status and code, as in "409 date_taken".
+fn refusal_in(reply: Reply) -> Text { "{reply.status()} {reply.text_at("error")}" }
+
+// A season of 14 weeks from Friday 2035-08-10, with meets on just these dates.
+fn game_with_meets(dates: [Str]) -> Game {
+  game = game_with_opener(weeks: 14)
+  expect game.coach.delete("{game.path}/meets/{opener}").status() == 204
+  for date in dates { expect game.schedule(date).status() == 201 }
+  game
+}
+
+const moved_opener = `{"date":"2035-08-19","name":"Opener","course":"rolling","qualifiers":null}`
+
+// Owls and Wrens are entered in the opener and Jays isn't, and it's then moved to 08-19. Returns
+// their members.
+fn Game.put_off_opener(self) -> List<TestClient> {
+  meet = `{"date":"2035-08-11","name":"Opener","course":"rolling"}`
+  expect @coach.post("{@path}/meets", meet).status() == 201
+  members = ["Owls", "Wrens", "Jays"].map(name => @add_member(name))
+  expect @enter(members[0], opener, seven).status() == 200
+  expect @enter(members[1], opener, [10, 9, 8, 7, 6]).status() == 200
+
+  moved = @move_meet(opener, "2035-08-19")
+  expect moved.status() == 200 and moved.body == moved_opener
+  members
+}
+
+test "the coach moves a meet, and every lineup goes with it" {
+  with_server(() => {
+    game = game_with_meets([])
+    members = game.put_off_opener()
+    if each(false, true) { restart() }
+
+    expect game.coach.get("{game.path}/meets").json_at("meets") == "[{moved_opener}]"
+    expect members.map(member => game.lineup_of(member, "2035-08-19"))
+      == ["[1,2,3,4,5,6,7]", "[10,9,8,7,6]", "[]"]
+    for member in members {
+      expect member.get("{game.path}/meets/{opener}/lineup").status() == 404
+    }
+  })
+}
+
+test "a moved meet is run on its new date, and its old date is a day of training" {
+  with_server(() => {
+    game = game_with_meets([])
+    members = game.put_off_opener()
+    game.play_through("2035-08-19")
+    for member in members {
+      planned = member.get("{game.path}/squad/plan").text_at("groups.0.week.saturday")
+      for number in 1..=10 {
+        log = member.get("{game.path}/squad/runners/{number}")
+        expect log.text_at("sessions.1.date") == opener
+        expect log.text_at("sessions.1.workout") == planned
+      }
+    }
+
+    for page in ["results", "review"] {
+      expect members[0].get("{game.path}/meets/{opener}/{page}").status() == 404
+    }
+
+    expect game.starters_in("2035-08-19").size == 12
+    expect game.numbers_in("2035-08-19", "Owls") == [1, 2, 3, 4, 5, 6, 7]
+    expect game.numbers_in("2035-08-19", "Wrens") == [6, 7, 8, 9, 10]
+    expect game.verdicts_of(members[1], "2035-08-19").size == 5
+
+    standings = game.standings()
+    owls = game.teams_in("2035-08-19").find("Owls") else panic("they were scored")
+    expect standings.text_at("squads.{owls}.squad") == "Owls"
+    expect standings.int_at("squads.{owls}.meets.size") == 1
+    expect standings.text_at("squads.{owls}.meets.0.date") == "2035-08-19"
+    expect refusal_in(game.move_meet("2035-08-19", "2035-08-25")) == "409 meet_over"
+  })
+}
+
+test "a meet moves twice and past another, and leaves no lineup behind" {
+  with_server(() => {
+    game = game_with_meets(["2035-08-18", "2035-08-25"])
+    owls = game.add_member("Owls")
+    _ = game.enter(owls, "2035-08-18", [1, 2, 3, 4, 5])
+    _ = game.enter(owls, "2035-08-25", [4, 5, 6, 7, 8, 9, 10])
+    expect game.move_meet("2035-08-25", "2035-08-26").status() == 200
+    expect game.move_meet("2035-08-26", "2035-08-12").status() == 200
+    expect game.meet_dates() == ["2035-08-12", "2035-08-18"]
+    expect game.lineup_of(owls, "2035-08-12") == "[4,5,6,7,8,9,10]"
+    expect game.lineup_of(owls, "2035-08-18") == "[1,2,3,4,5]"
+
+    expect game.schedule("2035-08-25").status() == 201
+    expect game.lineup_of(owls, "2035-08-25") == "[]"
+    expect game.enter(owls, "2035-08-12", [1, 2, 3, 4, 5, 6]).status() == 200
+    game.play_through("2035-08-12")
+    expect game.numbers_in("2035-08-12", "Owls") == [1, 2, 3, 4, 5, 6]
+  })
+}
+
+test "a move that's refused changes nothing" {
+  with_server(() => {
+    (first, second) = ("2035-08-18", "2035-08-25")
+    game = game_with_meets([first, second])
+    owls = game.add_member("Owls")
+    _ = game.enter(owls, first, [1, 2, 3, 4, 5])
+    _ = game.enter(owls, second, [6, 7])
+    game.play_through("2035-08-12")
+    schedule = game.coach.get("{game.path}/meets")
+
+    for (to, refusal) in [
+      ("2035-08-20", "400 not_a_weekend"),
+      ("2035-08-12", "400 not_in_season"),
+      ("2035-11-17", "400 not_in_season"),
+      (second, "409 date_taken"),
+      (first, "409 date_taken"),
+    ] {
+      expect refusal_in(game.move_meet(first, to)) == refusal
+    }
+
+    for body in [`{}`, `{"date":null}`, `{"date":"2035-02-30"}`, `{"date":20350819}`] {
+      expect game.coach.post("{game.path}/meets/{first}/move", body).status() == 400
+    }
+
+    expect refusal_in(game.move_as(owls, first, "2035-08-19")) == "403 coach_only"
+    expect game.move_as(sign_up("ed"), first, "2035-08-19").status() == 404
+    expect game.move_as(anonymous(), first, "2035-08-19").status() == 401
+    expect game.move_meet("2035-08-19", "2035-08-26").status() == 404
+
+    expect game.coach.get("{game.path}/meets").body == schedule.body
+    expect game.lineup_of(owls, first) == "[1,2,3,4,5]" and game.lineup_of(owls, second) == "[6,7]"
+  })
+}
+
+test "a championship that's put off keeps its qualifiers, and makes the standings final then" {
+  with_server(() => {
+    game = game_with_opener(weeks: 14)
+    (teams, _) = game.race_three_for_title()
+    before = game.standings()
+    moved = game.move_meet(title_day, "2035-08-25")
+    expect moved.status() == 200 and moved.int_at("qualifiers") == 2
+    expect game.standings().body == before.body
+
+    game.play_through(title_day)
+    expect game.standings().body == before.body and before.json_at("final") == "false"
+
+    game.play_through("2035-08-25")
+    expect game.starters_in("2035-08-25") == seven_of_each([teams[0], teams[1]])
+    for team in teams[..2] {
+      expect game.numbers_in("2035-08-25", team) == [1, 2, 3, 4, 5, 6, 7]
+    }
+
+    expect game.standings().json_at("final") == "true"
+  })
+}
+
+test "no move leaves a meet after the championship" {
+  with_server(() => {
+    game = game_with_meets(["2035-08-18"])
+    _ = game.schedule_championship("2035-09-01")
+    expect is_refused_as_not_last(game.move_meet("2035-08-18", "2035-09-02"))
+    expect is_refused_as_not_last(game.move_meet("2035-09-01", "2035-08-12"))
+    expect refusal_in(game.move_meet("2035-08-18", "2035-09-01")) == "409 date_taken"
+    expect refusal_in(game.move_meet("2035-08-18", "2035-09-03")) == "400 not_a_weekend"
+    expect game.meet_dates() == ["2035-08-18", "2035-09-01"]
+
+    expect game.move_meet("2035-09-01", "2035-08-19").status() == 200
+    expect game.move_meet("2035-08-19", "2035-11-11").status() == 200
+    expect game.move_meet("2035-08-18", "2035-11-10").status() == 200
+    expect game.meet_dates() == ["2035-11-10", "2035-11-11"]
+  })
+}
+
 // ## Every route
 
 // This runs in two worlds, and Ann changes her plan and lineup in only one. The test fails if any
@@ -1338,6 +1535,7 @@ test "neither a rival nor the coach can tell what a squad's review says, or who 
     game.play_through(sunday)
     for outsider in [bo, game.coach, anonymous()] {
       _ = outsider.delete("{game.path}/meets/{sunday}")
+      _ = game.move_as(outsider, sunday, "2027-03-13")
     }
 
     worlds.also_get(["{game.path}/meets/{sunday}/review", "{game.path}/meets/{sunday}/results"])
@@ -1361,6 +1559,7 @@ test "neither a rival nor the coach can tell that a squad which didn't qualify w
     game.play_through(sunday)
     for outsider in [bo, game.coach, anonymous()] {
       _ = outsider.delete("{game.path}/meets/{sunday}")
+      _ = game.move_as(outsider, sunday, "2027-03-13")
     }
 
     worlds.also_get(["{game.path}/meets/{sunday}/review", "{game.path}/meets/{sunday}/results"])
@@ -1380,6 +1579,8 @@ fn set_up_school(name: Str) -> Customer {
     _ = game.enter(member, date, [1, 2, 3, 4, 5])
   }
 
+  _ = game.move_meet("2027-03-13", sunday)
+  _ = game.move_meet(sunday, "2027-03-13")
   _ = game.schedule_championship("2027-03-14")
   _ = game.enter(member, "2027-03-14", [1, 2, 3, 4, 5])
   game.play_through(saturday)

@@ -11,6 +11,7 @@ import ./state { database, Meet, State }
 pub fn add_routes(edit router: http.Router<Text>) {
   router.read("GET /seasons/:id/meets", list)
   router.write("POST /seasons/:id/meets", schedule)
+  router.write("POST /seasons/:id/meets/:date/move", move_meet)
   router.write("DELETE /seasons/:id/meets/:date", cancel)
   router.read("GET /seasons/:id/meets/:date/lineup", show_lineup)
   router.write("PUT /seasons/:id/meets/:date/lineup", enter)
@@ -44,6 +45,21 @@ fn schedule(caller: SignedIn<Text>, request: Request, id: Str, new: NewMeet) -> 
     meet = Meet { name: new.name, course: new.course, qualifiers: new.qualifiers }
     state.schedule(tx, state.writer(tx, id).as_coach(), new.date, meet)
     Created(meet_view(new.date, meet)).respond()
+  })
+}
+
+data NewDate is Json { date: Date }
+
+fn move_meet(
+  caller: SignedIn<Text>,
+  request: Request,
+  id: Str,
+  date: Date,
+  new: NewDate,
+) -> Response {
+  database.write(request, caller, (state, tx) => {
+    meet = state.move_meet(tx, state.writer(tx, id).as_coach(), date, new.date)
+    http.json_of(200, meet_view(new.date, meet))
   })
 }
 

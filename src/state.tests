@@ -191,6 +191,7 @@ test "a lineup, a change to the schedule or a new squad is refused once a day is
   meet = Meet { name: "Late", course: :flat }
   expect is_in_play(() => state.enter(ann, player, saturday, Lineup { runners: [2] }))
   expect is_in_play(() => state.schedule(coach, in_charge, sunday, meet))
+  expect is_in_play(() => { _ = state.move_meet(coach, in_charge, saturday, sunday) })
   expect is_in_play(() => state.cancel(coach, in_charge, saturday))
   expect is_in_play(() => { _ = state.join(bo, "code of coach", "Larks") })
 }

@@ -1,33 +1,63 @@
-// Scheduling meets, and entering runners in them.
+// Scheduling and moving meets, and entering runners in them.
 part of state
 
 pub fn State.schedule(edit self, tx: Tx, coach: Coach, date: Date, take meet: Meet) {
-  season = @season(coach.season_id)
-  season.check_open(tx.now)
+  @season(coach.season_id).check_open(tx.now)
+  @check_date_suits(coach.season_id, date, meet, moved_from: none)
+  @meets.insert((coach.season_id, date), meet)
+}
+
+// Each lineup goes along as it is. Leaving out a runner who needs rest is up to their member, and
+// refusing because of one would tell the coach a squad's secret.
+pub fn State.move_meet(edit self, tx: Tx, coach: Coach, from: Date, to: Date) -> Meet {
+  id = coach.season_id
+  @check_meet_is_open(id, from, tx.now)
+  meet = @meets.get((id, from)) else panic("the check has just found it")
+  @check_date_suits(id, to, meet, moved_from: from)
+
+  @meets.remove((id, from))
+  @meets.insert((id, to), meet)
+  for (_, member) in @squads.keys_in(:under(id)) {
+    match @lineups.get((id, member, from)) {
+      some(lineup) => @lineups.put((id, member, to), lineup)
+      none => @lineups.remove((id, member, to))
+    }
+
+    @lineups.remove((id, member, from))
+  }
+
+  meet
+}
+
+fn State.check_date_suits(self, season_id: Str, date: Date, meet: Meet, moved_from: Date?) {
   if not calendar.is_weekend(date) {
     fail error.bad_request("a meet is on a Saturday or a Sunday", code: "not_a_weekend")
   }
 
-  if not season.calendar.is_ahead(date) {
+  if not @season(season_id).calendar.is_ahead(date) {
     fail error.bad_request("that isn't one of the season's remaining days", code: "not_in_season")
   }
 
-  if @meets.has((coach.season_id, date)) {
+  if @meets.has((season_id, date)) {
     fail error.conflict("there's already a meet that day", code: "date_taken")
   }
 
-  if @would_follow_championship(coach.season_id, date, meet) {
+  if @would_follow_championship(season_id, date, meet, moved_from) {
     fail error.conflict("the championship is the season's last meet", code: "championship_is_last")
   }
-
-  @meets.insert((coach.season_id, date), meet)
 }
 
-// Whether adding this meet would leave any meet, old or new, after a championship.
-fn State.would_follow_championship(self, season_id: Str, date: Date, meet: Meet) -> Bool {
+// Whether putting this meet on `date` would leave any meet, old or new, after a championship.
+fn State.would_follow_championship(
+  self,
+  season_id: Str,
+  date: Date,
+  meet: Meet,
+  moved_from: Date?,
+) -> Bool {
   @meets.all().under(season_id).to_list().any(((key, other)) => {
     earlier = if key.1 < date { other } else { meet }
-    earlier.qualifiers is not none
+    key.1 != moved_from and earlier.qualifiers is not none
   })
 }
 
