@@ -1481,6 +1481,135 @@ test "no move leaves a meet after the championship" {
   })
 }
 
+test "of several refusals of a move, the first is given" {
+  with_server(() => {
+    game = new_game(weeks: 2)
+    ann = game.add_member("ann")
+    (run, coming, no_meet, weekday) = (saturday, "2027-03-13", "2027-03-14", "2027-04-01")
+    for date in [run, coming] { _ = game.schedule(date) }
+    game.play_through(run)
+    expect refusal_in(game.move_meet(coming, weekday)) == "400 not_a_weekend"
+    expect refusal_in(game.move_meet(coming, run)) == "400 not_in_season"
+
+    // A full disk holds up Sunday, which is then due.
+    set_disk_fault(:full)
+    wait(day * 6 + 10h)
+    set_disk_fault(:ok)
+    expect refusal_in(game.move_as(ann, no_meet, weekday)) == "403 coach_only"
+    expect game.move_meet(no_meet, weekday).status() == 404
+    expect refusal_in(game.move_meet(run, weekday)) == "409 meet_over"
+    for to in [weekday, no_meet] {
+      expect refusal_in(game.move_meet(coming, to)) == "409 day_in_play"
+    }
+
+    wait(day * 8)
+    expect game.coach.get(game.path).json_at("next_day") == "null"
+    expect refusal_in(game.move_meet(coming, no_meet)) == "409 meet_over"
+  })
+}
+
+test "a runner who has come to need rest moves with the lineup, and starts only once recovered" {
+  with_server(() => {
+    game = new_game()
+    ann = game.add_member("ann")
+    _ = game.schedule("2027-03-13")
+    _ = game.enter(ann, "2027-03-13", [2, 1, 3])
+    _ = game.single_out(ann, "intervals")
+    game.play_through(saturday)
+    expect ann.get("{game.path}/squad").json_at("runners.0.needs_rest") == "true"
+
+    (to, starters) = each((sunday, "[2,3]"), ("2027-03-20", "[1,2,3]"))
+    expect game.move_meet("2027-03-13", to).status() == 200
+    expect game.lineup_of(ann, to) == "[2,1,3]"
+    expect refusal_in(game.enter(ann, to, [1, 2])) == "409 needs_rest"
+
+    _ = game.single_out(ann, "easy")
+    game.play_through(to)
+    expect json.encode(game.numbers_in(to, "ann")) == starters
+    expect (game.verdicts_of(ann, to)[1] == "needed_rest") == (to == sunday)
+  })
+}
+
+// Ann has entered five runners in Saturday's meet, and it's that morning.
+fn game_on_meet_morning() -> (Game, TestClient) {
+  game = new_game()
+  ann = game.add_member("ann")
+  _ = game.schedule(saturday)
+  _ = game.enter(ann, saturday, [1, 2, 3, 4, 5])
+  game.play_through("2027-03-05")
+  (game, ann)
+}
+
+// Plays the weekend, and returns the days on which Ann's five runners raced.
+fn Game.weekend_races(self) -> List<Str> {
+  @play_through(sunday)
+  dates = [saturday, sunday].filter(date => {
+    @coach.get("{@path}/meets/{date}/results").status() == 200
+  })
+
+  for date in dates { expect @numbers_in(date, "ann") == [1, 2, 3, 4, 5] }
+  dates
+}
+
+test "a meet that's moved just as its day is played is run once" {
+  with_server(() => {
+    (game, _) = game_on_meet_morning()
+    replies = simulate(only: [], () => tasks.map_index(2, i => {
+      if i == 0 { return game.move_meet(saturday, sunday) }
+      game.coach.post("{game.path}/days", `{"date":"2027-03-06"}`)
+    }))
+
+    is_moved = replies[0].status() == 200
+    expect replies[1].status() == 200 and (is_moved or refusal_in(replies[0]) == "409 meet_over")
+    expect game.weekend_races() == [if is_moved { sunday } else { saturday }]
+  })
+}
+
+test "a lineup that races a move either goes with the meet or is refused" {
+  with_server(() => {
+    (game, ann) = game_on_meet_morning()
+    statuses = simulate(only: [], () => tasks.map_index(2, i => {
+      if i == 0 { return game.enter(ann, saturday, [9]).status() }
+      game.move_meet(saturday, sunday).status()
+    }))
+
+    expect (statuses[0], statuses[1], game.lineup_of(ann, sunday)) is (200, 200, "[9]")
+      | (404, 200, "[1,2,3,4,5]")
+    _ = game.schedule(saturday)
+    expect game.lineup_of(ann, saturday) == "[]"
+  })
+}
+
+test "of two meets that are moved to one day at once, one stays where it was" {
+  with_server(() => {
+    (game, ann) = game_on_meet_morning()
+    (dates, lineups) = ([saturday, sunday], ["[1,2,3,4,5]", "[9]"])
+    _ = game.schedule(sunday)
+    _ = game.enter(ann, sunday, [9])
+    replies = simulate(only: [], () => {
+      tasks.map_index(2, i => game.move_meet(dates[i], "2027-03-13"))
+    })
+
+    moved = replies.find_where(reply => reply.status() == 200) else panic("neither was moved")
+    stayed = 1 - moved
+    expect refusal_in(replies[stayed]) == "409 date_taken"
+    expect game.lineup_of(ann, "2027-03-13") == lineups[moved]
+    expect game.lineup_of(ann, dates[stayed]) == lineups[stayed]
+  })
+}
+
+test "whatever fails, a meet and its lineup move together or not at all, and it's run once" {
+  set_time_limit(5m)
+  with_server(() => {
+    (game, _) = game_on_meet_morning()
+    reply = simulate(() => game.move_meet(saturday, sunday))
+    wait(5m)
+    [date] = game.meet_dates() else panic("the meet was lost or doubled")
+    if reply.end is :status(200) { expect date == sunday }
+    expect game.weekend_races() == [date[..]]
+  })
+}
+
 // ## Every route
 
 // This runs in two worlds, and Ann changes her plan and lineup in only one. The test fails if any
@@ -1539,6 +1668,24 @@ test "neither a rival nor the coach can tell what a squad's review says, or who 
     }
 
     worlds.also_get(["{game.path}/meets/{sunday}/review", "{game.path}/meets/{sunday}/results"])
+  })
+}
+
+// Ann's first runner needs rest when the meet is moved, and she has a lineup in only one world.
+test "moving a meet tells neither a rival nor the coach who is entered, or needs rest" {
+  set_time_limit(5m)
+  two_worlds.run(with_server, worlds => {
+    game = new_game()
+    (ann, bo) = (game.add_member("ann"), game.add_member("bo"))
+    _ = game.schedule("2027-03-13")
+    _ = game.single_out(ann, "intervals")
+    _ = worlds.secretly(owner: ann, outsiders: [bo, game.coach, anonymous()], () => {
+      game.enter(ann, "2027-03-13", seven)
+    })
+
+    game.play_through(saturday)
+    expect game.move_meet("2027-03-13", "2027-03-14").status() == 200
+    for outsider in [bo, anonymous()] { _ = game.move_as(outsider, "2027-03-14", sunday) }
   })
 }
 
