@@ -247,9 +247,7 @@ pub State is saved_state.Stored {
 
     nothing_follows = meets.all_changes(before.meets, ((id, date), _, new_meet) => {
       meet = new_meet else return true
-      meets.all().under(id).to_list().all(((key, other)) => {
-        (key.1 >= date or other.qualifiers is none) and (key.1 <= date or meet.qualifiers is none)
-      })
+      after.keeps_championship_last(id, date, meet)
     })
 
     kept_nothing_follows =
@@ -456,14 +454,41 @@ fn State.is_open_for(self, season_id: Str, date: Date, now: Moment) -> Bool {
   @is_open(season_id, now) and @next_day(season_id) is some(next) and next <= date
 }
 
+// Whether this meet is neither after a championship, nor a championship that's before another meet.
+fn State.keeps_championship_last(self, season_id: Str, date: Date, meet: Meet) -> Bool {
+  claim result == every key: (Text, Date) {
+    if key.0 == season_id and @meets.row(key) is some(other) {
+      (key.1 >= date or other.qualifiers is none) and (key.1 <= date or meet.qualifiers is none)
+    }
+  }
+
+  @meets.all().under(season_id).to_list().all(((key, other)) => {
+    (key.1 >= date or other.qualifiers is none) and (key.1 <= date or meet.qualifiers is none)
+  })
+}
+
 // The season's dates that had a meet before this change, and now have none.
 fn State.vacated_dates(self, before: State, season_id: Str) -> List<Date> {
+  claim every date in result {
+    before.meets.row((season_id, date)) is not none and @meets.row((season_id, date)) is none
+  }
+
+  claim every date: Date {
+    before.meets.row((season_id, date)) is none
+      or @meets.row((season_id, date)) is not none
+      or result.has(date)
+  }
+
   dates = before.meets.all().under(season_id).keys().map(key => key.1)
   dates.filter(date => not @meets.has((season_id, date)))
 }
 
 // Whether each squad has at `to` just what it had at `from`, and has nothing left there.
 fn State.has_moved_lineups(self, before: State, season_id: Str, from: Date, to: Date) -> Bool {
+  claim result == every key: SquadKey {
+    key.0 != season_id or @squads.row(key) is none or @has_moved_lineup(before, key, from, to)
+  }
+
   @squads.all().under(season_id).keys().all(((id, member)) => {
     @lineups.get((id, member, to)) == before.lineups.get((id, member, from))
       and not @lineups.has((id, member, from))
@@ -472,6 +497,13 @@ fn State.has_moved_lineups(self, before: State, season_id: Str, from: Date, to: 
 
 // Whether this lineup's meet has just been moved here, and it's the one that its squad had for it.
 fn State.came_with_meet(self, before: State, key: SquadDay) -> Bool {
+  claim result
+    == (before.meets.row((key.0, key.2)) is none and any from: Date {
+      before.meets.row((key.0, from)) is not none
+        and @meets.row((key.0, from)) is none
+        and @lineups.row(key) == before.lineups.row((key.0, key.1, from))
+    })
+
   (id, member, to) = key
   not before.meets.has((id, to)) and @vacated_dates(before, id)
     .any(from => { @lineups.get(key) == before.lineups.get((id, member, from)) })
