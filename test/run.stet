@@ -45,6 +45,23 @@ fn join(member: web.Client, code: Str, number: Int) -> web.SendResult {
   member.send("/squads", web.Request { method: "POST", body: :json(body) })
 }
 
+// Schedules a meet, in which every squad enters seven runners.
+fn fill_meet(
+  coach: web.Client,
+  members: [web.Client],
+  season: Season,
+  day: Date,
+  qualifiers: Int?,
+) {
+  var meet = json.object().put("date", "{day}").put("name", "Invitational")
+  if qualifiers is some(count) { meet = meet.put("qualifiers", count) }
+  _ = coach.post("/seasons/{season.id}/meets", :json(meet.finish()))
+  for member in members {
+    lineup = web.Request { method: "PUT", body: :json(`{"runners":[1,2,3,4,5,6,7]}`) }
+    _ = member.request("/seasons/{season.id}/meets/{day}/lineup", lineup)
+  }
+}
+
 // Squad 1 leaves, the coach changes the code, and its member needs that code and a new name.
 fn replace_a_squad(coach: web.Client, member: web.Client, season: Season) {
   squad = member.get_json<Squad>("/seasons/{season.id}/squad")
@@ -87,15 +104,13 @@ fn main() {
   days = season.first_day.through(season.last_day)
   meet_days = days.filter(day => day.weekday() >= 6)
   title_day = meet_days[meet_days.size - 1]
-  for day in meet_days {
-    var meet = json.object().put("date", "{day}").put("name", "Invitational")
-    if day == title_day { meet = meet.put("qualifiers", 90) }
-    _ = coach.post("/seasons/{season.id}/meets", :json(meet.finish()))
-    for member in members {
-      lineup = web.Request { method: "PUT", body: :json(`{"runners":[1,2,3,4,5,6,7]}`) }
-      _ = member.request("/seasons/{season.id}/meets/{day}/lineup", lineup)
-    }
-  }
+  for day in meet_days[1..] { fill_meet(coach, members, season, day, qualifiers: none) }
+
+  // The last meet moves to the only free day, with every lineup, and the championship takes its
+  // place.
+  new_date = json.object().put("date", "{meet_days[0]}").finish()
+  _ = coach.post("/seasons/{season.id}/meets/{title_day}/move", :json(new_date))
+  fill_meet(coach, members, season, title_day, qualifiers: 90)
 
   standings: Url = "/seasons/{season.id}/standings"
   var morning = coach.get_json<Standings>(standings)
