@@ -58,6 +58,7 @@ routes need. There are also `POST /logout`, `DELETE /me` and `GET /healthz`. An 
 | `GET /standings` | Both | Each squad that has a point, with its `rank`, its total `points`, the `meets` where it earned them, and whether it's `qualified`. After the championship they're `final`, and have its `champions` |
 | `GET /meets` | Both | The schedule |
 | `POST /meets` | Coach | `date`, `name`, and a `course` that's `flat`, `rolling` or `hilly`. With `qualifiers`, from 2 to 100, it's the championship, which no meet may follow |
+| `POST /meets/:date/move` | Coach | Moves a meet that hasn't been run to the `date` that's sent, which is a remaining Saturday or Sunday with no meet. Every lineup goes with it, unchanged. Returns the meet |
 | `DELETE /meets/:date` | Coach | Cancels a meet that hasn't been run |
 | `GET`, `PUT /meets/:date/lineup` | Member | Up to seven `runners`. An empty list withdraws |
 | `GET /meets/:date/results` | Both | Team scores, places, and the kilometer splits of the 5 km |
@@ -76,7 +77,7 @@ The other verdicts leave those fields out.
   level share a rank. The standings list those that are in the season and have a point.
 - A squad is `qualified` while its rank is at most the championship's `qualifiers`. Any squad may
   set a lineup for it, but only those that are qualified when it's run will start.
-- Scheduling a meet after the championship, or a championship before another meet, gets 409
+- Scheduling or moving a meet after the championship, or a championship before another meet, gets 409
   `championship_is_last`. The schedule shows `qualifiers`, which is `null` for an ordinary meet.
 - The championship earns no points. The teams that rank 1 in it are the `champions`, and the
   standings are then `final`. A season without one never has final standings.
@@ -132,25 +133,36 @@ The proofs trust the library's sign-in and store. They don't rule out a panic, w
 - The reply has those ranks, points and meets. Writing it as JSON is only tested, and so are the
   practice and the review of a squad that didn't qualify.
 
+**Proved about moving a meet**
+- The function that moves a meet either refuses and changes nothing, or leaves the same meet on its
+  new date and none on the old. Each squad's lineup is then at the new date, as it was, and nothing
+  else has changed. That the route passes it the right dates is only tested, and so are its reply and
+  which refusal it gives.
+- Neither date has been played. Since a day is played once, and gets results just if it has a meet,
+  a moved meet is run once, on its new date.
+
 **Proved about training**
-- No route saves a lineup with a runner who needs rest. No day that's saved has them start a race or
-  train: their log shows a rest, and their fitness, tiredness, soreness and wear don't rise.
+- No route enters a runner who needs rest, though one who was entered earlier stays in a lineup that
+  moves with its meet. No day that's saved has them start a race or train: their log shows a rest,
+  and their fitness, tiredness, soreness and wear don't rise.
 - In the step that takes a runner through a day, a workout adds more tiredness than fitness. Fitness
   gains under 3 seconds a kilometer and loses at most a fortieth, while rest takes a seventh or more
   off tiredness. A runner who needs rest gets less sore until they've recovered. That a saved day
   takes each runner through just one such step is only tested, and so is when they need rest.
 
 **Proved of every route and job,** and checked again on every change
-- Only its coach creates or deletes a season, changes its code or schedules its meets, and those are
-  on weekends. Only its member adds a squad or sets its plan or lineups. Nobody edits a plan, a
-  lineup or the schedule while a day is due, or a meet or its lineups once it's been run. No squad
-  joins or goes while a day is due, unless its whole season is deleted.
+- Only its coach creates or deletes a season, changes its code or schedules or moves its meets, and
+  those are on weekends. Only its member adds a squad or sets its plan or lineups. Nobody edits a
+  plan, a lineup or the schedule while a day is due, or a meet or its lineups once it's been run. No
+  squad joins or goes while a day is due, unless its whole season is deleted.
+- A meet that moves takes every squad's lineup with it, unchanged, and leaves none behind. That's the
+  only way that anyone but its member saves a lineup.
 - No squad takes a name that looks like a finisher's or a dropout's team in its season's results.
   Which names look alike is only tested.
 - A season moves on one day at a time, when that's due or its coach says. Every squad then gets that
   day's practice, and a meet on that day gets its results. Runners change only then, and practices,
   reviews and results are saved only then.
-- No meet is scheduled after a championship, nor a championship before another meet.
+- No meet is scheduled or moved after a championship, nor a championship before another meet.
 - Final standings are saved when the championship is run and at no other time, and never change until
   their season is deleted.
 - A result never changes until its season is deleted, nor a practice or a review until its squad is.
@@ -180,4 +192,4 @@ has each runner once, and a new squad's name can be read and doesn't look like a
 follows the plan for those who don't need rest, the review's verdicts and `seconds_lost`, that
 patience beats haste, that fair requests are accepted, quotas, that an outsider's refusal is a 404, that a day
 is due at 18:00 and is then played, and getting through crashes and outages. test/run.stet plays the
-largest season, with 100 squads and 52 meets, of which the last is a championship.
+largest season, with 100 squads and 52 meets, of which one is moved and the last is a championship.
