@@ -53,7 +53,7 @@
 - An entered runner who comes to need rest is scratched on the day, and isn't replaced.
 - Moving a meet enters nobody. A runner who has come to need rest stays in the lineup that moves, and
   starts if they've recovered by the new date.
-- A move with a missing or malformed `date` gets 400 whoever is signed in, before any other refusal.
+- A move whose body has no valid `date` gets 400 even from a member or an outsider, as in scheduling.
 - A squad's name is its own within a season, whatever its case, spacing or invisible characters.
   Letters of different scripts are different, so it's for the coach to remove an imitator.
 - The name of a squad that went without ever starting a race is free again. A squad that took a name
