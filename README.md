@@ -106,6 +106,8 @@ The other verdicts leave those fields out.
 ## What's proved, and what's only tested
 
 The proofs trust the library's sign-in and store. They don't rule out a panic, which saves nothing.
+They cover what this version saves, and not what an older one did. Where a reply is proved to match
+what's saved, it's only tested that the route picks the right meet or runner, and writes it as JSON.
 
 **Proved about a meet**
 - A saved result lists each entered runner who didn't need rest that morning just once, as a finisher
@@ -116,28 +118,26 @@ The proofs trust the library's sign-in and store. They don't rule out a panic, w
 - Each team is listed once, best first. A lower score ranks higher, and then a better sixth runner.
   Tied teams with no sixth runner share a rank, which is one more than the number of teams ahead.
 - The reply has those places, times in `seconds`, ranks and scores. A finisher's `scoring_place` is
-  the matching one on their team's card, or is none if their team is incomplete. Writing that as
-  JSON is only tested, and so are the `time` and `splits` texts and the reply's list of dropouts.
+  the matching one on their team's card, or is none if their team is incomplete. The runners' names,
+  the `time` and `splits` texts and the reply's list of dropouts are only tested.
 - Each starter's own log is saved with a race that day, which has a kilometer for each split, and
-  the result's time, or none for a dropout. A log's entry is shown with that `km`. That the replies
-  pick the right runner's entry is only tested.
+  the result's time, or none for a dropout. A log's entry is shown with that `km`.
 
 **Proved about the standings**
 - Until they're final, they list just the season's squads that were scored in a saved result, by
   rank and then by name. Each has the meets, points, total, rank and `qualified` that the rules above
   give. No squad is left out of the championship while one with a lower total is qualified. That no
   squad is listed twice rests on the store's refusing two squads of one name.
-- The change that runs the championship saves the standings as they were just before it, with its
-  winners as the champions. The squads that are `qualified` in those are the ones that may start.
-  From then on the reply is made from that copy.
-- The reply has those ranks, points and meets. Writing it as JSON is only tested, and so are the
-  practice and the review of a squad that didn't qualify.
+- The final standings are those from just before the championship, with its winners as the champions.
+  Only the squads that are `qualified` in them start it. The practice and the review of a squad that
+  didn't qualify are only tested.
+- The reply has those ranks, points and meets, and is the final standings once there are any.
 
 **Proved about moving a meet**
-- The function that moves a meet either refuses and changes nothing, or leaves the same meet on its
-  new date and none on the old. Each squad's lineup is then at the new date, as it was, and nothing
-  else has changed. That the route passes it the right dates is only tested, and so are its reply and
-  which refusal it gives.
+- A move is either refused and changes nothing, or leaves the same meet on its new date and none on
+  the old. Each squad's lineup is then at the new date, as it was, and nothing else has changed. That
+  those are the dates that the coach sent is only tested, and so are the reply and which refusal is
+  given.
 - Neither date has been played. Since a day is played once, and gets results just if it has a meet,
   a moved meet is run once, on its new date.
 
@@ -157,8 +157,8 @@ The proofs trust the library's sign-in and store. They don't rule out a panic, w
   squad joins or goes while a day is due, unless its whole season is deleted.
 - A meet that moves takes every squad's lineup with it, unchanged, and leaves none behind. That's the
   only way that anyone but its member saves a lineup.
-- No squad takes a name that looks like a finisher's or a dropout's team in its season's results.
-  Which names look alike is only tested.
+- No new squad takes a name that has raced in its season, or one that looks like it. Which names look
+  alike is only tested, and REVIEWS.md lists some that get through.
 - A season moves on one day at a time, when that's due or its coach says. Every squad then gets that
   day's practice, and a meet on that day gets its results. Runners change only then, and practices,
   reviews and results are saved only then.
@@ -167,7 +167,7 @@ The proofs trust the library's sign-in and store. They don't rule out a panic, w
   their season is deleted.
 - A result never changes until its season is deleted, nor a practice or a review until its squad is.
 
-**Proved about the code**
+**Proved about the `code` that members join with**
 - The function that joins a season adds a squad only if it's given the code that the season has now.
 - The one that changes a code changes nothing else. That the new code is different rests on its 64
   random bits, and is only tested, as is that the routes call those two functions.
@@ -175,9 +175,10 @@ The proofs trust the library's sign-in and store. They don't rule out a panic, w
 **Proved about secrets,** in src/privacy.stet
 - Someone who is neither a season's coach nor one of its members is refused every GET of it, and it
   isn't in their list. In the list and the season's own GET, `code` is filled in only for its coach.
-- No reply to a GET, and no refusal of one, depends on another squad's runners, plan, lineups,
-  practices or reviews. That holds for the real coach too.
-- None depends on the caller's own runners either, beyond each one's name, `energy`, `legs` and
+- Beyond what's in a meet's results, no reply to a GET, and no refusal of one, depends on another
+  squad's runners, plan, lineups, practices or reviews. That holds for the real coach too. What the
+  results give away isn't proved: they show who started, and their splits hint at how tired each was.
+- No GET depends on the caller's own runners either, beyond each one's name, `energy`, `legs` and
   `needs_rest`. The times and verdicts that playing a day saves are clues to the rest, on purpose.
 - This covers the ten GET routes that read the game's data, and the proofs fail if another is added
   without being listed beside them. It trusts each handler to call the proved function with the real
