@@ -46,3 +46,55 @@ One small bug, in names. None was found in scoring, standings, moves, access or 
 5. **Some other look-alikes count as different names:** "Owls" with a hair space (U+200A) inside it,
    "NightOwls" beside "Night Owls", which a test asks for, and Turkish "IŞIK" beside "Işık". NOTES.md's
    "whatever its case, spacing" reads as if they'd be refused.
+
+## 2027-01-08, a second review, of 6a4aa2b
+
+One bug, on a server whose memory is full. None was found in training, verdicts, upgrades, accounts
+or catching up. The first review's bug is still open.
+
+### What was tried, on the built server
+
+- 30 squads with random groups and plans for 26 weeks, through 12 kills. All 50,560 log entries and
+  2,775 verdicts fitted a model. It has the code's formulas, so it checks how they're applied, saved
+  and shown, and not the formulas themselves. It leaves out race times.
+- Ten of the largest seasons, played wholly by the clock after an outage, each with a moved
+  championship, through six kills and an account's deletion. A scratch build that reads the date as
+  400 days earlier set them up, and the committed one played them.
+- Data from the first release (73bd923), with names that are now refused. It read the same, and
+  played on to a championship.
+- `plays_at` in 598 time zones on nine dates, against Python's. In 13 zones it's an hour off, mostly
+  in Canada. Python's zone data is older (2025b against 2026f), so those couldn't be judged.
+- Writes that race an account's deletion, a sign-in name used again, logging out, malformed plans,
+  300,000 idempotency keys, and full memory.
+
+### Bug: once memory is full, a large season can't be deleted to make room
+
+- **Input:** run with `STET_MEMORY=256M`. Create a season of 26 weeks with 52 meets and 100 squads,
+  named with 57 emoji and three digits, which enter seven runners in every meet. Play it out by
+  `POST /days`. Repeat until a day gets 507, in the ninth season. The first season's coach then sends
+  `DELETE /seasons/:id`.
+- **Right answer:** 204, and room for the others to play on. README.md says that this "deletes
+  everything in it", and nothing else clears a finished season away. `stet doc STORE.limits` refuses
+  writes that add data, and keeps a reserve for removals.
+- **What it did:** 507 `memory`, four times over 45 seconds and again after a restart. So it did with
+  128M and with 512M. It worked once the coach had removed 91 squads one by one (45 with 512M), and
+  with 128M not even after all 100.
+- **When the clock fills it,** as the ten seasons above did with 128M, all ten stop. Deleting one gets
+  507, and leaving or cancelling a meet gets 409 `day_in_play`. A coach's `DELETE /me` gets 204, but
+  members could still read that coach's five seasons three minutes and a restart later, though
+  NOTES.md says that they're deleted. With more memory it recovered, and no day was lost.
+
+### For the owner to decide
+
+1. **A member can earn points with spare accounts.** Owls trailed Wrens by 3 points to 6. Twenty new
+   accounts joined with the season's code, raced in a meet that Wrens sat out, and were deleted. Owls
+   then led by 22 to 6. The coach can prevent that by changing the code, but can't undo it.
+2. **A review blames speed work for the wear of racing.** A squad planned only `easy` days, and raced
+   every Saturday and Sunday. In November some of its runners got "Worn down by weeks of speed work.
+   Go back to long runs and easy days", and most "Save the speed work and the taper for later".
+   Neither says to race less, and README.md's table of workouts has no row for a race.
+3. **`DELETE /me` ignores a wrong password in the ten minutes after signing in.** A coach who sent one
+   got 204, and their season went with its squads. README.md doesn't say that the route ever needs a
+   password.
+4. **Quotas don't bound what a stranger stores,** since anyone may sign up. One caller with 104
+   accounts filled a 512M server in 141 seconds.
