@@ -7,11 +7,10 @@ import settings
 import time { Date }
 import unix
 import web
+import ./built_server { sign_up, start }
 
 const squad_count = 100
 
-data Login is Json { name: Text, password: Text }
-data Joined is Json { token: Text }
 data Season is Json { id: Text, code: Text, first_day: Date, last_day: Date }
 data Squad is Json { id: Text }
 data Team is Json { rank: Int, squad: Text, score: Int }
@@ -21,22 +20,6 @@ data Standing is Json { rank: Int, squad: Text, points: Int, qualified: Bool }
 data Standings is Json { final: Bool, champions: List<Text>, squads: List<Standing> }
 data Session is Json { workout: Text }
 data RunnerLog is Json { sessions: List<Session> }
-
-// Starts the server, and waits until it says that it's ready.
-fn start() -> exec.Child {
-  program = settings.program("PROGRAM") else panic("PROGRAM isn't set")
-  options = exec.Start { output: :pipe, error: :inherit, overrides: exec.any_environment() }
-  :started(server) = exec.start(program, options) else panic("the server didn't start")
-  if Exec.stream(server, :output)?.next() is none { panic("the server didn't start") }
-  server
-}
-
-fn sign_up(url: Url, name: Str) -> web.Client {
-  guest = web.Client { site: web.site(url) }
-  login = Login { name, password: "a long password" }
-  token = guest.post_json<Joined>("/join", json.encode(login)).token
-  web.Client { ..guest, auth: web.bearer_from_secret(token, url) }
-}
 
 // A squad with the longest name there can be.
 fn join(member: web.Client, code: Str, number: Int) -> web.SendResult {
