@@ -109,6 +109,10 @@ pub State is store.Tables
 
 pub const database = saved_state.Database<State>.new()
 
+// Removing a row takes memory until the change is saved, and a full server has little to spare.
+// This is enough for a squad that has played the longest season.
+const max_rows_removed = 300
+
 pub State is saved_state.Stored {
   keeps_members = true
 
@@ -124,6 +128,11 @@ pub State is saved_state.Stored {
       reviews,
       final_standings,
     } = after
+
+    tx.guard_rule(
+      "a change removes few enough rows to fit in a full server",
+      before.row_count() - after.row_count() <= max_rows_removed,
+    )
 
     by_its_coach = seasons.all_changes(before.seasons, (_, old_season, new_season) => {
       match (old_season, new_season) {
@@ -411,6 +420,17 @@ pub State is saved_state.Stored {
       }
     }
   }
+}
+
+fn State.row_count(self) -> Int {
+  @seasons.size()
+    + @squads.size()
+    + @practices.size()
+    + @meets.size()
+    + @lineups.size()
+    + @results.size()
+    + @reviews.size()
+    + @final_standings.size()
 }
 
 fn State.is_coach(self, season_id: Str, user_id: Str) -> Bool {

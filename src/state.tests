@@ -493,6 +493,45 @@ test "a review is kept as it was, until its squad goes" {
   ) == "a review is kept as it was, until its squad goes"
 }
 
+// A season called "fall" of 26 weeks, in which Ann's and Bo's squads are entered on every weekend
+// day. Only its last day is still to be played.
+fn longest_season() -> State {
+  var state = State {}
+  days = Calendar("UTC", date("2027-08-23"), 26, Moment.epoch())
+  state.seasons.insert("fall", Season { ..new_season("coach"), calendar: days })
+  for member in ["ann", "bo"] { add_squad(edit state, "fall", member) }
+  for day in days.first_day.through(days.last_day) {
+    if calendar.is_weekend(day) {
+      add_meet(edit state, "{day}")
+      for member in ["ann", "bo"] {
+        state.lineups.put(("fall", member, day), Lineup { runners: [1] })
+      }
+    }
+
+    if day < days.last_day { state.play_day("fall") }
+  }
+
+  state
+}
+
+test "a change removes few enough rows to fit in a full server" {
+  broken = rule_broken_by(longest_season(), first_evening(), "coach", state => {
+    for member in ["ann", "bo"] { state.erase_squad("fall", member) }
+  })
+
+  expect broken == "a change removes few enough rows to fit in a full server"
+}
+
+test "the longest season, and a squad that has played it, can each be deleted within the rules" {
+  state = longest_season()
+  for user_id in ["coach", "ann"] {
+    var tx = saved_state.fake_tx(user_id, first_evening())
+    expect rule_broken_by(state, tx.now, user_id, it => {
+      expect it.clean_up_member(edit tx, user_id)
+    }) is none
+  }
+}
+
 test "nothing of a season is left once its coach is removed" {
   var state = example_state(), tx = saved_state.fake_tx("coach", Moment.epoch())
   state.seasons.insert("spring", Season { ..new_season("coach"), code: "another" })
