@@ -529,16 +529,16 @@ test "a fifth runner who comes to need rest is scratched, which costs the team i
   with_server(() => {
     game = new_game()
     ann = game.add_member("ann")
-    _ = game.schedule(saturday)
-    _ = game.enter(ann, saturday, [1, 2, 3, 4, 5])
+    _ = game.schedule(sunday)
+    _ = game.enter(ann, sunday, [1, 2, 3, 4, 5])
     _ = game.single_out(ann, "intervals")
-    game.play_through(saturday)
+    game.play_through(sunday)
 
-    results = ann.get("{game.path}/meets/{saturday}/results")
+    results = ann.get("{game.path}/meets/{sunday}/results")
     expect results.int_at("finishers.size") == 4 and results.int_at("dropouts.size") == 0
     expect results.json_at("teams") == "[]"
     expect ann.get("{game.path}/squad").text_at("runners.0.latest.workout") == "rest"
-    expect ann.get("{game.path}/meets/{saturday}/review").text_at("runners.0.verdict")
+    expect ann.get("{game.path}/meets/{sunday}/review").text_at("runners.0.verdict")
       == "needed_rest"
   })
 }

@@ -30,6 +30,17 @@ test "a runner who is run into the ground rests until they've recovered" {
   expect not after("iiii----").needs_rest
 }
 
+// The scenes rely on this, since they can't choose a runner's traits.
+test "after six days of intervals any runner needs rest, though the hardiest doesn't after five" {
+  traits = Traits { ..average_traits, recovery_days: each(4..8), fragility: each(80, 100, 130) }
+  var runner = Runner("Ada", traits)
+  for _ in 0..5 { _ = runner.train(:intervals, Company {}) }
+  if traits.fragility == 80 and traits.recovery_days == 4 { expect not runner.needs_rest }
+
+  _ = runner.train(:intervals, Company {})
+  expect runner.needs_rest
+}
+
 test "hard days build less back to back, or if they're always the same" {
   runner = after("ie")
   expect runner.fitness_from(:long, 0) == 1_000
