@@ -6,7 +6,7 @@ import server/http { Created, Reply, Request, Response, SignedIn }
 import server/verbs { Verbs }
 import ./calendar { Calendar, TimeZone, Weeks }
 import ./names { NewName }
-import ./state { database, play_days_when_due, State, Viewer }
+import ./state { database, play_days_when_due, State, sweep_deleted_seasons, Viewer }
 
 pub fn add_routes(edit router: http.Router<Text>) {
   router.read("GET /seasons", list)
@@ -16,6 +16,7 @@ pub fn add_routes(edit router: http.Router<Text>) {
   router.write("POST /seasons/:id/code", change_code)
   router.write("POST /seasons/:id/days", play_early)
   router.background(() => play_days_when_due())
+  router.background(() => sweep_deleted_seasons())
 }
 
 // `next_day` and `plays_at` are null once the season is over. Only the coach gets the `code`.
@@ -96,7 +97,7 @@ pub fn season_reply(state: State, caller: SignedIn<Text>, id: Str) -> SeasonView
 
 fn delete(caller: SignedIn<Text>, request: Request, id: Str) -> Response {
   database.write(request, caller, (state, tx) => {
-    state.delete_season(state.writer(tx, id).as_coach())
+    state.delete_season(edit tx, state.writer(tx, id).as_coach())
     http.empty(204)
   })
 }

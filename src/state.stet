@@ -94,6 +94,15 @@ pub data Review { verdicts: List<(Number, Verdict)> }
 // There are no `champions` until the standings are final, and only then are they saved.
 pub data Standings { is_final: Bool, champions: List<Text>, squads: List<Standing> }
 
+// A season that's gone for everyone, but still has rows that take up room. Its key is the season's.
+data DeletedSeason { sweep_at: Moment }
+
+data DeletedSeasonIndexes { due: store.Due }
+
+DeletedSeasonIndexes is store.Indexes<Text, DeletedSeason> {
+  fn add_keys(edit self, _id: Text, deleted: DeletedSeason) { @due.add(deleted.sweep_at) }
+}
+
 pub type State {
   seasons: store.Table<Text, Season, store.InMemory, SeasonIndexes> = store.Table(),
   squads: store.Table<SquadKey, Squad, store.InMemory, SquadIndexes> = store.Table(),
@@ -103,6 +112,8 @@ pub type State {
   results: store.Table<(Text, Date), Results, store.InMemory, ResultsIndexes> = store.Table(),
   reviews: store.Table<SquadDay, Review> = store.Table(),
   final_standings: store.Table<Text, Standings> = store.Table(),
+  deleted_seasons: store.Table<Text, DeletedSeason, store.InMemory, DeletedSeasonIndexes> =
+    store.Table(),
 }
 
 pub State is store.Tables
@@ -127,6 +138,7 @@ pub State is saved_state.Stored {
       results: meet_results,
       reviews,
       final_standings,
+      deleted_seasons,
     } = after
 
     tx.guard_rule(
@@ -148,6 +160,20 @@ pub State is saved_state.Stored {
     )
     proved require kept_by_its_coach
 
+    sweep_begins = seasons.all_changes(before.seasons, (id, _, new_season) => {
+      new_season is not none or deleted_seasons.has(id)
+    })
+
+    sweep_finishes = deleted_seasons.all_changes(before.deleted_seasons, (id, _, deleted) => {
+      deleted is not none or not after.has_rows_of(id)
+    })
+
+    kept_is_swept = tx.keeps_rule(
+      "a deleted season is swept until nothing of it is left",
+      sweep_begins and sweep_finishes,
+    )
+    proved require kept_is_swept
+
     coach_sets_code = seasons.all_changes(before.seasons, (_, old_season, new_season) => {
       (some(was), some(now)) = (old_season, new_season) else return true
       was.code == now.code or was.coach == tx.user_id
@@ -159,13 +185,14 @@ pub State is saved_state.Stored {
     joins_and_leaves = squads.all_changes(before.squads, ((id, member), old_squad, new_squad) => {
       match (old_squad, new_squad) {
         (none, some(_)) => member == tx.user_id and seasons.has(id)
-        (some(_), none) => member == tx.user_id or before.is_coach(id, tx.user_id)
+        (some(_), none) =>
+          member == tx.user_id or before.is_coach(id, tx.user_id) or not seasons.has(id)
         else => true
       }
     })
 
     kept_joins_and_leaves = tx.keeps_rule(
-      "only its member adds a squad, and only they or the coach remove it",
+      "only its member adds a squad, and only they or the coach remove it from a season",
       joins_and_leaves,
     )
     proved require kept_joins_and_leaves
@@ -431,6 +458,7 @@ fn State.row_count(self) -> Int {
     + @results.size()
     + @reviews.size()
     + @final_standings.size()
+    + @deleted_seasons.size()
 }
 
 fn State.is_coach(self, season_id: Str, user_id: Str) -> Bool {

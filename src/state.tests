@@ -79,9 +79,23 @@ fn rule_broken_on_meet_day(tamper: fn(edit State)) -> Text? {
   })
 }
 
+fn delete_fall(edit state: State) {
+  var tx = saved_state.fake_tx("coach", first_evening())
+  state.erase_season(edit tx, "fall")
+}
+
+// Does the job's work, and checks each of its steps against the rules.
+fn sweep_all(edit state: State) {
+  var tx = saved_state.fake_tx("", first_evening())
+  while state.deleted_seasons.all().keys().first() is some(id) {
+    expect rule_broken_by(state, tx.now, "", it => it.sweep(edit tx, id)) is none
+    state.sweep(edit tx, id)
+  }
+}
+
 test "only its coach creates or deletes a season, and it keeps its coach" {
-  expect is_allowed("coach", state => state.erase_season("fall"))
-  expect not is_allowed("ann", state => state.erase_season("fall"))
+  expect is_allowed("coach", delete_fall)
+  expect not is_allowed("ann", delete_fall)
   expect not is_allowed("ann", state => state.seasons.insert("spring", new_season("bo")))
   expect not is_allowed("ann", state => state.seasons.put("fall", new_season("ann")))
 }
@@ -112,7 +126,7 @@ test "no squad comes or goes while a day is due, unless the whole season goes" {
     expect rule == rule_broken_by(state, now, user_id, it => it.erase_squad("fall", "ann"))
   }
 
-  expect is_allowed_at(now, "coach", it => it.erase_season("fall"))
+  expect is_allowed_at(now, "coach", delete_fall)
 }
 
 fn add_squad_called(edit state: State, name: Name) {
@@ -476,9 +490,10 @@ test "final standings never change, and go only with their season" {
   now = first_evening()
   expect final_rule == rule_broken_by(state, now, "coach", put_final_standings)
   expect final_rule == rule_broken_by(state, now, "coach", it => it.final_standings.remove("fall"))
-  expect rule_broken_by(state, now, "coach", it => it.erase_season("fall")) is none
+  expect rule_broken_by(state, now, "coach", delete_fall) is none
 
-  state.erase_season("fall")
+  delete_fall(edit state)
+  sweep_all(edit state)
   expect state.final_standings.size() == 0
 }
 
@@ -532,10 +547,50 @@ test "the longest season, and a squad that has played it, can each be deleted wi
   }
 }
 
+test "a deleted season is swept until nothing of it is left" {
+  (rule, now) = ("a deleted season is swept until nothing of it is left", first_evening())
+  var state = championship_morning(), tx = saved_state.fake_tx("", now)
+  state.play_day("fall")
+  expect rule == rule_broken_by(state, now, "coach", it => it.seasons.remove("fall"))
+
+  delete_fall(edit state)
+  while state.row_count() > 0 {
+    expect rule == rule_broken_by(state, now, "", it => it.deleted_seasons.remove("fall"))
+    state.sweep(edit tx, "fall")
+  }
+}
+
+test "sweeping the longest season leaves just the rows of the others" {
+  var state = longest_season()
+  for id in ["fal", "fall2"] {
+    state.seasons.insert(id, new_season("coach of {id}"))
+    add_squad(edit state, id, "ann")
+    state.play_day(id)
+  }
+
+  delete_fall(edit state)
+  sweep_all(edit state)
+  expect state.row_count() == 6
+    and state.practices.all().keys().map(key => key.0) == ["fal", "fall2"]
+}
+
+test "a squad that has yet to be swept admits nobody, and doesn't hold up its member" {
+  var state = example_state(), tx = saved_state.fake_tx("ann", first_evening())
+  delete_fall(edit state)
+  expect state.squads.size() == 1 and state.seasons_joined_by("ann").is_empty()
+  for user_id in ["ann", "coach"] {
+    expect state.admit(user_id, "fall") fails error.Error { status: 404, .. }
+  }
+
+  while state.clean_up_member(edit tx, "ann") {}
+  expect rows_of_squads(state) == 0
+}
+
 test "nothing of a season is left once its coach is removed" {
   var state = example_state(), tx = saved_state.fake_tx("coach", Moment.epoch())
   state.seasons.insert("spring", Season { ..new_season("coach"), code: "another" })
   while state.clean_up_member(edit tx, "coach") {}
+  sweep_all(edit state)
   expect state.seasons.size() + state.meets.size() + state.results.size() == 0
   expect rows_of_squads(state) == 0
 }

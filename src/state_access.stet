@@ -27,21 +27,27 @@ pub fn State.viewers(self, caller: SignedIn<Text>) -> List<Viewer> {
   claim succeeds
 
   coached = @seasons.all_with_key(it => it.coach, caller.id).keys()
-  joined = @squads.all_with_key(it => it.member, caller.id).keys().map(key => key.0)
+  joined = @seasons_joined_by(caller.id)
   prove every id in coached { @seasons.row(id)?.coach == caller.id }
-  prove every id in joined { @squads.row((id, caller.id)) is not none }
   ids = (coached + joined).sorted()
   prove every id in ids {
-    @seasons.row(id)?.coach == caller.id or @squads.row((id, caller.id)) is not none
+    @seasons.row(id)?.coach == caller.id or @has_squad_of(id, caller.id)
   }
 
   ids.map(id => @admit(caller.id, id))
 }
 
+// This leaves out a deleted season whose squads have yet to be swept.
+fn State.seasons_joined_by(self, user_id: Str) -> List<Text> {
+  claim every id in result { @has_squad_of(id, user_id) }
+
+  keys = @squads.all_with_key(it => it.member, user_id).keys()
+  keys.map(key => key.0).filter(id => @seasons.has(id))
+}
+
 // An outsider gets 404, as if the season didn't exist.
 fn State.admit(self, user_id: Str, season_id: Str) -> Viewer {
-  claim succeeds
-    == (@seasons.row(season_id)?.coach == user_id or @squads.row((season_id, user_id)) is not none)
+  claim succeeds == (@seasons.row(season_id)?.coach == user_id or @has_squad_of(season_id, user_id))
   claim if succeeds {
     result.season_id == season_id
       and result.user_id == user_id
@@ -49,7 +55,8 @@ fn State.admit(self, user_id: Str, season_id: Str) -> Viewer {
   }
 
   is_coach = @is_coach(season_id, user_id)
-  if not is_coach and not @squads.has((season_id, user_id)) { fail error.not_found() }
+  is_member = @seasons.has(season_id) and @squads.has((season_id, user_id))
+  if not is_coach and not is_member { fail error.not_found() }
   Viewer { season_id, user_id, is_coach }
 }
 

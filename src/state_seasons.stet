@@ -50,24 +50,65 @@ pub fn State.change_code(edit self, coach: Coach) {
   _ = @seasons.update(coach.season_id, season => { season.code = code })
 }
 
-pub fn State.delete_season(edit self, coach: Coach) { @erase_season(coach.season_id) }
+pub fn State.delete_season(edit self, edit tx: Tx, coach: Coach) {
+  @erase_season(edit tx, coach.season_id)
+}
 
-// Deletes one season or squad that a removed member had, and returns false if there's none left. A
-// full season is 30,000 rows, which is enough for one change. The library calls this as that
-// member.
+// Deletes one season or squad that a removed member had, and returns false if there's none left.
+// The library calls this as that member.
 pub fn State.clean_up_member(edit self, edit tx: Tx, _member_id: Str) -> Bool {
   if @seasons.all_with_key(it => it.coach, tx.user_id).keys().first() is some(id) {
-    @erase_season(id)
+    @erase_season(edit tx, id)
     return true
   }
 
   (id, member) = @squads.all_with_key(it => it.member, tx.user_id).keys().first() else return false
-  @season(id).check_not_due(tx.now)  // If this fails, the library tries again later.
+  if @seasons.get(id) is some(season) {
+    season.check_not_due(tx.now)  // If this fails, the library tries again later.
+  }
+
   @erase_squad(id, member)
   true
 }
 
-fn State.erase_season(edit self, id: Str) {
+// A full season is 30,000 rows, and a full server may have only 128 KB for a change. So this
+// removes just the season's own row, without which nobody is admitted, and `sweep` gets the rest.
+fn State.erase_season(edit self, edit tx: Tx, id: Str) {
+  tx.allow_when_full()
+  @seasons.remove(id)
+  @deleted_seasons.insert(id, DeletedSeason { sweep_at: tx.now })
+}
+
+// Runs for as long as the server does. After a crash, it goes on from where it was.
+pub fn sweep_deleted_seasons() {
+  jobs.when_due(database, state => state.deleted_seasons.times(it => it.due), State.sweep)
+}
+
+fn State.sweep(edit self, edit tx: Tx, id: Str) {
+  if @seasons.has(id) { panic("a deleted season's id isn't used again") }
+
+  tx.allow_when_full()
+  @remove_a_few_rows_of(id)
+  if @has_rows_of(id) {
+    _ = @deleted_seasons.update(id, deleted => { deleted.sweep_at += 1ms })
+  } else {
+    @deleted_seasons.remove(id)
+  }
+}
+
+// Squads go first, since the rules keep their logs until then. A meet's results take the most
+// memory to remove, so they wait until the other rows have made room.
+fn State.remove_a_few_rows_of(edit self, id: Str) {
+  if @squads.remove_range(:under(id), limit: 5).size > 0 { return }
+  if @practices.remove_range(:under(id), limit: 100).size > 0 { return }
+  if @lineups.remove_range(:under(id), limit: 100).size > 0 { return }
+  if @reviews.remove_range(:under(id), limit: 100).size > 0 { return }
+  if @meets.remove_range(:under(id), limit: 100).size > 0 { return }
+  if @results.remove_range(:under(id), limit: 1).size > 0 { return }
+  @final_standings.remove(id)
+}
+
+fn State.has_rows_of(self, id: Str) -> Bool {
   // A new table won't compile until it's listed here.
   State {
     seasons: _,
@@ -78,14 +119,14 @@ fn State.erase_season(edit self, id: Str) {
     results: _,
     reviews: _,
     final_standings: _,
+    deleted_seasons: _,
   } = self
 
-  @seasons.remove(id)
-  _ = @squads.remove_range(:under(id))
-  _ = @practices.remove_range(:under(id))
-  _ = @meets.remove_range(:under(id))
-  _ = @lineups.remove_range(:under(id))
-  _ = @results.remove_range(:under(id))
-  _ = @reviews.remove_range(:under(id))
-  @final_standings.remove(id)
+  @squads.count_under(id) > 0
+    or @practices.count_under(id) > 0
+    or @lineups.count_under(id) > 0
+    or @reviews.count_under(id) > 0
+    or @meets.count_under(id) > 0
+    or @results.count_under(id) > 0
+    or @final_standings.has(id)
 }

@@ -43,8 +43,9 @@ pub spec fn State.is_coached_by(self, season_id: Str, user: Str) -> Bool {
   @seasons.row(season_id)?.coach == user
 }
 
+// Nobody has a squad in a deleted season, whatever is left to sweep.
 pub spec fn State.has_squad_of(self, season_id: Str, user: Str) -> Bool {
-  @squads.row((season_id, user)) is not none
+  @seasons.row(season_id) is not none and @squads.row((season_id, user)) is not none
 }
 
 // ## Walks

@@ -27,7 +27,7 @@ pub fn State.join(edit self, tx: Tx, code: Str, take name: Name) -> Player {
     fail error.conflict("a season has at most {max_squads_per_season} squads", code: "quota")
   }
 
-  if @squads.count_by(it => it.member, tx.user_id) >= max_squads_per_member {
+  if @seasons_joined_by(tx.user_id).size >= max_squads_per_member {
     fail error.conflict("a member has at most {max_squads_per_member} squads", code: "quota")
   }
 
@@ -82,6 +82,7 @@ fn State.erase_squad(edit self, season_id: Str, member: Str) {
     results: _,
     reviews: _,
     final_standings: _,
+    deleted_seasons: _,
   } = self
 
   @squads.remove((season_id, member))

@@ -15,7 +15,7 @@ data Listed is Json { id: Text }
 data SeasonList is Json { seasons: List<Listed> }
 
 fn expect_that(holds: Bool, what: Literal) {
-  if not holds { panic("expected that {what}") }
+  if not holds { panic(what) }
 }
 
 fn delete(caller: Client, path: Url, body: web.Body = :empty) {
