@@ -62,8 +62,11 @@ fn State.scored_meets(self, id: Str) -> List<ScoredMeet> {
     every i in 0..j { result[i].date < result[j].date }
   }
 
-  meets = @results.all().under(id).to_list()
-  meets.map(((key, meet)) => ScoredMeet { date: key.1, scores: meet.scores })
+  // This reads one meet at a time, since a server that's nearly full has no room for all of them.
+  @results.all().under(id).keys().map(key => {
+    meet = @results.get(key) else panic("the walk has just found it")
+    ScoredMeet { date: key.1, scores: meet.scores }
+  })
 }
 
 // Whether these are the standings of the season's squads and results, as they are now.

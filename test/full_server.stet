@@ -119,7 +119,7 @@ fn start(memory: Setting) -> exec.Child {
   built_server.start([exec.EnvVar { name: "STET_MEMORY", value: memory }])
 }
 
-// `less_memory` is a limit under which the same data leaves no room even to read a large season.
+// `less_memory` is a limit under which the same data is far more than the server would have taken.
 fn check_making_room(memory: Setting, less_memory: Setting, squad_names: List<Text>) {
   url = settings.url("URL") else panic("URL isn't set")
   var server = start(memory)
@@ -160,6 +160,8 @@ fn check_making_room(memory: Setting, less_memory: Setting, squad_names: List<Te
 }
 
 fn main() {
-  check_making_room("128M", "100M", List.filled_by(100, i => "Squad {i}"))
-  check_making_room("128M", "100M", List.filled_by(100, i => "🦉".repeat(57) + i.zero_pad(3)))
+  longest_names = List.filled_by(100, i => "🦉".repeat(57) + i.zero_pad(3))
+  check_making_room("128M", "104M", List.filled_by(100, i => "Squad {i}"))
+  check_making_room("128M", "104M", longest_names)
+  check_making_room("256M", "220M", longest_names)
 }
