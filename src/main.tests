@@ -99,6 +99,22 @@ test "an old session needs the password to delete the account" {
   })
 }
 
+test "a wrong password deletes nothing, even just after signing in" {
+  with_server(() => {
+    game = new_game()
+    ann = game.add_member("ann")
+    (season, squad) = (game.coach.get(game.path), ann.get("{game.path}/squad"))
+    for body in [`{"password":"the wrong password"}`, `{"password":"x"}`] {
+      expect refusal_in(game.coach.call("DELETE", "/me", body)) == "403 bad_password"
+    }
+
+    wait(1m)
+    expect game.coach.get(game.path).body == season.body
+    expect ann.get("{game.path}/squad").body == squad.body
+    expect game.coach.delete("/me").status() == 204
+  })
+}
+
 test "a coach creates a season" {
   with_server(() => {
     coach = sign_up("coach")
