@@ -115,6 +115,37 @@ test "a wrong password deletes nothing, even just after signing in" {
   })
 }
 
+type Sent = right_password | wrong_password | no_password
+
+test "an account goes just with its password, or with none for ten minutes after signing in" {
+  (sent, body, body_type) = each(
+    (Sent.right_password, `{"password":"ann password"}`, scenarios.BodyType.json),
+    (:right_password, "password=ann+password", :form),
+    (:no_password, "", :json),
+    (:no_password, `{}`, :json),
+    (:no_password, `{"password":null}`, :json),
+    (:wrong_password, `{"password":"Ann password"}`, :json),
+    (:wrong_password, `{"password":""}`, :json),
+    (:wrong_password, `{"password":12345678}`, :json),
+    (:wrong_password, `{"password":false}`, :json),
+    (:wrong_password, `{"password":["ann password"]}`, :json),
+    (:wrong_password, `{"password":"bo password"}`, :form),
+    (:wrong_password, "password=", :form),
+  )
+
+  with_server(() => {
+    (ann, age) = (sign_up("ann"), each(0s, 9m, 11m))
+    wait(age)
+    reply = ann.call("DELETE", "/me", body, body_type)
+    if sent is :right_password or (sent is :no_password and age < 10m) {
+      expect reply.status() == 204 and ann.get("/seasons").status() == 401
+    } else {
+      expect reply.status() == 403 and reply.text_at("error") == "bad_password"
+      expect ann.get("/seasons").status() == 200
+    }
+  })
+}
+
 test "a coach creates a season" {
   with_server(() => {
     coach = sign_up("coach")
