@@ -1,4 +1,6 @@
 // Signing up, logging in and leaving.
+import error
+import json
 import server/account
 import server/http { Anyone, NoLimit, Request, Response, SignedIn }
 import server/members
@@ -34,8 +36,20 @@ fn log_out(caller: SignedIn<Text>, request: Request) -> Response {
   members.log_out(request, caller, database)
 }
 
-// Ten minutes after logging in, a member has to send their password to do this.
-fn leave(caller: SignedIn<Text>, request: Request) -> Response {
+// A member may leave out their password for ten minutes after logging in. The library wouldn't look
+// at one in that time, so one that's sent gets no grace.
+fn leave(caller: SignedIn<Text>, request: Request, body: http.Later<json.Doc>) -> Response {
   password = account.password_if_sent(request)
-  members.delete_account(request, caller, password, database, password_grace: 600s)
+  if password is none and has_password_field(body) {
+    fail error.forbidden("a password has to be text", code: "bad_password")
+  }
+
+  grace = if password is none { 600s } else { 0s }
+  members.delete_account(request, caller, password, database, password_grace: grace)
+}
+
+// `password_if_sent` takes a value that isn't text, such as a number, for no password at all.
+fn has_password_field(body: http.Later<json.Doc>) -> Bool {
+  sent = body.read() catch _ { return false }  // It's a form, or it's empty.
+  sent.at("password").has_value()
 }

@@ -130,6 +130,8 @@ test "an account goes just with its password, or with none for ten minutes after
     (:wrong_password, `{"password":false}`, :json),
     (:wrong_password, `{"password":["ann password"]}`, :json),
     (:wrong_password, `{"password":"bo password"}`, :form),
+    (:wrong_password, `{"password":12345678}`, :form),
+    (:wrong_password, `{"password":12345678}`, :text),
     (:wrong_password, "password=", :form),
   )
 
