@@ -1,5 +1,6 @@
 import ./calendar { date }
 import ./race { Run }
+import ./runner { after }
 
 // A verdict's JSON, without the runner or the advice.
 fn shown(verdict: Verdict) -> Text {
@@ -20,6 +21,30 @@ test "the other verdicts have no numbers" {
   expect shown(:undertrained) == `{"verdict":"undertrained"}`
   expect shown(:ready) == `{"verdict":"ready"}`
   expect shown(:not_qualified) == `{"verdict":"not_qualified"}`
+}
+
+test "whatever workout wears a runner down, the advice names it" {
+  var causes = Set<Text>()
+  for (letter, cause) in [
+    ("l", "long runs"),
+    ("t", "speed work"),
+    ("h", "speed work"),
+    ("i", "speed work"),
+    ("r", "racing"),
+  ] {
+    for week in ["eeeeexe", "eeeeexx", "exeexee", "exexexe"] {
+      season = week.replace("x", letter).repeat(26)
+      for days in 0..season.size {
+        verdict = after(season[..days]).verdict()
+        if verdict is not (:stale | :peaked_too_soon(_, _)) { continue }
+        (name, advice) = wording(verdict)
+        expect advice.contains(cause)
+        causes.add("{name} from {cause}")
+      }
+    }
+  }
+
+  expect causes.has("stale from racing") and causes.has("peaked_too_soon from racing")
 }
 
 test "a dropout is shown with the splits that they ran, and no place or time" {
