@@ -91,10 +91,12 @@ The other verdicts leave those fields out.
 | `long` | 12 km | 125% | well | a lot | hardly |
 | `tempo` | 5 km | 107% | well | a lot | some |
 | `hills` | 4 km | 118% | better | more | some |
-| `intervals` | 4 km | 96% | best | most | a lot |
+| `intervals` | 4 km | 96% | best | more still | most |
+| `race`, which takes a lineup | 5 km | 100% | well | most | a lot |
 
 - Fitness takes six weeks to come or go, and tiredness under one. Ease off before a meet that matters.
-- Wear lasts all season. Past a point it makes a runner stale, so save the intervals for October.
+- Wear lasts all season. Past a point it makes a runner stale, so save the intervals for October,
+  and don't race everyone in every meet.
 - Each runner thrives on one of the four hard workouts, and struggles with another. They gain more
   from the first, and run it 2% quicker than the table says. Some also recover or get sore sooner.
 - A hard day builds less if it follows another, or is the same workout as the last hard one.

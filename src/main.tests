@@ -644,25 +644,28 @@ test "a squad that only jogs and races every weekend day is told to race less" {
       .filter(calendar.is_weekend)
       .map(date => "{date}")
     game = game_with_meets(weekends)
-    ann = game.add_member("ann")
-    _ = game.single_out(ann, "easy")
-    for date in weekends { _ = game.enter(ann, date, seven) }
-    game.play_through("2035-11-11")
 
+    // Whether anyone goes stale depends on the traits that were dealt, and in most squads one does.
+    members = ["ann", "bo", "cy", "di", "ed"].map(name => game.add_member(name))
+    for member in members {
+      _ = game.single_out(member, "easy")
+      for date in weekends { _ = game.enter(member, date, seven) }
+    }
+
+    game.play_through("2035-11-11")
     var advice = Map<Text, List<Text>>()
     for date in weekends {
-      review = json.parse(ann.get("{game.path}/meets/{date}/review").body)
-      for runner in review.at("runners").items() {
-        advice.get_or_insert(runner.at("verdict").text(), [])
-          .push_unique(runner.at("advice").text())
+      for review in members.map(member => member.get("{game.path}/meets/{date}/review")) {
+        for i in 0..7 {
+          verdict = review.text_at("runners.{i}.verdict")
+          advice.get_or_insert(verdict, []).push_unique(review.text_at("runners.{i}.advice"))
+        }
       }
     }
 
-    // Whether anyone is `stale` depends on the traits that were dealt, so reports.tests has that
-    // too.
     stale = "Worn down by weeks of speed work or racing. "
       + "Cut back on those, and keep to long runs and easy days."
-    if advice.get("stale") is some(texts) { expect texts == [stale] }
+    expect advice["stale"] == [stale]
     expect advice["peaked_too_soon"]
       == ["Save the speed work, the frequent racing and the taper for later."]
     expect advice["tired"] == ["Raced on heavy legs. Ease off before a meet that matters."]

@@ -173,8 +173,13 @@ fn verdict_view(number: Int, name: Str, verdict: Verdict, meet_day: Date) -> Ver
 fn wording(verdict: Verdict) -> (Text, Text) {
   match verdict {
     :needed_rest => ("needed_rest", "Scratched. Leave more easy days between the hard ones.")
-    :peaked_too_soon(_, _) => ("peaked_too_soon", "Save the speed work and the taper for later.")
-    :stale => ("stale", "Worn down by weeks of speed work. Go back to long runs and easy days.")
+    :peaked_too_soon(_, _) =>
+      ("peaked_too_soon", "Save the speed work, the frequent racing and the taper for later.")
+    :stale => (
+      "stale",
+      "Worn down by weeks of speed work or racing. "
+        + "Cut back on those, and keep to long runs and easy days.",
+    )
     :tired(_) => ("tired", "Raced on heavy legs. Ease off before a meet that matters.")
     :undertrained => ("undertrained", "Fresh, but not yet fit. Keep building.")
     :ready => ("ready", "Fit and fresh on the day.")

@@ -1,6 +1,6 @@
 import ./calendar { date }
 import ./race { Run }
-import ./runner { after }
+import ./runner { verdicts_over_season }
 
 // A verdict's JSON, without the runner or the advice.
 fn shown(verdict: Verdict) -> Text {
@@ -23,6 +23,12 @@ test "the other verdicts have no numbers" {
   expect shown(:not_qualified) == `{"verdict":"not_qualified"}`
 }
 
+test "a stale runner is told to cut back on both speed work and racing" {
+  expect wording(:stale).1
+    == "Worn down by weeks of speed work or racing. "
+      + "Cut back on those, and keep to long runs and easy days."
+}
+
 test "whatever workout wears a runner down, the advice names it" {
   var causes = Set<Text>()
   for (letter, cause) in [
@@ -33,9 +39,7 @@ test "whatever workout wears a runner down, the advice names it" {
     ("r", "racing"),
   ] {
     for week in ["eeeeexe", "eeeeexx", "exeexee", "exexexe"] {
-      season = week.replace("x", letter).repeat(26)
-      for days in 0..season.size {
-        verdict = after(season[..days]).verdict()
+      for verdict in verdicts_over_season(week.replace("x", letter)) {
         if verdict is not (:stale | :peaked_too_soon(_, _)) { continue }
         (name, advice) = wording(verdict)
         expect advice.contains(cause)

@@ -9,13 +9,30 @@ pub const average_traits = Traits {
 // A new runner after these days alone. Each letter is a workout's first, and `-` is rest.
 pub fn after(days: Str) -> Runner {
   var runner = Runner("Ada", average_traits)
-  for letter in days.chars {
-    workout =
-      Workout.all.first_where(each => each is not :rest and each.name.starts_with("{letter}"))
-    _ = runner.train(workout else :rest, Company {})
+  for letter in days.chars { _ = runner.train(workout_for(letter), Company {}) }
+  runner
+}
+
+fn workout_for(letter: Char) -> Workout {
+  Workout.all.first_where(each => each is not :rest and each.name.starts_with("{letter}"))
+    else :rest
+}
+
+// Each morning's verdict on runners of every hardiness, who repeat this week for the longest
+// season.
+pub fn verdicts_over_season(week: Str) -> List<Verdict> {
+  var verdicts = List<Verdict>()
+  for recovery_days in 4..=7 {
+    for fragility in 80..=130 by 5 {
+      var runner = Runner("Ada", Traits { ..average_traits, recovery_days, fragility })
+      for letter in week.repeat(26).chars {
+        verdicts.push(runner.verdict())
+        _ = runner.train(workout_for(letter), Company {})
+      }
+    }
   }
 
-  runner
+  verdicts
 }
 
 test "a hard week makes a runner slower at first, and quicker once they've rested" {
