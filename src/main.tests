@@ -247,7 +247,16 @@ test "a squad can't take a name that only differs from a rival's in ways that no
 test "a name that others read can't be invisible, or have controls that rearrange their screen" {
   with_server(() => {
     (game, bo) = (new_game(), sign_up("bo"))
-    for name in ["\u{ad}", "\u{3164}", "\u{2800}", "\u{202e}slwO", "Owls\n1. Larks", "\u{1b}[2J"] {
+    for name in [
+      "\u{ad}",
+      "\u{3164}",
+      "\u{2800}",
+      "\u{1d159}",
+      "\u{16fe4}",
+      "\u{202e}slwO",
+      "Owls\n1. Larks",
+      "\u{1b}[2J",
+    ] {
       meet = json.object().put("date", saturday).put("name", name).finish()
       expect game.join_as(bo, name).status() == 400
       expect game.coach.post("{game.path}/meets", meet).status() == 400
@@ -802,6 +811,35 @@ test "nobody can take the name of a squad that raced and left, not even its own 
     expect is_name_taken(game.join_as(ann, "Night Owls"))
     expect game.join_as(ann, "Night Owls II").status() == 201
     expect ann.get("{game.path}/meets/{opener}/results").body == results.body
+  })
+}
+
+test "a blank character or a space doesn't make a new name, beside a squad or once it's gone" {
+  with_server(() => {
+    (game, cy) = (game_with_opener(weeks: 14), sign_up("cy"))
+    squads = [(sign_up("ann"), "Owls"), (sign_up("bo"), "Night Owls")]
+    for (member, name) in squads {
+      expect game.join_as(member, name).status() == 201
+      _ = game.enter(member, opener, seven)
+    }
+
+    if each(false, true) {
+      game.play_through(opener)
+      for (member, _) in squads { game.leave(member) }
+    }
+
+    for name in [
+      "Owls\u{1d159}",
+      "Ow\u{1d159}ls",
+      "Owls\u{16fe4}",
+      "Ow\u{200a}ls",
+      "O wls",
+      "NightOwls",
+    ] {
+      expect is_name_taken(game.join_as(cy, name))
+    }
+
+    expect game.join_as(cy, "Owls 2").text_at("name") == "Owls 2"
   })
 }
 
