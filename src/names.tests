@@ -1,5 +1,5 @@
 test "names that a reader can tell apart are different" {
-  expect not look_alike("Owls", "Owls 2") and not look_alike("Night Owls", "NightOwls")
+  expect not look_alike("Owls", "Owls 2") and not look_alike("Night Owls", "Night-Owls")
   expect not look_alike("Rosé", "Rose") and not look_alike("🦉", "🦅")
   expect look_alike("Rosé", "ROSE\u{301}") and look_alike("Owls", "\u{ff2f}wls")
 }
@@ -10,13 +10,35 @@ test "names in other scripts, and emoji, may have the joiners that they need" {
   }
 }
 
-test "no invisible character or space makes a new name, or is a name by itself" {
+// Unicode has these as symbols, letters or marks, though it means them to be drawn as nothing.
+const blank_by_design = [
+  '\u{2800}',   // braille pattern blank
+  '\u{13441}',  // Egyptian hieroglyph full blank
+  '\u{13442}',  // Egyptian hieroglyph half blank
+  '\u{16fe4}',  // Khitan small script filler
+  '\u{1d159}',  // musical symbol null notehead
+]
+
+fn unseen_chars() -> List<Char> {
+  var found: List<Char> = copy blank_by_design[..]
   for code in 0..0xe_1000 {
     c = Char.of(u32(code)) else continue
-    if c.is_space() {
-      expect look_alike("{c}Night{c}{c}Owls{c}", "Night Owls") and not is_legible("{c}")
-    } else if unicode.is_default_ignorable(c) {
-      expect look_alike("{c}Night {c} Ow{c}ls", "Night Owls") and not is_legible("{c}")
+    if c.is_space() or unicode.is_default_ignorable(c) { found.push(c) }
+  }
+
+  found
+}
+
+test "no invisible character or space makes a new name, wherever it's put, or is a name by itself" {
+  for c in unseen_chars() {
+    expect not is_legible("{c}") and look_alike("{c}Night{c}{c}Owls{c}", "Night Owls")
+
+    // The last three have letters that change with their neighbors.
+    for name in ["Night Owls", "Rose\u{301}", "\u{1107}\u{116e}", "ΟΔΟΣ Α"] {
+      for (at, _) in unicode.char_indices(name) {
+        disguised = "{name[..at]}{c}{name[at..]}"
+        expect look_alike(disguised, name) and look_alike(unicode.lower(disguised), name)
+      }
     }
   }
 }
