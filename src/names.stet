@@ -13,15 +13,25 @@ pub fn is_legible(name: Str) -> Bool {
 // Whether two names differ only in case, spacing, invisible characters or the width of a letter.
 pub fn look_alike(one: Str, other: Str) -> Bool { as_seen(one) == as_seen(other) }
 
-// Unicode counts this as a symbol, though it's drawn as a space.
-const braille_blank = "\u{2800}"
-
 // The text that all names which look like this one have in common.
 pub fn as_seen(name: Str) -> Text {
+  // NFKC writes some characters with spaces of its own, such as a lone accent.
+  unicode.name_key(without_blanks(unicode.nfkc(without_blanks(name))))
+}
+
+fn without_blanks(text: Str) -> Text {
   var visible = ""
-  for c in name.replace(braille_blank, " ").chars {
-    if not unicode.is_default_ignorable(c) { visible.push_char(c) }
+  for c in text.chars {
+    if not is_blank(c) { visible.push_char(c) }
   }
 
-  unicode.name_key(unicode.words(unicode.nfkc(visible)).join(" "))
+  visible
+}
+
+// Unicode doesn't count these last ones as spaces or as ignorable: the blank braille pattern, the
+// two blank hieroglyphs, the Khitan filler and the null notehead.
+fn is_blank(c: Char) -> Bool {
+  c.is_space()
+    or unicode.is_default_ignorable(c)
+    or c is '\u{2800}' | '\u{13441}' | '\u{13442}' | '\u{16fe4}' | '\u{1d159}'
 }

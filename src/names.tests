@@ -43,6 +43,16 @@ test "no invisible character or space makes a new name, wherever it's put, or is
   }
 }
 
+test "case makes no new name, except by Turkish rules" {
+  expect not look_alike("Işık", "IŞIK")
+  for code in 0..0x2_0000 {
+    c = Char.of(u32(code)) else continue
+    for other in [unicode.upper("{c}"), unicode.lower("{c}")] {
+      if other != "{c}" and c != 'ı' { expect look_alike("a{c}a", "a{other}a") }
+    }
+  }
+}
+
 test "names that the store's index would confuse look alike" {
   for code in 0..0x2_0000 {
     c = Char.of(u32(code)) else continue

@@ -173,6 +173,48 @@ test "a squad that was saved with a name from earlier results keeps it, and play
   expect rule_broken_by(state, first_evening() - 1ms, "ann", change_plan) is none
 }
 
+test "squads that were saved under names that are now refused play on, each for its own points" {
+  var state = State {}
+  state.seasons.insert("fall", new_season("coach"))
+  (saturday, sunday, now) = (date("2027-08-28"), date("2027-08-29"), first_evening())
+  squads = [("ann", "Night Owls"), ("bo", "NightOwls"), ("cy", "\u{1d159}"), ("di", "Red Wrens")]
+  for day in [saturday, sunday] { add_meet(edit state, "{day}") }
+  for (member, name) in squads {
+    add_squad(edit state, "fall", member)
+    _ = state.squads.update(("fall", member), squad => { squad.name = name })
+    state.lineups.put(("fall", member, saturday), Lineup { runners: [1, 2, 3, 4, 5, 6, 7] })
+  }
+
+  for _ in 0..6 { state.play_day("fall") }
+  state.erase_squad("fall", "di")
+  points = state.rank_squads("fall", none).map(standing => standing.total)
+  expect Set.of(points).size == 3 and points.all(total => 1 <= total <= 4)
+
+  for (member, _) in squads[..3] {
+    tx = saved_state.fake_tx(member, now)
+    player = state.writer(tx, "fall").as_player()
+    expect not state.squads.has_conflict(player.key(), state.squad(player))
+    plan = Plan { groups: [training.Group { ..training.starting_plan().groups[0], name: "New" }] }
+    lineup = Lineup { runners: [4, 5, 6, 7, 8, 9, 10] }
+    expect rule_broken_by(state, now, member, it => it.set_plan(tx, player, plan)) is none
+    expect rule_broken_by(state, now, member, it => it.enter(tx, player, sunday, lineup)) is none
+    state.enter(tx, player, sunday, lineup)
+  }
+
+  expect rule_broken_by(state, now, "coach", it => it.play_day("fall")) is none
+  state.play_day("fall")
+  expect state.rank_squads("fall", none).map(standing => standing.meets.size) == [2, 2, 2]
+
+  for name in ["nightowls", "RedWrens"] {
+    _ = state.join(saved_state.fake_tx("ed", now), "code of coach", name) catch refusal {
+      expect refusal.client_code() == "name_taken"
+      continue
+    }
+
+    panic("a newcomer took that name")
+  }
+}
+
 fn change_plan(edit state: State) {
   _ = state.squads.update(("fall", "ann"), squad => {
     squad.plan.groups = squad.plan.groups.map(group => training.Group { ..group, name: "New" })
