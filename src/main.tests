@@ -968,6 +968,30 @@ test "the coach changes the code, and the old one is then like any unknown one" 
   })
 }
 
+// The ways in which a member may type or paste a code.
+fn forms_of(code: Str) -> List<Text> {
+  [code.upper_ascii(), " {code} ", "{code}\n", "\r\n\t{code.upper_ascii()}\u{a0}"]
+}
+
+test "a code works in capitals and with space around it, until it's changed" {
+  with_server(() => {
+    (game, late) = (game_with_opener(weeks: 14), sign_up("late"))
+    for i, code in forms_of(game.code) {
+      expect Game { ..game, code }.join_as(sign_up("member{i}"), "Squad {i}").status() == 201
+    }
+
+    for code in forms_of(game.code[..15]) + forms_of("") {
+      expect Game { ..game, code }.join_as(late, "Late").status() == 404
+    }
+
+    expect game.coach.get(game.path).text_at("code") == game.code.lower_ascii()
+    expect game.change_code(game.coach).status() == 200
+    for code in forms_of(game.code) {
+      expect Game { ..game, code }.join_as(late, "Late").status() == 404
+    }
+  })
+}
+
 // A member's season, runners, plan and lineup for the opener.
 fn Game.seen_by(self, member: TestClient) -> List<Text> {
   ["", "/squad", "/squad/plan", "/meets/{opener}/lineup"].map(
