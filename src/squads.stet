@@ -1,6 +1,7 @@
 // The routes for a member's own squad.
 import json { Json }
 import time { Date }
+import unicode
 import server/http { Created, Reply, Request, Response, SignedIn }
 import server/verbs { Verbs }
 import ./names { NewName }
@@ -79,8 +80,10 @@ type Code = Text where it.size <= 64
 data NewSquad is Json { code: Code, name: NewName }
 
 fn join(caller: SignedIn<Text>, request: Request, new: NewSquad) -> Response {
+  // A season's code is lowercase hex, however it's been typed or pasted.
+  code = unicode.trim(new.code).lower_ascii()
   database.write(request, caller, (state, tx) => {
-    player = state.join(tx, new.code, new.name)
+    player = state.join(tx, code, new.name)
     Created(squad_view(state, player)).respond()
   })
 }
