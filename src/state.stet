@@ -141,11 +141,6 @@ pub State is saved_state.Stored {
       deleted_seasons,
     } = after
 
-    tx.guard_rule(
-      "a change removes few enough rows to fit in a full server",
-      before.row_count() - after.row_count() <= max_rows_removed,
-    )
-
     by_its_coach = seasons.all_changes(before.seasons, (_, old_season, new_season) => {
       match (old_season, new_season) {
         (some(was), some(now)) => was.coach == now.coach
@@ -446,6 +441,11 @@ pub State is saved_state.Stored {
         }
       }
     }
+
+    tx.guard_rule(
+      "a change removes few enough rows to fit in a full server",
+      before.row_count() - after.row_count() <= max_rows_removed,
+    )
   }
 }
 
