@@ -131,7 +131,7 @@ pub proof fn review_keeps_secrets(a: State, b: State, caller: SignedIn<Text>, id
 
 // ## Who is let in
 // `looks_like` treats seasons, meets, results and standings as known, so these say who may read
-// them.
+// them. Everyone is an outsider to a deleted season, even while it has rows to be swept.
 
 pub proof fn outsider_is_refused(
   a: State,

@@ -74,6 +74,8 @@ pub fn State.clean_up_member(edit self, edit tx: Tx, _member_id: Str) -> Bool {
 // A full season is 30,000 rows, and a full server may have only 128 KB for a change. So this
 // removes just the season's own row, without which nobody is admitted, and `sweep` gets the rest.
 fn State.erase_season(edit self, edit tx: Tx, id: Str) {
+  claim @seasons.row(id) is none and @has_only_changed_season(old self, id)
+
   tx.allow_when_full()
   @seasons.remove(id)
   @deleted_seasons.insert(id, DeletedSeason { sweep_at: tx.now })
@@ -85,6 +87,8 @@ pub fn sweep_deleted_seasons() {
 }
 
 fn State.sweep(edit self, edit tx: Tx, id: Str) {
+  claim @has_only_changed_season(old self, id)
+
   if @seasons.has(id) { panic("a deleted season's id isn't used again") }
 
   tx.allow_when_full()
@@ -129,4 +133,25 @@ fn State.has_rows_of(self, id: Str) -> Bool {
     or @meets.count_under(id) > 0
     or @results.count_under(id) > 0
     or @final_standings.has(id)
+}
+
+// Whether every other season has just the rows that it had before.
+spec fn State.has_only_changed_season(self, before: State, id: Str) -> Bool {
+  (every key: Text {
+    key == id
+      or (@seasons.row(key) == before.seasons.row(key)
+        and @final_standings.row(key) == before.final_standings.row(key))
+  })
+    and (every key: SquadKey { key.0 == id or @squads.row(key) == before.squads.row(key) })
+    and (every key: (Text, Date) {
+      key.0 == id
+        or (@meets.row(key) == before.meets.row(key)
+          and @results.row(key) == before.results.row(key))
+    })
+    and (every key: SquadDay {
+      key.0 == id
+        or (@practices.row(key) == before.practices.row(key)
+          and @lineups.row(key) == before.lineups.row(key)
+          and @reviews.row(key) == before.reviews.row(key))
+    })
 }

@@ -4,7 +4,8 @@ part of state
 import ./runner { Runner }
 
 // Whether two states differ only in what `user` may not know: other squads' runners, plans,
-// practices, lineups and reviews, and the traits and levels of their own runners.
+// practices, lineups and reviews, the traits and levels of their own runners, and which deleted
+// seasons are being swept.
 pub spec fn State.looks_like(self, other: State, user: Str) -> Bool {
   identical(@seasons, other.seasons)
     and identical(@meets, other.meets)
