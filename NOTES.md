@@ -2,9 +2,9 @@
 
 ## Open questions about the spec
 
-- May a move put a meet after the championship, or the championship before another meet? The ticket
-  for moves allows any free weekend day, but rule 16 forbids those. The rule is kept, so they get
-  409 `championship_is_last`, as in scheduling, once none of the ticket's refusals applies.
+- Should guessing at `DELETE /me` stay limited? The ticket says that a wrong password always gets 403.
+  The sign-in library's limit is kept, so after five wrong ones a further try waits or gets 429. It
+  deletes nothing either way.
 
 ## Rules that must always hold
 
@@ -37,9 +37,15 @@
 15. Only a season's coach and members see its standings, which give away nothing that a squad keeps
     private.
 16. The championship is its season's last meet, even once it's been run, so there's at most one.
+    A move that would break that gets 409 `championship_is_last`, after the other refusals.
 17. A meet and all of its lineups move together, or nothing moves.
 18. A moved meet is run once, on its new date.
 19. Only the coach moves a meet.
+20. A coach can always delete their season, however full memory is, and while days are due. Even
+    after a crash it's either whole or gone, and other seasons lose nothing.
+21. A wrong password never deletes anything.
+22. No squad joins under a name that differs only in case, spaces or invisible characters from one
+    that's in its season or has raced there.
 
 ## Other rules
 
@@ -54,10 +60,10 @@
 - Moving a meet enters nobody. A runner who has come to need rest stays in the lineup that moves, and
   starts if they've recovered by the new date.
 - A move whose body has no valid `date` gets 400 even from a member or an outsider, as in scheduling.
-- A squad's name is its own within a season, whatever its case, spacing or invisible characters.
-  Letters of different scripts are different, so it's for the coach to remove an imitator.
-- The name of a squad that went without ever starting a race is free again. A squad that took a name
-  from the results before rule 11 keeps it.
+- The invisible characters are those that Unicode calls ignorable, and the blanks U+2800, U+13441,
+  U+13442, U+16FE4 and U+1D159.
+- The name of a squad that went without ever starting a race is free again. A squad that was saved
+  under a name that's now refused keeps it, and plays on.
 - The name of a season, a squad or a meet has something to see, and no control characters, line
   breaks or marks that change the direction of text.
 - Everyone in a season sees each squad's name, and the name that its member signs in with.
@@ -71,8 +77,10 @@
 - Names in the standings and in `champions` are sorted by code point, so "Wrens" is before "owls".
 - Any squad may set a lineup for the championship. If it hasn't qualified on the day, its runners
   train as planned, and each entered one gets `not_qualified`, even one who needed rest.
-- A deleted account's squad is in the standings until it goes, so it can still qualify for a
-  championship that was already due.
+- A deleted account's squad is in the standings until it goes, and takes part in any day that's
+  played before then, even a championship.
+- A move needs no notice, and a championship may be run before anyone has a point.
+- Judging a rival from the splits in the results is fair scouting.
 - A qualified squad that enters nobody in the championship isn't replaced.
 - The days after the championship are still played, and a squad may still join or go in them.
 - While a day is due but not yet played, joining, removing a squad and changes to plans, lineups and
@@ -90,5 +98,6 @@
   Leaving doesn't change the code. The coach may also change it at any time, even while a day is due
   or once the season is over, and every squad stays.
 - A coach who deletes their account deletes their seasons, with everyone's squads in them.
+- In `DELETE /me`, a `password` of `null` counts as none. One that's empty, or isn't text, is wrong.
 - Quotas: a season has up to 26 weeks and 100 squads, a coach 5 seasons, and a member 20 squads. A
   name has up to 60 characters.

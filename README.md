@@ -42,12 +42,16 @@ as $ann $season/standings | jq
 routes need. There are also `POST /logout`, `DELETE /me` and `GET /healthz`. An error is
 `{"error": code, "message": …}`, and someone who isn't in a season gets 404 for all of it.
 
+`DELETE /me` deletes your account, and takes your `password`. A wrong one gets 403 `bad_password`, and
+deletes nothing, and after five of those a further try waits or gets 429. You may send none for ten
+minutes after signing in, and no longer.
+
 | Route | Who | What |
 |-|-|-|
 | `POST /seasons` | Anyone, who is then its coach | `name`, and optionally `time_zone` (UTC), `first_day` (the next 18:00) and `weeks` (14). Returns the `code` for members to join with |
-| `POST /squads` | A member | Joins a season, with its `code` and a squad `name` that no squad there has, or has raced under |
+| `POST /squads` | A member | Joins a season, with its `code` and a squad `name` that no squad there has, or has raced under. The code's case, and space at its ends, don't matter |
 | `GET /seasons`, `GET /seasons/:id` | Both | The dates and the squads |
-| `DELETE /seasons/:id` | Coach | Deletes everything in it |
+| `DELETE /seasons/:id` | Coach | Deletes everything in it, for everyone at once |
 | **Under `/seasons/:id`** | | |
 | `POST /days` | Coach | Plays the next day now. Send its `date` |
 | `POST /code` | Coach | Gives the season a new `code`, and returns the season. The old code then gets 404 |
@@ -68,6 +72,19 @@ In the results, a finisher's `place` counts everyone. Their `scoring_place` coun
 of complete teams, and is `null` if their own team had fewer than five finishers. In a review, only
 `peaked_too_soon` has a `peaked_on`, and only it and `tired` have `seconds_lost`, over the whole 5 km.
 The other verdicts leave those fields out.
+
+## Limits
+
+- Once memory is full (three quarters of `STET_MEMORY`), writes that add data get 507, and days that
+  are due wait. A coach can still delete a season. Within a minute other seasons can use its room, and
+  the days that were waiting are then played, in order. A deleted coach's seasons go within a minute
+  too. Give the server at least 112M, or it can't check passwords once it's full.
+- Anyone may sign up, so the quotas in NOTES.md don't bound what a stranger stores.
+- A member can earn points by beating their own spare accounts. It's for the coach to keep those out
+  of a season, by removing them or changing its code.
+- Squads' names are compared without their case, spaces and invisible characters, and are shown as
+  they were typed. One language's own rules of case aren't followed, so "Işık" and "IŞIK" are
+  different names, and so are look-alikes from different scripts. Those are left to the coach.
 
 ## Standings and the championship
 
@@ -160,7 +177,7 @@ what's saved, it's only tested that the route picks the right meet or runner, an
 - A meet that moves takes every squad's lineup with it, unchanged, and leaves none behind. That's the
   only way that anyone but its member saves a lineup.
 - No new squad takes a name that has raced in its season, or one that looks like it. Which names look
-  alike is only tested, and REVIEWS.md lists some that get through.
+  alike is only tested.
 - A season moves on one day at a time, when that's due or its coach says. Every squad then gets that
   day's practice, and a meet on that day gets its results. Runners change only then, and practices,
   reviews and results are saved only then.
@@ -169,10 +186,17 @@ what's saved, it's only tested that the route picks the right meet or runner, an
   their season is deleted.
 - A result never changes until its season is deleted, nor a practice or a review until its squad is.
 
+**Proved about deleting a season**
+- One change removes the season. From then on every GET of it is refused, and it's in nobody's list.
+- That change leaves its other rows to a job, which keeps it listed until none is left. Neither of
+  them changes a row of another season. That the job finishes, and that both fit in a full server, is
+  only tested.
+
 **Proved about the `code` that members join with**
 - The function that joins a season adds a squad only if it's given the code that the season has now.
 - The one that changes a code changes nothing else. That the new code is different rests on its 64
-  random bits, and is only tested, as is that the routes call those two functions.
+  random bits, and is only tested, as is that the routes call those two functions, and that a code
+  which is sent is first trimmed and put in lower case.
 
 **Proved about secrets,** in src/privacy.stet
 - Someone who is neither a season's coach nor one of its members is refused every GET of it, and it
@@ -189,10 +213,13 @@ what's saved, it's only tested that the route picks the right meet or runner, an
   from asking a runner for their pace or their traits.
 
 **Checked as the server runs, and not proved:** a lineup has at most seven different runners, a plan
-has each runner once, and a new squad's name can be read and doesn't look like another in its season.
+has each runner once, a new squad's name can be read and doesn't look like another in its season, and
+no change shrinks the game's tables by more than 300 rows.
 
 **Only tested:** race and practice times, who drops out, the lot for a dead heat, that a saved day
 follows the plan for those who don't need rest, the review's verdicts and `seconds_lost`, that
 patience beats haste, that fair requests are accepted, quotas, that an outsider's refusal is a 404, that a day
-is due at 18:00 and is then played, and getting through crashes and outages. test/run.stet plays the
-largest season, with 100 squads and 52 meets, of which one is moved and the last is a championship.
+is due at 18:00 and is then played, that a wrong password deletes nothing, and getting through crashes
+and outages. test/run.stet plays the largest season, with 100 squads and 52 meets, of which one is
+moved and the last is a championship. test/full_server.stet fills memory with seasons of that size,
+and deletes them. Deleting while days are due is tested only with memory to spare.
