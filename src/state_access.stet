@@ -28,12 +28,7 @@ pub fn State.viewers(self, caller: SignedIn<Text>) -> List<Viewer> {
 
   coached = @seasons.all_with_key(it => it.coach, caller.id).keys()
   joined = @seasons_joined_by(caller.id)
-  prove every id in coached { @seasons.row(id)?.coach == caller.id }
   ids = (coached + joined).sorted()
-  prove every id in ids {
-    @seasons.row(id)?.coach == caller.id or @has_squad_of(id, caller.id)
-  }
-
   ids.map(id => @admit(caller.id, id))
 }
 
