@@ -75,10 +75,11 @@ The other verdicts leave those fields out.
 
 ## Limits
 
-- Once memory is full (three quarters of `STET_MEMORY`), writes that add data get 507, and days that
-  are due wait. A coach can still delete a season. Within a minute other seasons can use its room, and
-  the days that were waiting are then played, in order. A deleted coach's seasons go within a minute
-  too. Give the server at least 112M, or it can't check passwords once it's full.
+- Once memory is full (three quarters of `STET_MEMORY`), writes that add data get 507, the largest
+  reads may get 503, and days that are due wait. A coach can still delete a season. Within a minute
+  other seasons can use its room, and the days that were waiting are then played, in order. A deleted
+  coach's seasons go within a minute too. Give the server at least 112M, or it may be unable to check
+  passwords once it's full.
 - Anyone may sign up, so the quotas in NOTES.md don't bound what a stranger stores.
 - A member can earn points by beating their own spare accounts. It's for the coach to keep those out
   of a season, by removing them or changing its code.
@@ -222,4 +223,5 @@ patience beats haste, that fair requests are accepted, quotas, that an outsider'
 is due at 18:00 and is then played, that a wrong password deletes nothing, and getting through crashes
 and outages. test/run.stet plays the largest season, with 100 squads and 52 meets, of which one is
 moved and the last is a championship. test/full_server.stet fills memory with seasons of that size,
-and deletes them. Deleting while days are due is tested only with memory to spare.
+and deletes them. slow/full_server.stet, which is run by hand, does that for more sizes, and with the
+limit lowered below what's saved. Deleting while days are due is tested only with memory to spare.
