@@ -24,16 +24,34 @@ fn log_in(name: Str) -> TestClient {
     .with_login(anonymous().post("/login", "name={name}&password={name}+password", :form))
 }
 
-// A season that starts today, in UTC.
+// The first weekend of a season that starts today, whose days fall due as a scene waits.
+const saturday = "2027-03-06"
+const sunday = "2027-03-07"
+
+// A Friday that's years ahead, on which the tickets' seasons start, and the day after it.
+const fall_2035 = "2035-08-10"
+const opener = "2035-08-11"
+
+// A full lineup.
+const seven = [1, 2, 3, 4, 5, 6, 7]
+
+// A season, and its real coach.
 data Game { coach: TestClient, path: Text, code: Text }
 
-fn new_game(coach_name: Str = "coach", weeks: Int = 14) -> Game {
+// Signs a coach up, who creates a season in UTC. Without a `first_day`, it starts today.
+fn new_game(
+  coach_name: Str = "coach",
+  first_day: Str? = none,
+  weeks: Int = 14,
+  meets: [Str] = [],
+) -> Game {
   coach = sign_up(coach_name)
-  season = coach.post(
-    "/seasons",
-    json.object().put("name", "Fall of {coach_name}").put("weeks", weeks).finish(),
-  )
-  Game { coach, path: "/seasons/{season.text_at("id")}", code: season.text_at("code") }
+  var fall = json.object().put("name", "Fall of {coach_name}").put("weeks", weeks)
+  if first_day is some(date) { fall = fall.put("first_day", date) }
+  season = coach.post("/seasons", fall.finish())
+  game = Game { coach, path: "/seasons/{season.text_at("id")}", code: season.text_at("code") }
+  for date in meets { expect game.schedule(date).status() == 201 }
+  game
 }
 
 fn Game.join_as(self, member: TestClient, squad_name: Str) -> Reply {
@@ -84,9 +102,6 @@ fn Game.schedule(self, date: Str) -> Reply {
 fn Game.enter(self, member: TestClient, date: Str, runners: [Int]) -> Reply {
   member.put("{@path}/meets/{date}/lineup", "\{\"runners\":{json.encode(runners)}}")
 }
-
-const saturday = "2027-03-06"
-const sunday = "2027-03-07"
 
 // ## Accounts and seasons
 
@@ -652,7 +667,7 @@ test "a squad that only jogs and races every weekend day is told to race less" {
       .through(calendar.date("2035-11-11"))
       .filter(calendar.is_weekend)
       .map(date => "{date}")
-    game = game_with_meets(weekends)
+    game = new_game(first_day: fall_2035, meets: weekends)
 
     // Whether anyone goes stale depends on the traits that were dealt, and in most squads one does.
     members = ["ann", "bo", "cy", "di", "ed"].map(name => game.add_member(name))
@@ -764,18 +779,6 @@ test "whatever fails, a meet's day is played once and in full" {
 
 // ## Names that have raced
 
-const opener = "2035-08-11"
-
-// A season that starts on Friday 2035-08-10, and has a meet the next day.
-fn game_with_opener(coach_name: Str = "coach", weeks: Int = 26) -> Game {
-  coach = sign_up(coach_name)
-  fall = json.object().put("name", "Fall").put("first_day", "2035-08-10").put("weeks", weeks)
-  season = coach.post("/seasons", fall.finish())
-  game = Game { coach, path: "/seasons/{season.text_at("id")}", code: season.text_at("code") }
-  expect game.schedule(opener).status() == 201
-  game
-}
-
 fn Game.squad_path(self, member: TestClient) -> Text {
   "{@path}/squads/{member.get("{@path}/squad").text_at("id")}"
 }
@@ -795,7 +798,8 @@ fn restart() {
 
 test "nobody can take the name of a squad that raced and left, not even its own member" {
   with_server(() => {
-    (game, ann, bo) = (game_with_opener(), sign_up("ann"), sign_up("bo"))
+    game = new_game(first_day: fall_2035, weeks: 26, meets: [opener])
+    (ann, bo) = (sign_up("ann"), sign_up("bo"))
     _ = game.join_as(ann, "Night Owls")
     _ = game.enter(ann, opener, [1, 2, 3, 4, 5, 6, 7])
     game.play_through(opener)
@@ -816,7 +820,8 @@ test "nobody can take the name of a squad that raced and left, not even its own 
 
 test "a blank character or a space doesn't make a new name, beside a squad or once it's gone" {
   with_server(() => {
-    (game, cy) = (game_with_opener(weeks: 14), sign_up("cy"))
+    game = new_game(first_day: fall_2035, meets: [opener])
+    cy = sign_up("cy")
     squads = [(sign_up("ann"), "Owls"), (sign_up("bo"), "Night Owls")]
     for (member, name) in squads {
       expect game.join_as(member, name).status() == 201
@@ -845,7 +850,8 @@ test "a blank character or a space doesn't make a new name, beside a squad or on
 
 test "one runner's race holds a name in that season, though the account goes or is removed" {
   with_server(() => {
-    (game, ann, bo) = (game_with_opener(), sign_up("ann"), sign_up("bo"))
+    game = new_game(first_day: fall_2035, weeks: 26, meets: [opener])
+    (ann, bo) = (sign_up("ann"), sign_up("bo"))
     for (member, name) in [(ann, "Larks"), (bo, "Rooks")] {
       _ = game.join_as(member, name)
       _ = game.enter(member, opener, [1])
@@ -861,13 +867,15 @@ test "one runner's race holds a name in that season, though the account goes or 
     recoded = Game { ..game, code: season.text_at("code") }
     expect is_name_taken(recoded.join_as(bo, "Larks"))
     expect is_name_taken(recoded.join_as(bo, "Rooks"))
-    expect game_with_opener("other").join_as(bo, "Larks").status() == 201
+    expect new_game("other", fall_2035, weeks: 26, meets: [opener]).join_as(bo, "Larks").status()
+      == 201
   })
 }
 
 test "the name of a squad that never started a race is free once it goes" {
   with_server(() => {
-    (game, ann, bo) = (game_with_opener(), sign_up("ann"), sign_up("bo"))
+    game = new_game(first_day: fall_2035, weeks: 26, meets: [opener])
+    (ann, bo) = (sign_up("ann"), sign_up("bo"))
     expect game.join_as(ann, "Wrens").status() == 201 and game.join_as(bo, "Jays").status() == 201
     expect game.enter(ann, opener, [1, 2, 3, 4, 5, 6, 7]).status() == 200
     game.leave(ann)
@@ -911,7 +919,7 @@ fn dropout_at_2_km(results: Reply) -> (Text, Int, Int)? {
 
 test "a dropout's log has the kilometers that the results show for them, and no time" {
   with_server(() => {
-    game = game_with_opener()
+    game = new_game(first_day: fall_2035, weeks: 26, meets: [opener])
     squad_names = ["ann", "bo", "cy", "di", "ed", "flo"]
     members = squad_names.map(name => game.add_member(name))
     saturdays = calendar.date("2035-08-18")
@@ -951,7 +959,7 @@ fn Game.change_code(self, caller: TestClient) -> Reply { caller.call("POST", "{@
 
 test "the coach changes the code, and the old one is then like any unknown one" {
   with_server(() => {
-    game = game_with_opener()
+    game = new_game(first_day: fall_2035, weeks: 26, meets: [opener])
     ann = game.add_member("ann")
     game.leave(ann)
     expect game.coach.get(game.path).text_at("code") == game.code
@@ -975,7 +983,8 @@ fn forms_of(code: Str) -> List<Text> {
 
 test "a code works in capitals and with space around it, until it's changed" {
   with_server(() => {
-    (game, late) = (game_with_opener(weeks: 14), sign_up("late"))
+    game = new_game(first_day: fall_2035, meets: [opener])
+    late = sign_up("late")
     for i, code in forms_of(game.code) {
       expect Game { ..game, code }.join_as(sign_up("member{i}"), "Squad {i}").status() == 201
     }
@@ -1001,7 +1010,7 @@ fn Game.seen_by(self, member: TestClient) -> List<Text> {
 
 test "only the coach changes the code, and nothing that a member sees changes with it" {
   with_server(() => {
-    game = game_with_opener()
+    game = new_game(first_day: fall_2035, weeks: 26, meets: [opener])
     members = [game.add_member("ann"), game.add_member("bo")]
     for i, member in members {
       expect game.single_out(member, "hills").status() == 200
@@ -1075,8 +1084,6 @@ test "a change of code that can't be saved is refused, and works once there's ro
 
 // ## Standings
 
-const seven = [1, 2, 3, 4, 5, 6, 7]
-
 fn Game.standings(self) -> Reply { @coach.get("{@path}/standings") }
 
 // The standings' lines, as in "1. ann 3 Q, 2. bo 2", where a Q is `qualified`.
@@ -1104,7 +1111,7 @@ fn Game.enter_three(self) -> Map<Text, TestClient> {
 
 test "three teams earn 3, 2 and 1, as everyone in the season sees, and a team of four nothing" {
   with_server(() => {
-    game = game_with_opener(weeks: 14)
+    game = new_game(first_day: fall_2035, meets: [opener])
     (members, di) = (game.enter_three(), game.add_member("di"))
     _ = game.enter(di, opener, [1, 2, 3, 4])
     expect game.standings().body == `{"final":false,"champions":[],"squads":[]}`
@@ -1126,7 +1133,7 @@ test "three teams earn 3, 2 and 1, as everyone in the season sees, and a team of
 
 test "a squad that goes in any way drops out of the standings, and the others keep their points" {
   with_server(() => {
-    game = game_with_opener(weeks: 14)
+    game = new_game(first_day: fall_2035, meets: [opener])
     members = game.enter_three()
     game.play_through(opener)
     [first, second, third] = game.teams_in(opener) else panic("three teams were scored")
@@ -1144,7 +1151,8 @@ test "a squad that goes in any way drops out of the standings, and the others ke
 
 test "the standings count just their own season's meets, and list all of those by date" {
   with_server(() => {
-    (game, other) = (game_with_opener(weeks: 14), game_with_opener("other"))
+    game = new_game(first_day: fall_2035, meets: [opener])
+    other = new_game("other", fall_2035, weeks: 26, meets: [opener])
     ann = game.add_member("ann")
     _ = other.join_as(ann, "ann")
     dates = [opener, "2035-08-18", "2035-08-25", "2035-09-01", "2035-09-08", "2035-09-15"]
@@ -1173,7 +1181,7 @@ fn is_refused_as_not_last(reply: Reply) -> Bool {
 
 test "a championship takes 2 to 100 qualifiers, and null makes an ordinary meet" {
   with_server(() => {
-    game = game_with_opener(weeks: 14)
+    game = new_game(first_day: fall_2035, meets: [opener])
     for bad in ["1", "101", "2.5", `"2"`, "0", "-2", "true", "[2]", "1e99"] {
       expect game.schedule_championship("2035-09-01", bad).status() == 400
     }
@@ -1187,8 +1195,7 @@ test "a championship takes 2 to 100 qualifiers, and null makes an ordinary meet"
 
 test "the championship is the season's last meet, until it's canceled" {
   with_server(() => {
-    game = game_with_opener(weeks: 14)
-    expect game.coach.delete("{game.path}/meets/{opener}").status() == 204
+    game = new_game(first_day: fall_2035)
     expect game.schedule("2035-08-25").json_at("qualifiers") == "null"
     expect is_refused_as_not_last(game.schedule_championship("2035-08-18"))
     expect game.schedule_championship("2035-09-01").status() == 201
@@ -1206,7 +1213,8 @@ test "the championship is the season's last meet, until it's canceled" {
     }
 
     expect game.schedule("2035-08-26").status() == 201
-    expect game_with_opener("other").schedule("2035-09-02").status() == 201
+    expect new_game("other", fall_2035, weeks: 26, meets: [opener]).schedule("2035-09-02").status()
+      == 201
     restart()
     schedule = game.coach.get("{game.path}/meets")
     expect schedule.int_at("meets.size") == 3
@@ -1269,7 +1277,7 @@ fn Game.qualify_birds(self) -> List<TestClient> {
 
 test "all who share the last qualifying rank start, and a squad with no points trains instead" {
   with_server(() => {
-    game = game_with_opener(weeks: 14)
+    game = new_game(first_day: fall_2035, meets: [opener])
     members = game.qualify_birds()
     expect game.table() == "1. Wrens 2 Q, 2. Larks 1 Q, 2. Owls 1 Q"
 
@@ -1287,7 +1295,7 @@ test "all who share the last qualifying rank start, and a squad with no points t
 
 test "the championship names a champion and earns no points, and the standings then never change" {
   with_server(() => {
-    game = game_with_opener(weeks: 14)
+    game = new_game(first_day: fall_2035, meets: [opener])
     members = game.qualify_birds()
     before = game.standings()
     game.play_through("2035-08-25")
@@ -1336,7 +1344,7 @@ fn Game.race_three_for_title(self) -> (List<Text>, List<TestClient>) {
 
 test "a squad that leaves on the eve of the championship gives its place to the next" {
   with_server(() => {
-    game = game_with_opener(weeks: 14)
+    game = new_game(first_day: fall_2035, meets: [opener])
     (teams, members) = game.race_three_for_title()
     game.play_through("2035-08-16")
     game.leave(members[0])
@@ -1349,7 +1357,7 @@ test "a squad that leaves on the eve of the championship gives its place to the 
 
 test "a qualified squad that enters nobody isn't replaced" {
   with_server(() => {
-    game = game_with_opener(weeks: 14)
+    game = new_game(first_day: fall_2035, meets: [opener])
     (teams, members) = game.race_three_for_title()
     _ = game.enter(members[0], title_day, [])
     _ = game.enter(members[1], title_day, [1, 2, 3, 4])
@@ -1362,7 +1370,7 @@ test "a qualified squad that enters nobody isn't replaced" {
 
 test "a runner who needs rest misses the championship, and is told so if their squad qualified" {
   with_server(() => {
-    game = game_with_opener(weeks: 14)
+    game = new_game(first_day: fall_2035, meets: [opener])
     (teams, members) = game.race_three_for_title()
     game.play_through("2035-08-12")
     for member in members[1..] { _ = game.single_out(member, "intervals") }
@@ -1381,7 +1389,7 @@ test "a runner who needs rest misses the championship, and is told so if their s
 
 test "once the championship is canceled nobody is qualified, and a new one has its own cut" {
   with_server(() => {
-    game = game_with_opener(weeks: 14)
+    game = new_game(first_day: fall_2035, meets: [opener])
     (teams, _) = game.race_three_for_title()
     expect game.coach.delete("{game.path}/meets/{title_day}").status() == 204
     expect game.table() == "1. {teams[0]} 3, 2. {teams[1]} 2, 3. {teams[2]} 1"
@@ -1392,7 +1400,7 @@ test "once the championship is canceled nobody is qualified, and a new one has i
 
 test "a leave that races the championship gives up its place just if it came first" {
   with_server(() => {
-    game = game_with_opener(weeks: 14)
+    game = new_game(first_day: fall_2035, meets: [opener])
     (teams, members) = game.race_three_for_title()
     game.play_through("2035-08-17")
     squad = game.squad_path(members[0])
@@ -1415,7 +1423,7 @@ test "a leave that races the championship gives up its place just if it came fir
 
 test "after an outage, the meet that was missed decides who starts the championship" {
   with_server(() => {
-    game = game_with_opener(weeks: 14)
+    game = new_game(first_day: fall_2035, meets: [opener])
     _ = game.enter_three_for_title()
     kill()
     wait(calendar.date("2035-08-20").start_of_day() - Clock.now())
@@ -1463,14 +1471,6 @@ fn Game.numbers_in(self, date: Str, squad: Str) -> List<Int> {
 // A refusal's status and code, as in "409 date_taken".
 fn refusal_in(reply: Reply) -> Text { "{reply.status()} {reply.text_at("error")}" }
 
-// A season of 14 weeks from Friday 2035-08-10, with meets on just these dates.
-fn game_with_meets(dates: [Str]) -> Game {
-  game = game_with_opener(weeks: 14)
-  expect game.coach.delete("{game.path}/meets/{opener}").status() == 204
-  for date in dates { expect game.schedule(date).status() == 201 }
-  game
-}
-
 const moved_opener = `{"date":"2035-08-19","name":"Opener","course":"rolling","qualifiers":null}`
 
 // Owls and Wrens are entered in the opener and Jays isn't, and it's then moved to 08-19. Returns
@@ -1489,7 +1489,7 @@ fn Game.put_off_opener(self) -> List<TestClient> {
 
 test "the coach moves a meet, and every lineup goes with it" {
   with_server(() => {
-    game = game_with_meets([])
+    game = new_game(first_day: fall_2035)
     members = game.put_off_opener()
     if each(false, true) { restart() }
 
@@ -1504,7 +1504,7 @@ test "the coach moves a meet, and every lineup goes with it" {
 
 test "a moved meet is run on its new date, and its old date is a day of training" {
   with_server(() => {
-    game = game_with_meets([])
+    game = new_game(first_day: fall_2035)
     members = game.put_off_opener()
     game.play_through("2035-08-19")
     for member in members {
@@ -1536,7 +1536,7 @@ test "a moved meet is run on its new date, and its old date is a day of training
 
 test "a meet moves twice and past another, and leaves no lineup behind" {
   with_server(() => {
-    game = game_with_meets(["2035-08-18", "2035-08-25"])
+    game = new_game(first_day: fall_2035, meets: ["2035-08-18", "2035-08-25"])
     owls = game.add_member("Owls")
     _ = game.enter(owls, "2035-08-18", [1, 2, 3, 4, 5])
     _ = game.enter(owls, "2035-08-25", [4, 5, 6, 7, 8, 9, 10])
@@ -1557,7 +1557,7 @@ test "a meet moves twice and past another, and leaves no lineup behind" {
 test "a move that's refused changes nothing" {
   with_server(() => {
     (first, second) = ("2035-08-18", "2035-08-25")
-    game = game_with_meets([first, second])
+    game = new_game(first_day: fall_2035, meets: [first, second])
     owls = game.add_member("Owls")
     _ = game.enter(owls, first, [1, 2, 3, 4, 5])
     _ = game.enter(owls, second, [6, 7])
@@ -1590,7 +1590,7 @@ test "a move that's refused changes nothing" {
 
 test "a championship that's put off keeps its qualifiers, and makes the standings final then" {
   with_server(() => {
-    game = game_with_opener(weeks: 14)
+    game = new_game(first_day: fall_2035, meets: [opener])
     (teams, _) = game.race_three_for_title()
     before = game.standings()
     moved = game.move_meet(title_day, "2035-08-25")
@@ -1612,7 +1612,7 @@ test "a championship that's put off keeps its qualifiers, and makes the standing
 
 test "no move leaves a meet after the championship" {
   with_server(() => {
-    game = game_with_meets(["2035-08-18"])
+    game = new_game(first_day: fall_2035, meets: ["2035-08-18"])
     _ = game.schedule_championship("2035-09-01")
     expect is_refused_as_not_last(game.move_meet("2035-08-18", "2035-09-02"))
     expect is_refused_as_not_last(game.move_meet("2035-09-01", "2035-08-12"))
