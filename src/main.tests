@@ -24,6 +24,9 @@ fn log_in(name: Str) -> TestClient {
     .with_login(anonymous().post("/login", "name={name}&password={name}+password", :form))
 }
 
+// A refusal's status and code, as in "409 date_taken".
+fn refusal_in(reply: Reply) -> Text { "{reply.status()} {reply.text_at("error")}" }
+
 // The first weekend of a season that starts today, whose days fall due as a scene waits.
 const saturday = "2027-03-06"
 const sunday = "2027-03-07"
@@ -109,7 +112,7 @@ test "an old session needs the password to delete the account" {
   with_server(() => {
     ann = sign_up("ann")
     wait(day)
-    expect ann.delete("/me").status() == 403
+    expect refusal_in(ann.delete("/me")) == "403 bad_password"
     expect ann.call("DELETE", "/me", `{"password":"ann password"}`).status() == 204
   })
 }
@@ -155,9 +158,10 @@ test "an account goes just with its password, or with none for ten minutes after
     wait(age)
     reply = ann.call("DELETE", "/me", body, body_type)
     if sent is :right_password or (sent is :no_password and age < 10m) {
-      expect reply.status() == 204 and ann.get("/seasons").status() == 401
+      expect reply.status() == 204
+      expect refusal_in(ann.get("/seasons")) == "401 bad_key"
     } else {
-      expect reply.status() == 403 and reply.text_at("error") == "bad_password"
+      expect refusal_in(reply) == "403 bad_password"
       expect ann.get("/seasons").status() == 200
     }
   })
@@ -172,14 +176,14 @@ test "a coach creates a season" {
     expect season.text_at("plays_at").starts_with("2027-03-02T00:00:00")
 
     for bad in [`"time_zone":"Mars"`, `"first_day":"2027-02-28"`, `"weeks":0`, `"weeks":27`] {
-      expect coach.post("/seasons", "\{\"name\":\"Fall\",{bad}}").status() == 400
+      expect refusal_in(coach.post("/seasons", "\{\"name\":\"Fall\",{bad}}")) == "400 bad_request"
     }
 
     for _ in 0..4 {
       expect coach.post("/seasons", `{"name":"Fall"}`).status() == 201
     }
 
-    expect coach.post("/seasons", `{"name":"Fall"}`).text_at("error") == "quota"
+    expect refusal_in(coach.post("/seasons", `{"name":"Fall"}`)) == "409 quota"
   })
 }
 
@@ -187,7 +191,7 @@ test "a coach who deletes their account takes their seasons, and a member just t
   with_server(() => {
     game = new_game()
     (ann, bo) = (game.add_member("ann"), game.add_member("bo"))
-    expect ann.delete(game.path).status() == 403
+    expect refusal_in(ann.delete(game.path)) == "403 coach_only"
     expect ann.delete("/me").status() == 204
     wait(1m)
     expect bo.get(game.path).int_at("squads.size") == 1
@@ -203,8 +207,8 @@ test "a coach who deletes their account takes their seasons, and a member just t
 test "a member joins with the code, and gets ten runners" {
   with_server(() => {
     (game, ann) = (new_game(), sign_up("ann"))
-    expect ann.get(game.path).status() == 404
-    expect ann.post("/squads", `{"code":"guess","name":"Owls"}`).status() == 404
+    expect refusal_in(ann.get(game.path)) == "404 not_found"
+    expect refusal_in(ann.post("/squads", `{"code":"guess","name":"Owls"}`)) == "404 not_found"
 
     squad = game.join_as(ann, "Owls")
     expect squad.status() == 201 and squad.int_at("runners.size") == 10
@@ -212,9 +216,9 @@ test "a member joins with the code, and gets ten runners" {
     expect ann.get("/seasons").text_at("seasons.0.squads.0.member") == "ann"
     expect not ann.get(game.path).contains(game.code)
 
-    expect game.join_as(ann, "Larks").text_at("error") == "already_joined"
-    expect game.join_as(game.coach, "Larks").text_at("error") == "already_joined"
-    expect game.coach.get("{game.path}/squad").status() == 403
+    expect refusal_in(game.join_as(ann, "Larks")) == "409 already_joined"
+    expect refusal_in(game.join_as(game.coach, "Larks")) == "409 already_joined"
+    expect refusal_in(game.coach.get("{game.path}/squad")) == "403 members_only"
   })
 }
 
@@ -230,7 +234,7 @@ test "a member has at most 20 squads" {
       }
     }
 
-    expect new_game().join_as(ann, "Owls").text_at("error") == "quota"
+    expect refusal_in(new_game().join_as(ann, "Owls")) == "409 quota"
   })
 }
 
@@ -251,8 +255,7 @@ test "a squad can't take a name that only differs from a rival's in ways that no
     (game, bo) = (new_game(), sign_up("bo"))
     expect game.join_as(sign_up("ann"), "Night Owls").status() == 201
     for name in ["Night Owls\u{200b}", "Night  Owls", "Night\u{a0}Owls", "Night Ow\u{ad}ls"] {
-      refusal = game.join_as(bo, name)
-      expect refusal.status() == 409 and refusal.text_at("error") == "name_taken"
+      expect refusal_in(game.join_as(bo, name)) == "409 name_taken"
     }
 
     expect game.join_as(bo, "Night Owls ❤\u{fe0f}").text_at("name") == "Night Owls ❤\u{fe0f}"
@@ -273,9 +276,10 @@ test "a name that others read can't be invisible, or have controls that rearrang
       "\u{1b}[2J",
     ] {
       meet = json.object().put("date", saturday).put("name", name).finish()
-      expect game.join_as(bo, name).status() == 400
-      expect game.coach.post("{game.path}/meets", meet).status() == 400
-      expect bo.post("/seasons", json.object().put("name", name).finish()).status() == 400
+      expect refusal_in(game.join_as(bo, name)) == "400 bad_request"
+      expect refusal_in(game.coach.post("{game.path}/meets", meet)) == "400 bad_request"
+      expect refusal_in(bo.post("/seasons", json.object().put("name", name).finish()))
+        == "400 bad_request"
     }
   })
 }
@@ -285,11 +289,13 @@ test "a member can leave and come back, but one whom the coach removes needs a n
     game = new_game()
     (ann, bo) = (game.add_member("ann"), game.add_member("bo"))
     path = "{game.path}/squads/{ann.get("{game.path}/squad").text_at("id")}"
-    expect bo.delete(path).status() == 403
+    expect refusal_in(bo.delete(path)) == "403 coach_only"
     expect ann.delete(path).status() == 204 and game.join_as(ann, "ann").status() == 201
 
-    expect game.coach.delete(path).status() == 204 and game.coach.delete(path).status() == 404
-    expect ann.get(game.path).status() == 404 and game.join_as(ann, "ann").status() == 404
+    expect game.coach.delete(path).status() == 204
+    expect refusal_in(game.coach.delete(path)) == "404 not_found"
+    expect refusal_in(ann.get(game.path)) == "404 not_found"
+    expect refusal_in(game.join_as(ann, "ann")) == "404 not_found"
     expect ann.get("/seasons").int_at("seasons.size") == 0
   })
 }
@@ -303,10 +309,10 @@ test "a member sets their own squad's groups and workouts" {
     expect ann.get("{game.path}/squad").text_at("runners.1.group") == "Pack"
     expect bo.get("{game.path}/squad").text_at("runners.1.group") == "Everyone"
 
-    expect game.single_out(game.coach, "hills").status() == 403
-    expect game.single_out(ann, "race").status() == 400
-    expect game.set_plan(ann, [group_json("Few", [1, 2], "easy")]).status() == 400
-    expect game.set_plan(ann, [group_json("Odd", [0, 11], "easy")]).status() == 400
+    expect refusal_in(game.single_out(game.coach, "hills")) == "403 members_only"
+    expect refusal_in(game.single_out(ann, "race")) == "400 bad_request"
+    expect refusal_in(game.set_plan(ann, [group_json("Few", [1, 2], "easy")])) == "400 bad_request"
+    expect refusal_in(game.set_plan(ann, [group_json("Odd", [0, 11], "easy")])) == "400 bad_request"
   })
 }
 
@@ -349,7 +355,7 @@ test "each evening the runners do the day's workout, and get a time" {
     expect ann.get("{game.path}/squad/runners/1").json_at("sessions.0")
       == squad.json_at("runners.0.latest")
     expect ann.get("{game.path}/squad").text_at("runners.0.energy") == "normal"
-    expect ann.get("{game.path}/squad/runners/11").status() == 404
+    expect refusal_in(ann.get("{game.path}/squad/runners/11")) == "404 not_found"
   })
 }
 
@@ -369,8 +375,8 @@ test "days that were missed in an outage are played in order, up to the season's
     }
 
     expect ann.get(game.path).json_at("next_day") == "null"
-    expect game.single_out(ann, "easy").text_at("error") == "season_over"
-    expect game.join_as(sign_up("bo"), "Late").text_at("error") == "season_over"
+    expect refusal_in(game.single_out(ann, "easy")) == "409 season_over"
+    expect refusal_in(game.join_as(sign_up("bo"), "Late")) == "409 season_over"
   })
 }
 
@@ -379,9 +385,9 @@ test "a day that the coach plays early isn't played again, by them or by the clo
     game = new_game()
     ann = game.add_member("ann")
     monday = `{"date":"2027-03-01"}`
-    expect ann.post("{game.path}/days", monday).status() == 403
+    expect refusal_in(ann.post("{game.path}/days", monday)) == "403 coach_only"
     expect game.coach.post("{game.path}/days", monday).status() == 200
-    expect game.coach.post("{game.path}/days", monday).status() == 409
+    expect refusal_in(game.coach.post("{game.path}/days", monday)) == "409 not_next_day"
     wait(day)
     expect ann.get("{game.path}/squad/runners/1").int_at("sessions.size") == 1
     wait(10h)
@@ -427,8 +433,7 @@ test "the reply to a day that's played early isn't kept for a repeat, since it l
     expect coach.post("{game.path}/days", monday).text_at("squads.0.member") == "ann"
     expect game.coach.delete(game.path).status() == 204
 
-    repeat = coach.post("{game.path}/days", monday)
-    expect repeat.status() == 409 and repeat.text_at("error") == "already_done"
+    expect refusal_in(coach.post("{game.path}/days", monday)) == "409 already_done"
   })
 }
 
@@ -438,14 +443,15 @@ test "the coach schedules meets on the season's remaining weekends" {
   with_server(() => {
     game = new_game(weeks: 2)
     ann = game.add_member("ann")
-    expect ann.post("{game.path}/meets", `{"date":"2027-03-06","name":"Mine"}`).status() == 403
-    expect game.schedule("2027-03-05").text_at("error") == "not_a_weekend"
+    expect refusal_in(ann.post("{game.path}/meets", `{"date":"2027-03-06","name":"Mine"}`))
+      == "403 coach_only"
+    expect refusal_in(game.schedule("2027-03-05")) == "400 not_a_weekend"
     for date in ["2027-02-28", "2027-03-20"] {
-      expect game.schedule(date).text_at("error") == "not_in_season"
+      expect refusal_in(game.schedule(date)) == "400 not_in_season"
     }
 
     expect game.schedule("2027-03-14").status() == 201 and game.schedule(saturday).status() == 201
-    expect game.schedule(saturday).text_at("error") == "date_taken"
+    expect refusal_in(game.schedule(saturday)) == "409 date_taken"
     expect ann.get("{game.path}/meets").text_at("meets.0.date") == saturday
   })
 }
@@ -454,17 +460,18 @@ test "a lineup is up to seven different runners, and goes when its meet is cance
   with_server(() => {
     game = new_game()
     ann = game.add_member("ann")
-    expect game.enter(ann, saturday, [1]).status() == 404
+    expect refusal_in(game.enter(ann, saturday, [1])) == "404 not_found"
 
     _ = game.schedule(saturday)
-    expect game.enter(ann, saturday, [1, 2, 3, 4, 5, 6, 7, 8]).status() == 400
-    expect game.enter(ann, saturday, [1, 1]).status() == 400
-    expect game.enter(ann, saturday, [11]).status() == 400
+    expect refusal_in(game.enter(ann, saturday, [1, 2, 3, 4, 5, 6, 7, 8])) == "400 bad_request"
+    expect refusal_in(game.enter(ann, saturday, [1, 1])) == "400 bad_request"
+    expect refusal_in(game.enter(ann, saturday, [11])) == "400 bad_request"
     expect game.enter(ann, saturday, [10, 2, 3, 4, 5, 6, 7]).status() == 200
 
     meet = "{game.path}/meets/{saturday}"
     expect ann.get("{meet}/lineup").json_at("runners") == "[10,2,3,4,5,6,7]"
-    expect ann.delete(meet).status() == 403 and game.coach.delete(meet).status() == 204
+    expect refusal_in(ann.delete(meet)) == "403 coach_only"
+    expect game.coach.delete(meet).status() == 204
     _ = game.schedule(saturday)
     expect ann.get("{meet}/lineup").json_at("runners") == "[]"
   })
@@ -478,7 +485,9 @@ test "a runner who needs rest can't be entered until they've recovered" {
     _ = game.single_out(ann, "intervals")
     game.play_through(saturday)
     expect ann.get("{game.path}/squad").json_at("runners.0.needs_rest") == "true"
-    expect game.enter(ann, "2027-03-20", [2, 1]).text_at("message") == "runner 1 needs rest"
+    refused = game.enter(ann, "2027-03-20", [2, 1])
+    expect refusal_in(refused) == "409 needs_rest"
+    expect refused.text_at("message") == "runner 1 needs rest"
 
     _ = game.single_out(ann, "easy")
     game.play_through("2027-03-11")
@@ -495,7 +504,7 @@ test "Saturday's meet is run and scored, without the team of four" {
     _ = game.enter(bo, saturday, [1, 2, 3, 4])
     meet = "{game.path}/meets/{saturday}"
     wait(day * 5)
-    expect cy.get("{meet}/results").status() == 404
+    expect refusal_in(cy.get("{meet}/results")) == "404 not_found"
 
     wait(9h)
     results = cy.get("{meet}/results")
@@ -507,8 +516,8 @@ test "Saturday's meet is run and scored, without the team of four" {
     expect ann.get("{game.path}/squad").text_at("runners.6.latest.workout") == "race"
     expect ann.get("{game.path}/squad").text_at("runners.7.latest.workout") == "easy"
 
-    expect game.enter(bo, saturday, [1, 2, 3, 4, 5]).text_at("error") == "meet_over"
-    expect game.coach.delete(meet).text_at("error") == "meet_over"
+    expect refusal_in(game.enter(bo, saturday, [1, 2, 3, 4, 5])) == "409 meet_over"
+    expect refusal_in(game.coach.delete(meet)) == "409 meet_over"
     expect log_in("ann").delete("/me").status() == 204
     wait(1m)
     expect cy.get("{meet}/results").body == results.body
@@ -648,7 +657,7 @@ test "a squad's review says who peaked too soon, and only its member sees it" {
     _ = game.enter(ann, "2027-05-15", [1, 2])
     game.play_through("2027-04-11")
     _ = game.single_out(ann, "rest")
-    expect ann.get(review).status() == 404
+    expect refusal_in(ann.get(review)) == "404 not_found"
 
     game.play_through("2027-05-15")
     verdicts = ann.get(review)
@@ -657,7 +666,8 @@ test "a squad's review says who peaked too soon, and only its member sees it" {
     expect verdicts.text_at("runners.1.verdict") == "ready"
     expect seconds_lost(verdicts) >= 10.0
       and not verdicts.json_at("runners.1").contains("seconds_lost")
-    expect bo.get(review).json_at("runners") == "[]" and game.coach.get(review).status() == 403
+    expect bo.get(review).json_at("runners") == "[]"
+    expect refusal_in(game.coach.get(review)) == "403 members_only"
   })
 }
 
@@ -720,7 +730,7 @@ fn Game.delay_meet_of(self, member: TestClient) {
   set_disk_fault(:full)
   wait(day * 5 + 10h)
   set_disk_fault(:ok)
-  expect @enter(member, saturday, []).text_at("error") == "day_in_play"
+  expect refusal_in(@enter(member, saturday, [])) == "409 day_in_play"
 }
 
 test "a squad that's entered in a meet that's due can't leave or be removed until it's been run" {
@@ -729,10 +739,7 @@ test "a squad that's entered in a meet that's due can't leave or be removed unti
     ann = game.add_member("ann")
     squad = "{game.path}/squads/{ann.get("{game.path}/squad").text_at("id")}"
     game.delay_meet_of(ann)
-    for caller in [ann, game.coach] {
-      refusal = caller.delete(squad)
-      expect refusal.status() == 409 and refusal.text_at("error") == "day_in_play"
-    }
+    for caller in [ann, game.coach] { expect refusal_in(caller.delete(squad)) == "409 day_in_play" }
 
     wait(day)
     expect ann.get("{game.path}/meets/{saturday}/results").int_at("teams.0.score") == 15
@@ -787,10 +794,6 @@ fn Game.leave(self, member: TestClient) {
   expect member.delete(@squad_path(member)).status() == 204
 }
 
-fn is_name_taken(reply: Reply) -> Bool {
-  reply.status() == 409 and reply.text_at("error") == "name_taken"
-}
-
 fn restart() {
   kill()
   start([])
@@ -807,12 +810,12 @@ test "nobody can take the name of a squad that raced and left, not even its own 
     game.leave(ann)
 
     for name in ["Night Owls", "night  OWLS", "Night Ow\u{ad}ls"] {
-      expect is_name_taken(game.join_as(bo, name))
+      expect refusal_in(game.join_as(bo, name)) == "409 name_taken"
     }
 
-    expect is_name_taken(game.join_as(ann, "Night Owls"))
+    expect refusal_in(game.join_as(ann, "Night Owls")) == "409 name_taken"
     restart()
-    expect is_name_taken(game.join_as(ann, "Night Owls"))
+    expect refusal_in(game.join_as(ann, "Night Owls")) == "409 name_taken"
     expect game.join_as(ann, "Night Owls II").status() == 201
     expect ann.get("{game.path}/meets/{opener}/results").body == results.body
   })
@@ -841,7 +844,7 @@ test "a blank character or a space doesn't make a new name, beside a squad or on
       "O wls",
       "NightOwls",
     ] {
-      expect is_name_taken(game.join_as(cy, name))
+      expect refusal_in(game.join_as(cy, name)) == "409 name_taken"
     }
 
     expect game.join_as(cy, "Owls 2").text_at("name") == "Owls 2"
@@ -865,8 +868,8 @@ test "one runner's race holds a name in that season, though the account goes or 
     expect season.json_at("squads") == "[]"
 
     recoded = Game { ..game, code: season.text_at("code") }
-    expect is_name_taken(recoded.join_as(bo, "Larks"))
-    expect is_name_taken(recoded.join_as(bo, "Rooks"))
+    expect refusal_in(recoded.join_as(bo, "Larks")) == "409 name_taken"
+    expect refusal_in(recoded.join_as(bo, "Rooks")) == "409 name_taken"
     expect new_game("other", fall_2035, weeks: 26, meets: [opener]).join_as(bo, "Larks").status()
       == 201
   })
@@ -969,9 +972,10 @@ test "the coach changes the code, and the old one is then like any unknown one" 
     expect game.coach.get(game.path).body == season.body
 
     unknown = Game { ..game, code: "guess" }.join_as(ann, "ann")
-    expect unknown.status() == 404 and game.join_as(ann, "ann").body == unknown.body
+    expect refusal_in(unknown) == "404 not_found"
+    expect game.join_as(ann, "ann").body == unknown.body
     restart()
-    expect game.join_as(ann, "ann").status() == 404
+    expect refusal_in(game.join_as(ann, "ann")) == "404 not_found"
     expect Game { ..game, code: season.text_at("code") }.join_as(ann, "ann").status() == 201
   })
 }
@@ -990,13 +994,13 @@ test "a code works in capitals and with space around it, until it's changed" {
     }
 
     for code in forms_of(game.code[..15]) + forms_of("") {
-      expect Game { ..game, code }.join_as(late, "Late").status() == 404
+      expect refusal_in(Game { ..game, code }.join_as(late, "Late")) == "404 not_found"
     }
 
     expect game.coach.get(game.path).text_at("code") == game.code.lower_ascii()
     expect game.change_code(game.coach).status() == 200
     for code in forms_of(game.code) {
-      expect Game { ..game, code }.join_as(late, "Late").status() == 404
+      expect refusal_in(Game { ..game, code }.join_as(late, "Late")) == "404 not_found"
     }
   })
 }
@@ -1017,10 +1021,9 @@ test "only the coach changes the code, and nothing that a member sees changes wi
       expect game.enter(member, opener, [i + 1]).status() == 200
     }
 
-    refusal = game.change_code(members[0])
-    expect refusal.status() == 403 and refusal.text_at("error") == "coach_only"
-    expect game.change_code(sign_up("cy")).status() == 404
-    expect game.change_code(anonymous()).status() == 401
+    expect refusal_in(game.change_code(members[0])) == "403 coach_only"
+    expect refusal_in(game.change_code(sign_up("cy"))) == "404 not_found"
+    expect refusal_in(game.change_code(anonymous())) == "401 bad_key"
     expect game.coach.get(game.path).text_at("code") == game.code
 
     before = members.map(member => game.seen_by(member))
@@ -1063,8 +1066,7 @@ test "a change of code that's repeated under one key isn't made twice, and its r
     game = new_game()
     coach = game.coach.with_header("idempotency-key", "leak")
     code = game.change_code(coach).text_at("code")
-    repeat = game.change_code(coach)
-    expect repeat.status() == 409 and repeat.text_at("error") == "already_done"
+    expect refusal_in(game.change_code(coach)) == "409 already_done"
     expect game.coach.get(game.path).text_at("code") == code
   })
 }
@@ -1073,7 +1075,7 @@ test "a change of code that can't be saved is refused, and works once there's ro
   with_server(() => {
     game = new_game()
     set_disk_fault(:full)
-    expect game.change_code(game.coach).status() == 507
+    expect refusal_in(game.change_code(game.coach)) == "507 full"
     expect game.coach.get(game.path).text_at("code") == game.code
 
     set_disk_fault(:ok)
@@ -1127,7 +1129,8 @@ test "three teams earn 3, 2 and 1, as everyone in the season sees, and a team of
 
     path = "{game.path}/standings"
     for member in members.values() + [di] { expect member.get(path).body == standings.body }
-    expect sign_up("ed").get(path).status() == 404 and anonymous().get(path).status() == 401
+    expect refusal_in(sign_up("ed").get(path)) == "404 not_found"
+    expect refusal_in(anonymous().get(path)) == "401 bad_key"
   })
 }
 
@@ -1175,15 +1178,11 @@ fn Game.schedule_championship(self, date: Str, qualifiers: Str = "2") -> Reply {
   @coach.post("{@path}/meets", meet)
 }
 
-fn is_refused_as_not_last(reply: Reply) -> Bool {
-  reply.status() == 409 and reply.text_at("error") == "championship_is_last"
-}
-
 test "a championship takes 2 to 100 qualifiers, and null makes an ordinary meet" {
   with_server(() => {
     game = new_game(first_day: fall_2035, meets: [opener])
     for bad in ["1", "101", "2.5", `"2"`, "0", "-2", "true", "[2]", "1e99"] {
-      expect game.schedule_championship("2035-09-01", bad).status() == 400
+      expect refusal_in(game.schedule_championship("2035-09-01", bad)) == "400 bad_request"
     }
 
     for (date, qualifiers) in [("2035-08-25", "null"), ("2035-09-01", "100")] {
@@ -1197,20 +1196,15 @@ test "the championship is the season's last meet, until it's canceled" {
   with_server(() => {
     game = new_game(first_day: fall_2035)
     expect game.schedule("2035-08-25").json_at("qualifiers") == "null"
-    expect is_refused_as_not_last(game.schedule_championship("2035-08-18"))
+    expect refusal_in(game.schedule_championship("2035-08-18")) == "409 championship_is_last"
     expect game.schedule_championship("2035-09-01").status() == 201
 
-    expect is_refused_as_not_last(game.schedule("2035-09-02"))
-    expect is_refused_as_not_last(game.schedule_championship("2035-08-26"))
-    expect is_refused_as_not_last(game.schedule_championship("2035-09-08"))
-    for (date, status, code) in [
-      ("2035-09-01", 409, "date_taken"),
-      ("2035-09-03", 400, "not_a_weekend"),
-      ("2035-11-17", 400, "not_in_season"),
-    ] {
-      refusal = game.schedule(date)
-      expect refusal.status() == status and refusal.text_at("error") == code
-    }
+    expect refusal_in(game.schedule("2035-09-02")) == "409 championship_is_last"
+    expect refusal_in(game.schedule_championship("2035-08-26")) == "409 championship_is_last"
+    expect refusal_in(game.schedule_championship("2035-09-08")) == "409 championship_is_last"
+    expect refusal_in(game.schedule("2035-09-01")) == "409 date_taken"
+    expect refusal_in(game.schedule("2035-09-03")) == "400 not_a_weekend"
+    expect refusal_in(game.schedule("2035-11-17")) == "400 not_in_season"
 
     expect game.schedule("2035-08-26").status() == 201
     expect new_game("other", fall_2035, weeks: 26, meets: [opener]).schedule("2035-09-02").status()
@@ -1233,7 +1227,8 @@ test "of a championship and a later meet that are scheduled at once, one is refu
       if i == 0 { game.schedule_championship(saturday) } else { game.schedule(sunday) }
     }))
 
-    expect replies.count(is_refused_as_not_last) == 1
+    refused = replies.filter(reply => reply.status() != 201)
+    expect refused.map(refusal_in) == ["409 championship_is_last"]
     expect game.coach.get("{game.path}/meets").int_at("meets.size") == 1
   })
 }
@@ -1312,12 +1307,12 @@ test "the championship names a champion and earns no points, and the standings t
     wait(1m)
     expect game.coach.get(game.path).int_at("squads.size") == 3
     expect game.standings().body == standings.body
-    expect champion.get("{game.path}/standings").status() == 404
+    expect refusal_in(champion.get("{game.path}/standings")) == "404 not_found"
 
     restart()
     expect newcomer.get("{game.path}/standings").body == standings.body
-    expect is_refused_as_not_last(game.schedule("2035-09-01"))
-    expect game.coach.delete("{game.path}/meets/2035-08-25").text_at("error") == "meet_over"
+    expect refusal_in(game.schedule("2035-09-01")) == "409 championship_is_last"
+    expect refusal_in(game.coach.delete("{game.path}/meets/2035-08-25")) == "409 meet_over"
     game.play_through("2035-11-15")
     expect game.standings().body == standings.body
   })
@@ -1468,9 +1463,6 @@ fn Game.numbers_in(self, date: Str, squad: Str) -> List<Int> {
   numbers.sorted()
 }
 
-// A refusal's status and code, as in "409 date_taken".
-fn refusal_in(reply: Reply) -> Text { "{reply.status()} {reply.text_at("error")}" }
-
 const moved_opener = `{"date":"2035-08-19","name":"Opener","course":"rolling","qualifiers":null}`
 
 // Owls and Wrens are entered in the opener and Jays isn't, and it's then moved to 08-19. Returns
@@ -1497,7 +1489,7 @@ test "the coach moves a meet, and every lineup goes with it" {
     expect members.map(member => game.lineup_of(member, "2035-08-19"))
       == ["[1,2,3,4,5,6,7]", "[10,9,8,7,6]", "[]"]
     for member in members {
-      expect member.get("{game.path}/meets/{opener}/lineup").status() == 404
+      expect refusal_in(member.get("{game.path}/meets/{opener}/lineup")) == "404 not_found"
     }
   })
 }
@@ -1517,7 +1509,7 @@ test "a moved meet is run on its new date, and its old date is a day of training
     }
 
     for page in ["results", "review"] {
-      expect members[0].get("{game.path}/meets/{opener}/{page}").status() == 404
+      expect refusal_in(members[0].get("{game.path}/meets/{opener}/{page}")) == "404 not_found"
     }
 
     expect game.starters_in("2035-08-19").size == 12
@@ -1575,13 +1567,14 @@ test "a move that's refused changes nothing" {
     }
 
     for body in [`{}`, `{"date":null}`, `{"date":"2035-02-30"}`, `{"date":20350819}`] {
-      expect game.coach.post("{game.path}/meets/{first}/move", body).status() == 400
+      expect refusal_in(game.coach.post("{game.path}/meets/{first}/move", body))
+        == "400 bad_request"
     }
 
     expect refusal_in(game.move_as(owls, first, "2035-08-19")) == "403 coach_only"
-    expect game.move_as(sign_up("ed"), first, "2035-08-19").status() == 404
-    expect game.move_as(anonymous(), first, "2035-08-19").status() == 401
-    expect game.move_meet("2035-08-19", "2035-08-26").status() == 404
+    expect refusal_in(game.move_as(sign_up("ed"), first, "2035-08-19")) == "404 not_found"
+    expect refusal_in(game.move_as(anonymous(), first, "2035-08-19")) == "401 bad_key"
+    expect refusal_in(game.move_meet("2035-08-19", "2035-08-26")) == "404 not_found"
 
     expect game.coach.get("{game.path}/meets").body == schedule.body
     expect game.lineup_of(owls, first) == "[1,2,3,4,5]" and game.lineup_of(owls, second) == "[6,7]"
@@ -1614,8 +1607,8 @@ test "no move leaves a meet after the championship" {
   with_server(() => {
     game = new_game(first_day: fall_2035, meets: ["2035-08-18"])
     _ = game.schedule_championship("2035-09-01")
-    expect is_refused_as_not_last(game.move_meet("2035-08-18", "2035-09-02"))
-    expect is_refused_as_not_last(game.move_meet("2035-09-01", "2035-08-12"))
+    expect refusal_in(game.move_meet("2035-08-18", "2035-09-02")) == "409 championship_is_last"
+    expect refusal_in(game.move_meet("2035-09-01", "2035-08-12")) == "409 championship_is_last"
     expect refusal_in(game.move_meet("2035-08-18", "2035-09-01")) == "409 date_taken"
     expect refusal_in(game.move_meet("2035-08-18", "2035-09-03")) == "400 not_a_weekend"
     expect game.meet_dates() == ["2035-08-18", "2035-09-01"]
@@ -1642,7 +1635,7 @@ test "of several refusals of a move, the first is given" {
     wait(day * 6 + 10h)
     set_disk_fault(:ok)
     expect refusal_in(game.move_as(ann, no_meet, weekday)) == "403 coach_only"
-    expect game.move_meet(no_meet, weekday).status() == 404
+    expect refusal_in(game.move_meet(no_meet, weekday)) == "404 not_found"
     expect refusal_in(game.move_meet(run, weekday)) == "409 meet_over"
     for to in [weekday, no_meet] {
       expect refusal_in(game.move_meet(coming, to)) == "409 day_in_play"
@@ -1802,7 +1795,8 @@ test "a season is deleted while its days are due, and another's days are then pl
     body = if path == "/me" { `{"password":"coach password"}` } else { "" }
     expect game.coach.call("DELETE", path, body).status() == 204
     wait(1m)
-    expect ann.get(game.path).status() == 404 and game.rows().is_empty()
+    expect refusal_in(ann.get(game.path)) == "404 not_found"
+    expect game.rows().is_empty()
 
     log = ann.get("{other.path}/squad/runners/1")
     expect log.int_at("sessions.size") == 3
