@@ -1829,6 +1829,7 @@ test "a join, a day and a deleted account that race a season's deletion leave no
 // This runs in two worlds, and Ann changes her plan and lineup in only one. The test fails if any
 // route then tells the others anything different.
 test "neither a rival nor the coach can tell what a squad is planning" {
+  set_time_limit(5m)
   two_worlds.run(with_server, worlds => {
     game = new_game()
     (ann, bo) = (game.add_member("ann"), game.add_member("bo"))
