@@ -27,7 +27,8 @@ fn log_in(name: Str) -> TestClient {
 // A refusal's status and code, as in "409 date_taken".
 fn refusal_in(reply: Reply) -> Text { "{reply.status()} {reply.text_at("error")}" }
 
-// The first weekend of a season that starts today, whose days fall due as a scene waits.
+// Today, and the first weekend of a season that starts then. Its days fall due as a scene waits.
+const monday = "2027-03-01"
 const saturday = "2027-03-06"
 const sunday = "2027-03-07"
 
@@ -87,11 +88,17 @@ fn Game.single_out(self, member: TestClient, workout: Str) -> Reply {
   ])
 }
 
+fn Game.play_as(self, caller: TestClient, date: Str) -> Reply {
+  caller.post("{@path}/days", json.object().put("date", date).finish())
+}
+
+fn Game.play(self, date: Str) -> Reply { @play_as(@coach, date) }
+
 // Has the coach play each day up to and including this one.
 fn Game.play_through(self, last: Str) {
   var next = @coach.get(@path).text_at("next_day")
   while next <= last {
-    season = @coach.post("{@path}/days", json.object().put("date", next).finish())
+    season = @play(next)
     expect season.status() == 200
     if next == last { return }
     next = season.text_at("next_day")
@@ -104,6 +111,35 @@ fn Game.schedule(self, date: Str) -> Reply {
 
 fn Game.enter(self, member: TestClient, date: Str, runners: [Int]) -> Reply {
   member.put("{@path}/meets/{date}/lineup", "\{\"runners\":{json.encode(runners)}}")
+}
+
+fn Game.time_until_due(self) -> Duration {
+  plays_at = time.parse(@coach.get(@path).text_at("plays_at")) else panic("that's a time")
+  plays_at - Clock.now()
+}
+
+// This holds up the days that fall due. When it returns, the server hasn't yet tried them again.
+fn wait_with_full_disk(length: Duration) {
+  set_disk_fault(:full)
+  wait(length)
+  set_disk_fault(:ok)
+}
+
+// Ann has entered these runners in Saturday's meet, and it's that morning. Returns her too.
+fn game_on_meet_morning(weeks: Int = 14, runners: [Int] = [1, 2, 3, 4, 5]) -> (Game, TestClient) {
+  game = new_game(weeks: weeks, meets: [saturday])
+  ann = game.add_member("ann")
+  if not runners.is_empty() { _ = game.enter(ann, saturday, runners) }
+  game.play_through("2027-03-05")
+  (game, ann)
+}
+
+// The same that evening, when the meet is due but hasn't been run.
+fn game_with_meet_due(weeks: Int = 14) -> (Game, TestClient) {
+  (game, ann) = game_on_meet_morning(weeks)
+  wait_with_full_disk(day * 5 + 10h)
+  expect refusal_in(game.enter(ann, saturday, [])) == "409 day_in_play"
+  (game, ann)
 }
 
 // ## Accounts and seasons
@@ -288,7 +324,7 @@ test "a member can leave and come back, but one whom the coach removes needs a n
   with_server(() => {
     game = new_game()
     (ann, bo) = (game.add_member("ann"), game.add_member("bo"))
-    path = "{game.path}/squads/{ann.get("{game.path}/squad").text_at("id")}"
+    path = game.squad_path(ann)
     expect refusal_in(bo.delete(path)) == "403 coach_only"
     expect ann.delete(path).status() == 204 and game.join_as(ann, "ann").status() == 201
 
@@ -323,7 +359,7 @@ test "a member is told how their runners feel and what they ran, and nothing els
     told = "number name group energy legs needs_rest"
     expect fields_of(game.join_as(ann, "Owls"), "runners.0") == told
 
-    game.play_through("2027-03-01")
+    game.play_through(monday)
     squad = ann.get("{game.path}/squad")
     expect fields_of(squad, "runners.0") == "{told} latest"
     expect fields_of(squad, "runners.0.latest") == "date workout km time seconds was_chasing"
@@ -346,7 +382,7 @@ test "each evening the runners do the day's workout, and get a time" {
 
     wait(1h)
     squad = ann.get("{game.path}/squad")
-    expect squad.text_at("runners.0.latest.date") == "2027-03-01"
+    expect squad.text_at("runners.0.latest.date") == monday
     expect squad.text_at("runners.0.latest.workout") == "tempo"
     expect "18:00" < squad.text_at("runners.0.latest.time") < "24:00"
     expect squad.text_at("runners.1.latest.workout") == "easy"
@@ -384,10 +420,9 @@ test "a day that the coach plays early isn't played again, by them or by the clo
   with_server(() => {
     game = new_game()
     ann = game.add_member("ann")
-    monday = `{"date":"2027-03-01"}`
-    expect refusal_in(ann.post("{game.path}/days", monday)) == "403 coach_only"
-    expect game.coach.post("{game.path}/days", monday).status() == 200
-    expect refusal_in(game.coach.post("{game.path}/days", monday)) == "409 not_next_day"
+    expect refusal_in(game.play_as(ann, monday)) == "403 coach_only"
+    expect game.play(monday).status() == 200
+    expect refusal_in(game.play(monday)) == "409 not_next_day"
     wait(day)
     expect ann.get("{game.path}/squad/runners/1").int_at("sessions.size") == 1
     wait(10h)
@@ -399,10 +434,7 @@ test "of two requests at once to play a day, one plays it" {
   with_server(() => {
     game = new_game()
     ann = game.add_member("ann")
-    statuses = simulate(only: [], () => tasks.map_index(2, _ => {
-      game.coach.post("{game.path}/days", `{"date":"2027-03-01"}`).status()
-    }))
-
+    statuses = simulate(only: [], () => tasks.map_index(2, _ => game.play(monday).status()))
     expect statuses.sorted() == [200, 409]
     expect ann.get("{game.path}/squad/runners/1").int_at("sessions.size") == 1
   })
@@ -412,12 +444,8 @@ test "a day that the coach plays just as it falls due is played once" {
   with_server(() => {
     game = new_game()
     ann = game.add_member("ann")
-    plays_at = time.parse(ann.get(game.path).text_at("plays_at")) else panic("that's a time")
-    wait(plays_at - Clock.now() - each(1ms, 0ms))
-    status = simulate(only: [], () => {
-      game.coach.post("{game.path}/days", `{"date":"2027-03-01"}`).status()
-    })
-
+    wait(game.time_until_due() - each(1ms, 0ms))
+    status = simulate(only: [], () => game.play(monday).status())
     wait(1s)
     expect status is 200 | 409 and ann.get(game.path).text_at("next_day") == "2027-03-02"
     expect ann.get("{game.path}/squad/runners/1").int_at("sessions.size") == 1
@@ -429,11 +457,10 @@ test "the reply to a day that's played early isn't kept for a repeat, since it l
     game = new_game()
     _ = game.add_member("ann")
     coach = game.coach.with_header("idempotency-key", "monday")
-    monday = `{"date":"2027-03-01"}`
-    expect coach.post("{game.path}/days", monday).text_at("squads.0.member") == "ann"
+    expect game.play_as(coach, monday).text_at("squads.0.member") == "ann"
     expect game.coach.delete(game.path).status() == 204
 
-    expect refusal_in(coach.post("{game.path}/days", monday)) == "409 already_done"
+    expect refusal_in(game.play_as(coach, monday)) == "409 already_done"
   })
 }
 
@@ -479,9 +506,8 @@ test "a lineup is up to seven different runners, and goes when its meet is cance
 
 test "a runner who needs rest can't be entered until they've recovered" {
   with_server(() => {
-    game = new_game()
+    game = new_game(meets: ["2027-03-20"])
     ann = game.add_member("ann")
-    _ = game.schedule("2027-03-20")
     _ = game.single_out(ann, "intervals")
     game.play_through(saturday)
     expect ann.get("{game.path}/squad").json_at("runners.0.needs_rest") == "true"
@@ -497,10 +523,9 @@ test "a runner who needs rest can't be entered until they've recovered" {
 
 test "Saturday's meet is run and scored, without the team of four" {
   with_server(() => {
-    game = new_game()
+    game = new_game(meets: [saturday])
     (ann, bo, cy) = (game.add_member("ann"), game.add_member("bo"), game.add_member("cy"))
-    _ = game.schedule(saturday)
-    _ = game.enter(ann, saturday, [1, 2, 3, 4, 5, 6, 7])
+    _ = game.enter(ann, saturday, seven)
     _ = game.enter(bo, saturday, [1, 2, 3, 4])
     meet = "{game.path}/meets/{saturday}"
     wait(day * 5)
@@ -537,7 +562,7 @@ fn tenths_in(reading: Str) -> Int {
 fn Game.run_three_team_meet(self) -> List<TestClient> {
   members = ["ann", "bo", "cy"].map(name => @add_member(name))
   _ = @schedule(saturday)
-  _ = @enter(members[0], saturday, [1, 2, 3, 4, 5, 6, 7])
+  _ = @enter(members[0], saturday, seven)
   _ = @enter(members[1], saturday, [5, 6, 7, 8, 9, 10])
   _ = @enter(members[2], saturday, [1, 2, 3, 4])
   @play_through(saturday)
@@ -609,9 +634,8 @@ test "finishers are listed by time, which is the sum of their splits and is in t
 
 test "a fifth runner who comes to need rest is scratched, which costs the team its score" {
   with_server(() => {
-    game = new_game()
+    game = new_game(meets: [sunday])
     ann = game.add_member("ann")
-    _ = game.schedule(sunday)
     _ = game.enter(ann, sunday, [1, 2, 3, 4, 5])
     _ = game.single_out(ann, "intervals")
     game.play_through(sunday)
@@ -632,9 +656,8 @@ fn seconds_lost(review: Reply) -> F64 {
 
 test "a review says how many seconds heavy legs cost, as they were on the morning of the meet" {
   with_server(() => {
-    game = new_game()
+    game = new_game(meets: [saturday])
     ann = game.add_member("ann")
-    _ = game.schedule(saturday)
     _ = game.enter(ann, saturday, [1])
     _ = game.single_out(ann, "rest")
     game.play_through("2027-03-03")
@@ -708,13 +731,10 @@ test "a squad that only jogs and races every weekend day is told to race less" {
 
 test "a lineup that races the meet is either refused or run" {
   with_server(() => {
-    game = new_game()
-    ann = game.add_member("ann")
-    _ = game.schedule(saturday)
-    game.play_through("2027-03-05")
+    (game, ann) = game_on_meet_morning(runners: [])
     statuses = simulate(only: [], () => tasks.map_index(2, i => {
       if i == 0 { return game.enter(ann, saturday, [1]).status() }
-      game.coach.post("{game.path}/days", `{"date":"2027-03-06"}`).status()
+      game.play(saturday).status()
     }))
 
     finishers = ann.get("{game.path}/meets/{saturday}/results").int_at("finishers.size")
@@ -722,23 +742,10 @@ test "a lineup that races the meet is either refused or run" {
   })
 }
 
-// A full disk holds up Saturday's meet. When this returns, the server hasn't yet tried it again.
-fn Game.delay_meet_of(self, member: TestClient) {
-  _ = @schedule(saturday)
-  _ = @enter(member, saturday, [1, 2, 3, 4, 5])
-  @play_through("2027-03-05")
-  set_disk_fault(:full)
-  wait(day * 5 + 10h)
-  set_disk_fault(:ok)
-  expect refusal_in(@enter(member, saturday, [])) == "409 day_in_play"
-}
-
 test "a squad that's entered in a meet that's due can't leave or be removed until it's been run" {
   with_server(() => {
-    game = new_game(weeks: 1)
-    ann = game.add_member("ann")
-    squad = "{game.path}/squads/{ann.get("{game.path}/squad").text_at("id")}"
-    game.delay_meet_of(ann)
+    (game, ann) = game_with_meet_due(weeks: 1)
+    squad = game.squad_path(ann)
     for caller in [ann, game.coach] { expect refusal_in(caller.delete(squad)) == "409 day_in_play" }
 
     wait(day)
@@ -749,9 +756,7 @@ test "a squad that's entered in a meet that's due can't leave or be removed unti
 
 test "a member who deletes their account while a meet is due is still in it, and then goes" {
   with_server(() => {
-    game = new_game()
-    ann = game.add_member("ann")
-    game.delay_meet_of(ann)
+    (game, ann) = game_with_meet_due()
     expect ann.call("DELETE", "/me", `{"password":"ann password"}`).status() == 204
     wait(10m)
     expect game.coach.get("{game.path}/meets/{saturday}/results").int_at("teams.0.score") == 15
@@ -763,13 +768,8 @@ test "a member who deletes their account while a meet is due is still in it, and
 test "whatever fails, a meet's day is played once and in full" {
   set_time_limit(5m)
   with_server(() => {
-    game = new_game()
-    ann = game.add_member("ann")
-    _ = game.schedule(saturday)
-    _ = game.enter(ann, saturday, [1, 2, 3, 4, 5])
-    game.play_through("2027-03-05")
-    plays_at = time.parse(ann.get(game.path).text_at("plays_at")) else panic("that's a time")
-    wait(plays_at - Clock.now() - 1s)
+    (game, ann) = game_on_meet_morning()
+    wait(game.time_until_due() - 1s)
 
     results = "{game.path}/meets/{saturday}/results"
     seen = simulate(() => {
@@ -804,7 +804,7 @@ test "nobody can take the name of a squad that raced and left, not even its own 
     game = new_game(first_day: fall_2035, weeks: 26, meets: [opener])
     (ann, bo) = (sign_up("ann"), sign_up("bo"))
     _ = game.join_as(ann, "Night Owls")
-    _ = game.enter(ann, opener, [1, 2, 3, 4, 5, 6, 7])
+    _ = game.enter(ann, opener, seven)
     game.play_through(opener)
     results = game.coach.get("{game.path}/meets/{opener}/results")
     game.leave(ann)
@@ -880,7 +880,7 @@ test "the name of a squad that never started a race is free once it goes" {
     game = new_game(first_day: fall_2035, weeks: 26, meets: [opener])
     (ann, bo) = (sign_up("ann"), sign_up("bo"))
     expect game.join_as(ann, "Wrens").status() == 201 and game.join_as(bo, "Jays").status() == 201
-    expect game.enter(ann, opener, [1, 2, 3, 4, 5, 6, 7]).status() == 200
+    expect game.enter(ann, opener, seven).status() == 200
     game.leave(ann)
     game.play_through(opener)
     game.leave(bo)
@@ -930,7 +930,7 @@ test "a dropout's log has the kilometers that the results show for them, and no 
       .filter(date => date.weekday() == 6)
     for date in saturdays {
       _ = game.schedule("{date}")
-      for member in members { _ = game.enter(member, "{date}", [1, 2, 3, 4, 5, 6, 7]) }
+      for member in members { _ = game.enter(member, "{date}", seven) }
     }
 
     // Who drops out is luck, and about every other meet has a runner who does so after 2 km.
@@ -1035,9 +1035,7 @@ test "only the coach changes the code, and nothing that a member sees changes wi
 
 test "the code can be changed while a day is due, and once the season is over" {
   with_server(() => {
-    game = new_game(weeks: 1)
-    ann = game.add_member("ann")
-    game.delay_meet_of(ann)
+    (game, ann) = game_with_meet_due(weeks: 1)
     while_due = game.change_code(game.coach)
     expect while_due.text_at("next_day") == saturday and while_due.text_at("code") != game.code
 
@@ -1401,7 +1399,7 @@ test "a leave that races the championship gives up its place just if it came fir
     squad = game.squad_path(members[0])
     statuses = simulate(only: [], () => tasks.map_index(2, i => {
       if i == 0 { return members[0].delete(squad).status() }
-      game.coach.post("{game.path}/days", `{"date":"2035-08-18"}`).status()
+      game.play(title_day).status()
     }))
 
     starters = game.starters_in(title_day)
@@ -1631,9 +1629,7 @@ test "of several refusals of a move, the first is given" {
     expect refusal_in(game.move_meet(coming, run)) == "400 not_in_season"
 
     // A full disk holds up Sunday, which is then due.
-    set_disk_fault(:full)
-    wait(day * 6 + 10h)
-    set_disk_fault(:ok)
+    wait_with_full_disk(day * 6 + 10h)
     expect refusal_in(game.move_as(ann, no_meet, weekday)) == "403 coach_only"
     expect refusal_in(game.move_meet(no_meet, weekday)) == "404 not_found"
     expect refusal_in(game.move_meet(run, weekday)) == "409 meet_over"
@@ -1649,9 +1645,8 @@ test "of several refusals of a move, the first is given" {
 
 test "a runner who has come to need rest moves with the lineup, and starts only once recovered" {
   with_server(() => {
-    game = new_game()
+    game = new_game(meets: ["2027-03-13"])
     ann = game.add_member("ann")
-    _ = game.schedule("2027-03-13")
     _ = game.enter(ann, "2027-03-13", [2, 1, 3])
     _ = game.single_out(ann, "intervals")
     game.play_through(saturday)
@@ -1667,16 +1662,6 @@ test "a runner who has come to need rest moves with the lineup, and starts only 
     expect json.encode(game.numbers_in(to, "ann")) == starters
     expect (game.verdicts_of(ann, to)[1] == "needed_rest") == (to == sunday)
   })
-}
-
-// Ann has entered five runners in Saturday's meet, and it's that morning.
-fn game_on_meet_morning() -> (Game, TestClient) {
-  game = new_game()
-  ann = game.add_member("ann")
-  _ = game.schedule(saturday)
-  _ = game.enter(ann, saturday, [1, 2, 3, 4, 5])
-  game.play_through("2027-03-05")
-  (game, ann)
 }
 
 // Plays the weekend, and returns the days on which Ann's five runners raced.
@@ -1695,7 +1680,7 @@ test "a meet that's moved just as its day is played is run once" {
     (game, _) = game_on_meet_morning()
     replies = simulate(only: [], () => tasks.map_index(2, i => {
       if i == 0 { return game.move_meet(saturday, sunday) }
-      game.coach.post("{game.path}/days", `{"date":"2027-03-06"}`)
+      game.play(saturday)
     }))
 
     is_moved = replies[0].status() == 200
@@ -1763,7 +1748,7 @@ test "whatever fails, a season that's being deleted is whole or gone, and anothe
     game.play_through(saturday)
     other = new_game("other")
     _ = other.join_as(ann, "ann")
-    other.play_through("2027-03-01")
+    other.play_through(monday)
     (rows, other_rows) = (game.rows(), other.rows())
     expect rows.size == 12 and other_rows.size == 3
 
@@ -1786,9 +1771,7 @@ test "a season is deleted while its days are due, and another's days are then pl
     (game, other) = (new_game(), new_game("other"))
     ann = game.add_member("ann")
     _ = other.join_as(ann, "ann")
-    set_disk_fault(:full)
-    wait(day * 3)
-    set_disk_fault(:ok)
+    wait_with_full_disk(day * 3)
     expect refusal_in(game.single_out(ann, "easy")) == "409 day_in_play"
 
     path = each(game.path, "/me")
@@ -1814,7 +1797,7 @@ test "a join, a day and a deleted account that race a season's deletion leave no
       0 => game.coach.delete(game.path).status()
       1 => ann.delete("/me").status()
       2 => game.join_as(bo, "bo").status()
-      else => game.coach.post("{game.path}/days", `{"date":"2027-03-01"}`).status()
+      else => game.play(monday).status()
     }))
 
     expect statuses is [204, 204, 201 | 404, 200 | 404]
@@ -1831,9 +1814,8 @@ test "a join, a day and a deleted account that race a season's deletion leave no
 test "neither a rival nor the coach can tell what a squad is planning" {
   set_time_limit(5m)
   two_worlds.run(with_server, worlds => {
-    game = new_game()
+    game = new_game(meets: [saturday])
     (ann, bo) = (game.add_member("ann"), game.add_member("bo"))
-    _ = game.schedule(saturday)
     _ = worlds.secretly(owner: ann, outsiders: [bo, game.coach, anonymous()], () => {
       _ = game.single_out(ann, "hills")
       game.enter(ann, saturday, [1, 2, 3, 4, 5])
@@ -1864,9 +1846,8 @@ test "neither a rival nor the coach can tell how a squad's practices went" {
 test "neither a rival nor the coach can tell what a squad's review says, or who was scratched" {
   set_time_limit(5m)
   two_worlds.run(with_server, worlds => {
-    game = new_game()
+    game = new_game(meets: [sunday])
     (ann, bo) = (game.add_member("ann"), game.add_member("bo"))
-    _ = game.schedule(sunday)
     _ = game.single_out(ann, "intervals")
     _ = game.enter(bo, sunday, [1, 2, 3, 4, 5])
     _ = worlds.secretly_either(
@@ -1890,9 +1871,8 @@ test "neither a rival nor the coach can tell what a squad's review says, or who 
 test "moving a meet tells neither a rival nor the coach who is entered, or needs rest" {
   set_time_limit(5m)
   two_worlds.run(with_server, worlds => {
-    game = new_game()
+    game = new_game(meets: ["2027-03-13"])
     (ann, bo) = (game.add_member("ann"), game.add_member("bo"))
-    _ = game.schedule("2027-03-13")
     _ = game.single_out(ann, "intervals")
     _ = worlds.secretly(owner: ann, outsiders: [bo, game.coach, anonymous()], () => {
       game.enter(ann, "2027-03-13", seven)
@@ -1908,9 +1888,8 @@ test "moving a meet tells neither a rival nor the coach who is entered, or needs
 test "neither a rival nor the coach can tell that a squad which didn't qualify was entered" {
   set_time_limit(5m)
   two_worlds.run(with_server, worlds => {
-    game = new_game()
+    game = new_game(meets: [saturday])
     (ann, bo) = (game.add_member("ann"), game.add_member("bo"))
-    _ = game.schedule(saturday)
     _ = game.schedule_championship(sunday)
     _ = game.single_out(bo, "easy")
     for date in [saturday, sunday] { _ = game.enter(bo, date, seven) }
@@ -1946,10 +1925,9 @@ fn set_up_school(name: Str) -> Customer {
   _ = game.schedule_championship("2027-03-14")
   _ = game.enter(member, "2027-03-14", [1, 2, 3, 4, 5])
   game.play_through(saturday)
-  spare_id = spare.get("{game.path}/squad").text_at("id")
   Customer {
     people: [game.coach, member],
-    leavers: [(spare, game.coach.new_request("DELETE", "{game.path}/squads/{spare_id}", ""))],
+    leavers: [(spare, game.coach.new_request("DELETE", game.squad_path(spare), ""))],
   }
 }
 
