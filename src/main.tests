@@ -1,146 +1,18 @@
-// These scenes run the real server on a simulated network, disk and clock. Each starts on Monday
-// 2027-03-01, just after 09:00 UTC.
 import json
 import tasks
 import time
 import server/access_test { Customer }
 import server/request_search
-import server/scenarios {
-  Reply, TestClient, anonymous, as_user, day, kill, set_disk_fault, start, wait,
-}
+import server/scenarios { Reply, TestClient, anonymous, day, kill, set_disk_fault, start, wait }
 import server/two_worlds
 import ./calendar
+import ./scenes/helpers {
+  Game, fall_2035, game_on_meet_morning, game_with_meet_due, group_json, log_in, monday, new_game,
+  opener, refusal_in, restart, saturday, seven, seven_of_each, sign_up, sunday, title_day,
+  wait_with_full_disk, with_server,
+}
 
 with scenarios
-
-fn with_server(scenario: fn()) { scenarios.run(main, scenario) }
-
-fn sign_up(name: Str) -> TestClient {
-  as_user(name).with_login(anonymous().post("/join", "name={name}&password={name}+password", :form))
-}
-
-fn log_in(name: Str) -> TestClient {
-  as_user(name)
-    .with_login(anonymous().post("/login", "name={name}&password={name}+password", :form))
-}
-
-// A refusal's status and code, as in "409 date_taken".
-fn refusal_in(reply: Reply) -> Text { "{reply.status()} {reply.text_at("error")}" }
-
-// Today, and the first weekend of a season that starts then. Its days fall due as a scene waits.
-const monday = "2027-03-01"
-const saturday = "2027-03-06"
-const sunday = "2027-03-07"
-
-// A Friday that's years ahead, on which the tickets' seasons start, and the day after it.
-const fall_2035 = "2035-08-10"
-const opener = "2035-08-11"
-
-// A full lineup.
-const seven = [1, 2, 3, 4, 5, 6, 7]
-
-// A season, and its real coach.
-data Game { coach: TestClient, path: Text, code: Text }
-
-// Signs a coach up, who creates a season in UTC. Without a `first_day`, it starts today.
-fn new_game(
-  coach_name: Str = "coach",
-  first_day: Str? = none,
-  weeks: Int = 14,
-  meets: [Str] = [],
-) -> Game {
-  coach = sign_up(coach_name)
-  var fall = json.object().put("name", "Fall of {coach_name}").put("weeks", weeks)
-  if first_day is some(date) { fall = fall.put("first_day", date) }
-  season = coach.post("/seasons", fall.finish())
-  game = Game { coach, path: "/seasons/{season.text_at("id")}", code: season.text_at("code") }
-  for date in meets { expect game.schedule(date).status() == 201 }
-  game
-}
-
-fn Game.join_as(self, member: TestClient, squad_name: Str) -> Reply {
-  member.post("/squads", json.object().put("code", @code).put("name", squad_name).finish())
-}
-
-// Signs someone up, and gives them a squad of the same name.
-fn Game.add_member(self, name: Str) -> TestClient {
-  member = sign_up(name)
-  expect @join_as(member, name).status() == 201
-  member
-}
-
-// A group that does one workout every day.
-fn group_json(name: Str, runners: [Int], workout: Str) -> Text {
-  days = "monday tuesday wednesday thursday friday saturday sunday".words()
-  week = days.map(each => "\"{each}\":\"{workout}\"").join(",")
-  "\{\"name\":\"{name}\",\"runners\":{json.encode(runners)},\"week\":\{{week}}}"
-}
-
-fn Game.set_plan(self, member: TestClient, groups: [Text]) -> Reply {
-  member.put("{@path}/squad/plan", "\{\"groups\":[{groups.join(",")}]}")
-}
-
-// Runner 1 does this workout every day, and the others jog.
-fn Game.single_out(self, member: TestClient, workout: Str) -> Reply {
-  @set_plan(member, [
-    group_json("Solo", [1], workout),
-    group_json("Pack", [2, 3, 4, 5, 6, 7, 8, 9, 10], "easy"),
-  ])
-}
-
-fn Game.play_as(self, caller: TestClient, date: Str) -> Reply {
-  caller.post("{@path}/days", json.object().put("date", date).finish())
-}
-
-fn Game.play(self, date: Str) -> Reply { @play_as(@coach, date) }
-
-// Has the coach play each day up to and including this one.
-fn Game.play_through(self, last: Str) {
-  var next = @coach.get(@path).text_at("next_day")
-  while next <= last {
-    season = @play(next)
-    expect season.status() == 200
-    if next == last { return }
-    next = season.text_at("next_day")
-  }
-}
-
-fn Game.schedule(self, date: Str) -> Reply {
-  @coach.post("{@path}/meets", json.object().put("date", date).put("name", "Invitational").finish())
-}
-
-fn Game.enter(self, member: TestClient, date: Str, runners: [Int]) -> Reply {
-  member.put("{@path}/meets/{date}/lineup", "\{\"runners\":{json.encode(runners)}}")
-}
-
-fn Game.time_until_due(self) -> Duration {
-  plays_at = time.parse(@coach.get(@path).text_at("plays_at")) else panic("that's a time")
-  plays_at - Clock.now()
-}
-
-// This holds up the days that fall due. When it returns, the server hasn't yet tried them again.
-fn wait_with_full_disk(length: Duration) {
-  set_disk_fault(:full)
-  wait(length)
-  set_disk_fault(:ok)
-}
-
-// Ann has entered these runners in Saturday's meet, and it's that morning. Returns her too.
-fn game_on_meet_morning(weeks: Int = 14, runners: [Int] = [1, 2, 3, 4, 5]) -> (Game, TestClient) {
-  game = new_game(weeks: weeks, meets: [saturday])
-  ann = game.add_member("ann")
-  if not runners.is_empty() { _ = game.enter(ann, saturday, runners) }
-  game.play_through("2027-03-05")
-  (game, ann)
-}
-
-// The same that evening, when the meet is due but hasn't been run.
-fn game_with_meet_due(weeks: Int = 14) -> (Game, TestClient) {
-  (game, ann) = game_on_meet_morning(weeks)
-  wait_with_full_disk(day * 5 + 10h)
-  expect refusal_in(game.enter(ann, saturday, [])) == "409 day_in_play"
-  (game, ann)
-}
 
 // ## Accounts and seasons
 
@@ -786,19 +658,6 @@ test "whatever fails, a meet's day is played once and in full" {
 
 // ## Names that have raced
 
-fn Game.squad_path(self, member: TestClient) -> Text {
-  "{@path}/squads/{member.get("{@path}/squad").text_at("id")}"
-}
-
-fn Game.leave(self, member: TestClient) {
-  expect member.delete(@squad_path(member)).status() == 204
-}
-
-fn restart() {
-  kill()
-  start([])
-}
-
 test "nobody can take the name of a squad that raced and left, not even its own member" {
   with_server(() => {
     game = new_game(first_day: fall_2035, weeks: 26, meets: [opener])
@@ -1084,31 +943,6 @@ test "a change of code that can't be saved is refused, and works once there's ro
 
 // ## Standings
 
-fn Game.standings(self) -> Reply { @coach.get("{@path}/standings") }
-
-// The standings' lines, as in "1. ann 3 Q, 2. bo 2", where a Q is `qualified`.
-fn Game.table(self) -> Text {
-  lines = json.parse(@standings().body).at("squads").items().map(line => {
-    mark = if line.at("qualified").bool() { " Q" } else { "" }
-    "{line.at("rank").int()}. {line.at("squad").text()} {line.at("points").int()}{mark}"
-  })
-
-  lines.join(", ")
-}
-
-// The scored teams of a meet, best first.
-fn Game.teams_in(self, date: Str) -> List<Text> {
-  results = @coach.get("{@path}/meets/{date}/results")
-  List.filled_by(results.int_at("teams.size"), i => results.text_at("teams.{i}.squad"))
-}
-
-// Three squads enter seven runners in the opener. Returns their members, by their squads' names.
-fn Game.enter_three(self) -> Map<Text, TestClient> {
-  members = Map.of(["ann", "bo", "cy"], name => ("{name}", @add_member(name)))
-  for _, member in members { expect @enter(member, opener, seven).status() == 200 }
-  members
-}
-
 test "three teams earn 3, 2 and 1, as everyone in the season sees, and a team of four nothing" {
   with_server(() => {
     game = new_game(first_day: fall_2035, meets: [opener])
@@ -1170,12 +1004,6 @@ test "the standings count just their own season's meets, and list all of those b
 
 // ## The championship
 
-// `qualifiers` is JSON, so that it can be of the wrong type.
-fn Game.schedule_championship(self, date: Str, qualifiers: Str = "2") -> Reply {
-  meet = "\{\"date\":\"{date}\",\"name\":\"State\",\"qualifiers\":{qualifiers}}"
-  @coach.post("{@path}/meets", meet)
-}
-
 test "a championship takes 2 to 100 qualifiers, and null makes an ordinary meet" {
   with_server(() => {
     game = new_game(first_day: fall_2035, meets: [opener])
@@ -1229,25 +1057,6 @@ test "of a championship and a later meet that are scheduled at once, one is refu
     expect refused.map(refusal_in) == ["409 championship_is_last"]
     expect game.coach.get("{game.path}/meets").int_at("meets.size") == 1
   })
-}
-
-// The squad of each runner who started a meet, by name.
-fn Game.starters_in(self, date: Str) -> List<Text> {
-  results = @coach.get("{@path}/meets/{date}/results")
-  ["finishers", "dropouts"]
-    .flat_map(list => {
-      List.filled_by(results.int_at("{list}.size"), i => results.text_at("{list}.{i}.squad"))
-    })
-    .sorted()
-}
-
-fn seven_of_each(squads: [Str]) -> List<Text> {
-  squads.sorted().flat_map(squad => List.filled(7, "{squad}"))
-}
-
-fn Game.verdicts_of(self, member: TestClient, date: Str) -> List<Text> {
-  review = member.get("{@path}/meets/{date}/review")
-  List.filled_by(review.int_at("runners.size"), i => review.text_at("runners.{i}.verdict"))
 }
 
 const birds: List<Text> = ["Wrens", "Owls", "Larks", "Jays"]
@@ -1314,25 +1123,6 @@ test "the championship names a champion and earns no points, and the standings t
     game.play_through("2035-11-15")
     expect game.standings().body == standings.body
   })
-}
-
-const title_day = "2035-08-18"
-
-// Three squads are entered in the opener, and in a championship for two of them a week later.
-fn Game.enter_three_for_title(self) -> Map<Text, TestClient> {
-  members = @enter_three()
-  expect @schedule_championship(title_day).status() == 201
-  for _, member in members { expect @enter(member, title_day, seven).status() == 200 }
-  members
-}
-
-// Plays the opener of those three. Returns their names and members, in the order that they ranked.
-fn Game.race_three_for_title(self) -> (List<Text>, List<TestClient>) {
-  members = @enter_three_for_title()
-  @play_through(opener)
-  teams = @teams_in(opener)
-  expect @table() == "1. {teams[0]} 3 Q, 2. {teams[1]} 2 Q, 3. {teams[2]} 1"
-  (teams, teams.map(team => members.get(team) else panic("that's one of them")))
 }
 
 test "a squad that leaves on the eve of the championship gives its place to the next" {
@@ -1432,12 +1222,6 @@ test "after an outage, the meet that was missed decides who starts the champions
 }
 
 // ## Moving a meet
-
-fn Game.move_as(self, caller: TestClient, from: Str, to: Str) -> Reply {
-  caller.post("{@path}/meets/{from}/move", json.object().put("date", to).finish())
-}
-
-fn Game.move_meet(self, from: Str, to: Str) -> Reply { @move_as(@coach, from, to) }
 
 fn Game.meet_dates(self) -> List<Text> {
   schedule = @coach.get("{@path}/meets")
