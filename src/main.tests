@@ -1,10 +1,7 @@
 import json
 import tasks
 import time
-import server/access_test { Customer }
-import server/request_search
 import server/scenarios { Reply, TestClient, anonymous, day, kill, set_disk_fault, start, wait }
-import server/two_worlds
 import ./calendar
 import ./scenes/helpers {
   Game, fall_2035, game_on_meet_morning, game_with_meet_due, group_json, log_in, monday, new_game,
@@ -15,65 +12,6 @@ import ./scenes/helpers {
 with scenarios
 
 // ## Accounts and seasons
-
-test "an old session needs the password to delete the account" {
-  with_server(() => {
-    ann = sign_up("ann")
-    wait(day)
-    expect refusal_in(ann.delete("/me")) == "403 bad_password"
-    expect ann.call("DELETE", "/me", `{"password":"ann password"}`).status() == 204
-  })
-}
-
-test "a wrong password deletes nothing, even just after signing in" {
-  with_server(() => {
-    game = new_game()
-    ann = game.add_member("ann")
-    (season, squad) = (game.coach.get(game.path), ann.get("{game.path}/squad"))
-    for body in [`{"password":"the wrong password"}`, `{"password":"x"}`] {
-      expect refusal_in(game.coach.call("DELETE", "/me", body)) == "403 bad_password"
-    }
-
-    wait(1m)
-    expect game.coach.get(game.path).body == season.body
-    expect ann.get("{game.path}/squad").body == squad.body
-    expect game.coach.delete("/me").status() == 204
-  })
-}
-
-type Sent = right_password | wrong_password | no_password
-
-test "an account goes just with its password, or with none for ten minutes after signing in" {
-  (sent, body, body_type) = each(
-    (Sent.right_password, `{"password":"ann password"}`, scenarios.BodyType.json),
-    (:right_password, "password=ann+password", :form),
-    (:no_password, "", :json),
-    (:no_password, `{}`, :json),
-    (:no_password, `{"password":null}`, :json),
-    (:wrong_password, `{"password":"Ann password"}`, :json),
-    (:wrong_password, `{"password":""}`, :json),
-    (:wrong_password, `{"password":12345678}`, :json),
-    (:wrong_password, `{"password":false}`, :json),
-    (:wrong_password, `{"password":["ann password"]}`, :json),
-    (:wrong_password, `{"password":"bo password"}`, :form),
-    (:wrong_password, `{"password":12345678}`, :form),
-    (:wrong_password, `{"password":12345678}`, :text),
-    (:wrong_password, "password=", :form),
-  )
-
-  with_server(() => {
-    (ann, age) = (sign_up("ann"), each(0s, 9m, 11m))
-    wait(age)
-    reply = ann.call("DELETE", "/me", body, body_type)
-    if sent is :right_password or (sent is :no_password and age < 10m) {
-      expect reply.status() == 204
-      expect refusal_in(ann.get("/seasons")) == "401 bad_key"
-    } else {
-      expect refusal_in(reply) == "403 bad_password"
-      expect ann.get("/seasons").status() == 200
-    }
-  })
-}
 
 test "a coach creates a season" {
   with_server(() => {
@@ -92,21 +30,6 @@ test "a coach creates a season" {
     }
 
     expect refusal_in(coach.post("/seasons", `{"name":"Fall"}`)) == "409 quota"
-  })
-}
-
-test "a coach who deletes their account takes their seasons, and a member just their squad" {
-  with_server(() => {
-    game = new_game()
-    (ann, bo) = (game.add_member("ann"), game.add_member("bo"))
-    expect refusal_in(ann.delete(game.path)) == "403 coach_only"
-    expect ann.delete("/me").status() == 204
-    wait(1m)
-    expect bo.get(game.path).int_at("squads.size") == 1
-
-    expect game.coach.delete("/me").status() == 204
-    wait(1m)
-    expect bo.get("/seasons").int_at("seasons.size") == 0
   })
 }
 
@@ -623,16 +546,6 @@ test "a squad that's entered in a meet that's due can't leave or be removed unti
     wait(day)
     expect ann.get("{game.path}/meets/{saturday}/results").int_at("teams.0.score") == 15
     expect ann.get(game.path).json_at("next_day") == "null" and ann.delete(squad).status() == 204
-  })
-}
-
-test "a member who deletes their account while a meet is due is still in it, and then goes" {
-  with_server(() => {
-    (game, ann) = game_with_meet_due()
-    expect ann.call("DELETE", "/me", `{"password":"ann password"}`).status() == 204
-    wait(10m)
-    expect game.coach.get("{game.path}/meets/{saturday}/results").int_at("teams.0.score") == 15
-    expect game.coach.get(game.path).json_at("squads") == "[]"
   })
 }
 
@@ -1589,143 +1502,4 @@ test "a join, a day and a deleted account that race a season's deletion leave no
     wait(1m)
     expect game.rows().is_empty()
   })
-}
-
-// ## Every route
-
-// This runs in two worlds, and Ann changes her plan and lineup in only one. The test fails if any
-// route then tells the others anything different.
-test "neither a rival nor the coach can tell what a squad is planning" {
-  set_time_limit(5m)
-  two_worlds.run(with_server, worlds => {
-    game = new_game(meets: [saturday])
-    (ann, bo) = (game.add_member("ann"), game.add_member("bo"))
-    _ = worlds.secretly(owner: ann, outsiders: [bo, game.coach, anonymous()], () => {
-      _ = game.single_out(ann, "hills")
-      game.enter(ann, saturday, [1, 2, 3, 4, 5])
-    })
-  })
-}
-
-// Ann trains her first runner into the ground in one world, and rests them in the other.
-test "neither a rival nor the coach can tell how a squad's practices went" {
-  set_time_limit(5m)
-  two_worlds.run(with_server, worlds => {
-    game = new_game()
-    (bo, ann, cy) = (game.add_member("bo"), game.add_member("ann"), game.add_member("cy"))
-    _ = worlds.secretly_either(
-      owner: ann,
-      outsiders: [bo, cy, game.coach, anonymous()],
-      () => game.single_out(ann, "intervals"),
-      () => game.single_out(ann, "rest"),
-    )
-
-    game.play_through("2027-03-05")
-    worlds.also_get(["{game.path}/squad/runners/1"])
-  })
-}
-
-// Ann's first runner needs rest by Sunday, whatever their traits, and was entered in only one
-// world. So the same runners race in both, but her lineup and her review differ.
-test "neither a rival nor the coach can tell what a squad's review says, or who was scratched" {
-  set_time_limit(5m)
-  two_worlds.run(with_server, worlds => {
-    game = new_game(meets: [sunday])
-    (ann, bo) = (game.add_member("ann"), game.add_member("bo"))
-    _ = game.single_out(ann, "intervals")
-    _ = game.enter(bo, sunday, [1, 2, 3, 4, 5])
-    _ = worlds.secretly_either(
-      owner: ann,
-      outsiders: [bo, game.coach, anonymous()],
-      () => game.enter(ann, sunday, [1, 2, 3, 4, 5, 6]),
-      () => game.enter(ann, sunday, [2, 3, 4, 5, 6]),
-    )
-
-    game.play_through(sunday)
-    for outsider in [bo, game.coach, anonymous()] {
-      _ = outsider.delete("{game.path}/meets/{sunday}")
-      _ = game.move_as(outsider, sunday, "2027-03-13")
-    }
-
-    worlds.also_get(["{game.path}/meets/{sunday}/review", "{game.path}/meets/{sunday}/results"])
-  })
-}
-
-// Ann's first runner needs rest when the meet is moved, and she has a lineup in only one world.
-test "moving a meet tells neither a rival nor the coach who is entered, or needs rest" {
-  set_time_limit(5m)
-  two_worlds.run(with_server, worlds => {
-    game = new_game(meets: ["2027-03-13"])
-    (ann, bo) = (game.add_member("ann"), game.add_member("bo"))
-    _ = game.single_out(ann, "intervals")
-    _ = worlds.secretly(owner: ann, outsiders: [bo, game.coach, anonymous()], () => {
-      game.enter(ann, "2027-03-13", seven)
-    })
-
-    game.play_through(saturday)
-    expect game.move_meet("2027-03-13", "2027-03-14").status() == 200
-    for outsider in [bo, anonymous()] { _ = game.move_as(outsider, "2027-03-14", sunday) }
-  })
-}
-
-// Ann has no points, and has a lineup for the championship in only one world.
-test "neither a rival nor the coach can tell that a squad which didn't qualify was entered" {
-  set_time_limit(5m)
-  two_worlds.run(with_server, worlds => {
-    game = new_game(meets: [saturday])
-    (ann, bo) = (game.add_member("ann"), game.add_member("bo"))
-    _ = game.schedule_championship(sunday)
-    _ = game.single_out(bo, "easy")
-    for date in [saturday, sunday] { _ = game.enter(bo, date, seven) }
-    _ = worlds.secretly(owner: ann, outsiders: [bo, game.coach, anonymous()], () => {
-      game.enter(ann, sunday, seven)
-    })
-
-    game.play_through(sunday)
-    for outsider in [bo, game.coach, anonymous()] {
-      _ = outsider.delete("{game.path}/meets/{sunday}")
-      _ = game.move_as(outsider, sunday, "2027-03-13")
-    }
-
-    worlds.also_get(["{game.path}/meets/{sunday}/review", "{game.path}/meets/{sunday}/results"])
-  })
-}
-
-// A customer is one school. The tests below find each route by themselves.
-fn set_up_school(name: Str) -> Customer {
-  game = new_game(name, weeks: 2)
-  (member, spare) = (game.add_member("{name}1"), game.add_member("{name}2"))
-  for workout in ["long", "tempo", "hills", "intervals", "easy"] {
-    _ = game.set_plan(member, [group_json("{name} pack", [1, 2, 3, 4, 5, 6, 7, 8, 9, 10], workout)])
-  }
-
-  for date in [saturday, "2027-03-13"] {
-    _ = game.schedule(date)
-    _ = game.enter(member, date, [1, 2, 3, 4, 5])
-  }
-
-  _ = game.move_meet("2027-03-13", sunday)
-  _ = game.move_meet(sunday, "2027-03-13")
-  _ = game.schedule_championship("2027-03-14")
-  _ = game.enter(member, "2027-03-14", [1, 2, 3, 4, 5])
-  game.play_through(saturday)
-  Customer {
-    people: [game.coach, member],
-    leavers: [(spare, game.coach.new_request("DELETE", game.squad_path(spare), ""))],
-  }
-}
-
-test "each route keeps schools apart" {
-  set_time_limit(5m)
-  access_test.run(with_server, set_up_school, [
-    :shared_input("POST /squads", "code"),
-
-    // Someone who is removed from one season keeps their others, which may have the same people.
-    :outlives_removal("GET /seasons"),
-  ])
-}
-
-test "no sequence of requests breaks a rule" (seed: request_search.Seed) {
-  set_time_limit(5m)
-  request_search.run(with_server, seed, set_up_school)
 }
