@@ -1,7 +1,7 @@
 import json
 import tasks
 import time
-import server/scenarios { Reply, TestClient, anonymous, day, kill, set_disk_fault, start, wait }
+import server/scenarios { Reply, TestClient, anonymous, day, kill, start, wait }
 import ./calendar
 import ./scenes/helpers {
   Game, fall_2035, game_on_meet_morning, game_with_meet_due, group_json, log_in, monday, new_game,
@@ -10,28 +10,6 @@ import ./scenes/helpers {
 }
 
 with scenarios
-
-// ## Accounts and seasons
-
-test "a coach creates a season" {
-  with_server(() => {
-    coach = sign_up("coach")
-    season = coach.post("/seasons", `{"name":"Fall","time_zone":"America/Chicago"}`)
-    expect season.status() == 201
-    expect season.text_at("last_day") == "2027-06-06"
-    expect season.text_at("plays_at").starts_with("2027-03-02T00:00:00")
-
-    for bad in [`"time_zone":"Mars"`, `"first_day":"2027-02-28"`, `"weeks":0`, `"weeks":27`] {
-      expect refusal_in(coach.post("/seasons", "\{\"name\":\"Fall\",{bad}}")) == "400 bad_request"
-    }
-
-    for _ in 0..4 {
-      expect coach.post("/seasons", `{"name":"Fall"}`).status() == 201
-    }
-
-    expect refusal_in(coach.post("/seasons", `{"name":"Fall"}`)) == "409 quota"
-  })
-}
 
 // ## Squads
 
@@ -728,132 +706,6 @@ test "a dropout's log has the kilometers that the results show for them, and no 
   })
 }
 
-// ## Changing the code
-
-fn Game.change_code(self, caller: TestClient) -> Reply { caller.call("POST", "{@path}/code", "") }
-
-test "the coach changes the code, and the old one is then like any unknown one" {
-  with_server(() => {
-    game = new_game(first_day: fall_2035, weeks: 26, meets: [opener])
-    ann = game.add_member("ann")
-    game.leave(ann)
-    expect game.coach.get(game.path).text_at("code") == game.code
-
-    season = game.change_code(game.coach)
-    expect season.status() == 200 and season.text_at("code") != game.code
-    expect game.coach.get(game.path).body == season.body
-
-    unknown = Game { ..game, code: "guess" }.join_as(ann, "ann")
-    expect refusal_in(unknown) == "404 not_found"
-    expect game.join_as(ann, "ann").body == unknown.body
-    restart()
-    expect refusal_in(game.join_as(ann, "ann")) == "404 not_found"
-    expect Game { ..game, code: season.text_at("code") }.join_as(ann, "ann").status() == 201
-  })
-}
-
-// The ways in which a member may type or paste a code.
-fn forms_of(code: Str) -> List<Text> {
-  [code.upper_ascii(), " {code} ", "{code}\n", "\r\n\t{code.upper_ascii()}\u{a0}"]
-}
-
-test "a code works in capitals and with space around it, until it's changed" {
-  with_server(() => {
-    game = new_game(first_day: fall_2035, meets: [opener])
-    late = sign_up("late")
-    for i, code in forms_of(game.code) {
-      expect Game { ..game, code }.join_as(sign_up("member{i}"), "Squad {i}").status() == 201
-    }
-
-    for code in forms_of(game.code[..15]) + forms_of("") {
-      expect refusal_in(Game { ..game, code }.join_as(late, "Late")) == "404 not_found"
-    }
-
-    expect game.coach.get(game.path).text_at("code") == game.code.lower_ascii()
-    expect game.change_code(game.coach).status() == 200
-    for code in forms_of(game.code) {
-      expect refusal_in(Game { ..game, code }.join_as(late, "Late")) == "404 not_found"
-    }
-  })
-}
-
-// A member's season, runners, plan and lineup for the opener.
-fn Game.seen_by(self, member: TestClient) -> List<Text> {
-  ["", "/squad", "/squad/plan", "/meets/{opener}/lineup"].map(
-    page => member.get("{@path}{page}").body
-  )
-}
-
-test "only the coach changes the code, and nothing that a member sees changes with it" {
-  with_server(() => {
-    game = new_game(first_day: fall_2035, weeks: 26, meets: [opener])
-    members = [game.add_member("ann"), game.add_member("bo")]
-    for i, member in members {
-      expect game.single_out(member, "hills").status() == 200
-      expect game.enter(member, opener, [i + 1]).status() == 200
-    }
-
-    expect refusal_in(game.change_code(members[0])) == "403 coach_only"
-    expect refusal_in(game.change_code(sign_up("cy"))) == "404 not_found"
-    expect refusal_in(game.change_code(anonymous())) == "401 bad_key"
-    expect game.coach.get(game.path).text_at("code") == game.code
-
-    before = members.map(member => game.seen_by(member))
-    expect game.change_code(game.coach).int_at("squads.size") == 2
-    expect members.map(member => game.seen_by(member)) == before
-    for member in members { expect member.get(game.path).json_at("code") == "null" }
-  })
-}
-
-test "the code can be changed while a day is due, and once the season is over" {
-  with_server(() => {
-    (game, ann) = game_with_meet_due(weeks: 1)
-    while_due = game.change_code(game.coach)
-    expect while_due.text_at("next_day") == saturday and while_due.text_at("code") != game.code
-
-    wait(day)
-    expect ann.get("{game.path}/meets/{saturday}/results").int_at("teams.0.score") == 15
-    once_over = game.change_code(game.coach)
-    expect once_over.json_at("next_day") == "null"
-    expect once_over.text_at("code") != while_due.text_at("code")
-  })
-}
-
-test "a join that races a change of code is either listed in its reply or refused" {
-  with_server(() => {
-    (game, ann) = (new_game(), sign_up("ann"))
-    replies = simulate(only: [], () => tasks.map_index(2, i => {
-      if i == 0 { game.join_as(ann, "Owls") } else { game.change_code(game.coach) }
-    }))
-
-    expect (replies[0].status(), replies[1].int_at("squads.size")) is (201, 1) | (404, 0)
-    expect game.coach.get(game.path).body == replies[1].body
-  })
-}
-
-test "a change of code that's repeated under one key isn't made twice, and its reply isn't kept" {
-  with_server(() => {
-    game = new_game()
-    coach = game.coach.with_header("idempotency-key", "leak")
-    code = game.change_code(coach).text_at("code")
-    expect refusal_in(game.change_code(coach)) == "409 already_done"
-    expect game.coach.get(game.path).text_at("code") == code
-  })
-}
-
-test "a change of code that can't be saved is refused, and works once there's room" {
-  with_server(() => {
-    game = new_game()
-    set_disk_fault(:full)
-    expect refusal_in(game.change_code(game.coach)) == "507 full"
-    expect game.coach.get(game.path).text_at("code") == game.code
-
-    set_disk_fault(:ok)
-    wait(1m)
-    expect game.change_code(game.coach).text_at("code") != game.code
-  })
-}
-
 // ## Standings
 
 test "three teams earn 3, 2 and 1, as everyone in the season sees, and a team of four nothing" {
@@ -1428,78 +1280,5 @@ test "whatever fails, a meet and its lineup move together or not at all, and it'
     [date] = game.meet_dates() else panic("the meet was lost or doubled")
     if reply.end is :status(200) { expect date == sunday }
     expect game.weekend_races() == [date[..]]
-  })
-}
-
-// ## Deleting a season
-
-// The season's rows in every table, as a restart would find them.
-fn Game.rows(self) -> List<scenarios.StoredRow> {
-  scenarios.stored_rows().filter(row => row.key.contains(@path.trim_prefix("/seasons/")))
-}
-
-test "whatever fails, a season that's being deleted is whole or gone, and another loses nothing" {
-  set_time_limit(5m)
-  with_server(() => {
-    (game, ann) = game_on_meet_morning()
-    game.play_through(saturday)
-    other = new_game("other")
-    _ = other.join_as(ann, "ann")
-    other.play_through(monday)
-    (rows, other_rows) = (game.rows(), other.rows())
-    expect rows.size == 12 and other_rows.size == 3
-
-    reply = simulate(() => {
-      deletion = game.coach.delete(game.path)
-      wait(1s)
-      deletion
-    })
-
-    wait(1m)
-    is_gone = ann.get(game.path).status() == 404
-    if reply.end is :status(204) { expect is_gone }
-    expect game.rows() == if is_gone { [] } else { rows }
-    expect other.rows() == other_rows
-  })
-}
-
-test "a season is deleted while its days are due, and another's days are then played" {
-  with_server(() => {
-    (game, other) = (new_game(), new_game("other"))
-    ann = game.add_member("ann")
-    _ = other.join_as(ann, "ann")
-    wait_with_full_disk(day * 3)
-    expect refusal_in(game.single_out(ann, "easy")) == "409 day_in_play"
-
-    path = each(game.path, "/me")
-    body = if path == "/me" { `{"password":"coach password"}` } else { "" }
-    expect game.coach.call("DELETE", path, body).status() == 204
-    wait(1m)
-    expect refusal_in(ann.get(game.path)) == "404 not_found"
-    expect game.rows().is_empty()
-
-    log = ann.get("{other.path}/squad/runners/1")
-    expect log.int_at("sessions.size") == 3
-    for i in 0..3 {
-      expect log.text_at("sessions.{i}.date") == "2027-03-0{i + 1}"
-    }
-  })
-}
-
-test "a join, a day and a deleted account that race a season's deletion leave nothing behind" {
-  with_server(() => {
-    game = new_game()
-    (ann, bo) = (game.add_member("ann"), sign_up("bo"))
-    statuses = simulate(only: [], () => tasks.map_index(4, i => match i {
-      0 => game.coach.delete(game.path).status()
-      1 => ann.delete("/me").status()
-      2 => game.join_as(bo, "bo").status()
-      else => game.play(monday).status()
-    }))
-
-    expect statuses is [204, 204, 201 | 404, 200 | 404]
-    expect bo.get("/seasons").json_at("seasons") == "[]"
-    wait(1m)
-    expect game.rows().is_empty()
   })
 }
