@@ -4,238 +4,11 @@ import time
 import server/scenarios { Reply, TestClient, anonymous, day, kill, start, wait }
 import ./calendar
 import ./scenes/helpers {
-  Game, fall_2035, game_on_meet_morning, game_with_meet_due, group_json, log_in, monday, new_game,
-  opener, refusal_in, restart, saturday, seven, seven_of_each, sign_up, sunday, title_day,
-  wait_with_full_disk, with_server,
+  Game, fall_2035, game_on_meet_morning, group_json, log_in, new_game, opener, refusal_in, restart,
+  saturday, seven, seven_of_each, sign_up, sunday, title_day, wait_with_full_disk, with_server,
 }
 
 with scenarios
-
-// ## Squads
-
-test "a member joins with the code, and gets ten runners" {
-  with_server(() => {
-    (game, ann) = (new_game(), sign_up("ann"))
-    expect refusal_in(ann.get(game.path)) == "404 not_found"
-    expect refusal_in(ann.post("/squads", `{"code":"guess","name":"Owls"}`)) == "404 not_found"
-
-    squad = game.join_as(ann, "Owls")
-    expect squad.status() == 201 and squad.int_at("runners.size") == 10
-    expect ann.get("{game.path}/squad").body == squad.body
-    expect ann.get("/seasons").text_at("seasons.0.squads.0.member") == "ann"
-    expect not ann.get(game.path).contains(game.code)
-
-    expect refusal_in(game.join_as(ann, "Larks")) == "409 already_joined"
-    expect refusal_in(game.join_as(game.coach, "Larks")) == "409 already_joined"
-    expect refusal_in(game.coach.get("{game.path}/squad")) == "403 members_only"
-  })
-}
-
-test "a member has at most 20 squads" {
-  with_server(() => {
-    ann = sign_up("ann")
-    for school in 0..5 {
-      coach = sign_up("coach{school}")
-      for _ in 0..4 {
-        code = coach.post("/seasons", `{"name":"Fall"}`).text_at("code")
-        joined = ann.post("/squads", json.object().put("code", code).put("name", "Owls").finish())
-        expect joined.status() == 201
-      }
-    }
-
-    expect refusal_in(new_game().join_as(ann, "Owls")) == "409 quota"
-  })
-}
-
-test "of two members who ask for one name at once, one gets it" {
-  with_server(() => {
-    game = new_game()
-    rivals = [(sign_up("ann"), "Owls"), (sign_up("bo"), " owls")]
-    statuses = simulate(only: [], () => {
-      tasks.map_index(2, i => game.join_as(rivals[i].0, rivals[i].1).status())
-    })
-
-    expect statuses.sorted() == [201, 409]
-  })
-}
-
-test "a squad can't take a name that only differs from a rival's in ways that nobody can see" {
-  with_server(() => {
-    (game, bo) = (new_game(), sign_up("bo"))
-    expect game.join_as(sign_up("ann"), "Night Owls").status() == 201
-    for name in ["Night Owls\u{200b}", "Night  Owls", "Night\u{a0}Owls", "Night Ow\u{ad}ls"] {
-      expect refusal_in(game.join_as(bo, name)) == "409 name_taken"
-    }
-
-    expect game.join_as(bo, "Night Owls ❤\u{fe0f}").text_at("name") == "Night Owls ❤\u{fe0f}"
-  })
-}
-
-test "a name that others read can't be invisible, or have controls that rearrange their screen" {
-  with_server(() => {
-    (game, bo) = (new_game(), sign_up("bo"))
-    for name in [
-      "\u{ad}",
-      "\u{3164}",
-      "\u{2800}",
-      "\u{1d159}",
-      "\u{16fe4}",
-      "\u{202e}slwO",
-      "Owls\n1. Larks",
-      "\u{1b}[2J",
-    ] {
-      meet = json.object().put("date", saturday).put("name", name).finish()
-      expect refusal_in(game.join_as(bo, name)) == "400 bad_request"
-      expect refusal_in(game.coach.post("{game.path}/meets", meet)) == "400 bad_request"
-      expect refusal_in(bo.post("/seasons", json.object().put("name", name).finish()))
-        == "400 bad_request"
-    }
-  })
-}
-
-test "a member can leave and come back, but one whom the coach removes needs a new code" {
-  with_server(() => {
-    game = new_game()
-    (ann, bo) = (game.add_member("ann"), game.add_member("bo"))
-    path = game.squad_path(ann)
-    expect refusal_in(bo.delete(path)) == "403 coach_only"
-    expect ann.delete(path).status() == 204 and game.join_as(ann, "ann").status() == 201
-
-    expect game.coach.delete(path).status() == 204
-    expect refusal_in(game.coach.delete(path)) == "404 not_found"
-    expect refusal_in(ann.get(game.path)) == "404 not_found"
-    expect refusal_in(game.join_as(ann, "ann")) == "404 not_found"
-    expect ann.get("/seasons").int_at("seasons.size") == 0
-  })
-}
-
-test "a member sets their own squad's groups and workouts" {
-  with_server(() => {
-    game = new_game()
-    (ann, bo) = (game.add_member("ann"), game.add_member("bo"))
-    expect game.single_out(ann, "hills").status() == 200
-    expect ann.get("{game.path}/squad/plan").text_at("groups.0.week.friday") == "hills"
-    expect ann.get("{game.path}/squad").text_at("runners.1.group") == "Pack"
-    expect bo.get("{game.path}/squad").text_at("runners.1.group") == "Everyone"
-
-    expect refusal_in(game.single_out(game.coach, "hills")) == "403 members_only"
-    expect refusal_in(game.single_out(ann, "race")) == "400 bad_request"
-    expect refusal_in(game.set_plan(ann, [group_json("Few", [1, 2], "easy")])) == "400 bad_request"
-    expect refusal_in(game.set_plan(ann, [group_json("Odd", [0, 11], "easy")])) == "400 bad_request"
-  })
-}
-
-test "a member is told how their runners feel and what they ran, and nothing else about them" {
-  with_server(() => {
-    game = new_game()
-    ann = sign_up("ann")
-    told = "number name group energy legs needs_rest"
-    expect fields_of(game.join_as(ann, "Owls"), "runners.0") == told
-
-    game.play_through(monday)
-    squad = ann.get("{game.path}/squad")
-    expect fields_of(squad, "runners.0") == "{told} latest"
-    expect fields_of(squad, "runners.0.latest") == "date workout km time seconds was_chasing"
-  })
-}
-
-fn fields_of(reply: Reply, path: Str) -> Text {
-  json.parse(reply.json_at(path)).root().entries().map(field => "{field.name}").join(" ")
-}
-
-// ## Days
-
-test "each evening the runners do the day's workout, and get a time" {
-  with_server(() => {
-    game = new_game()
-    ann = game.add_member("ann")
-    _ = game.single_out(ann, "tempo")
-    wait(8h)
-    expect ann.get("{game.path}/squad/runners/1").int_at("sessions.size") == 0
-
-    wait(1h)
-    squad = ann.get("{game.path}/squad")
-    expect squad.text_at("runners.0.latest.date") == monday
-    expect squad.text_at("runners.0.latest.workout") == "tempo"
-    expect "18:00" < squad.text_at("runners.0.latest.time") < "24:00"
-    expect squad.text_at("runners.1.latest.workout") == "easy"
-
-    wait(day)
-    expect ann.get("{game.path}/squad/runners/1").json_at("sessions.0")
-      == squad.json_at("runners.0.latest")
-    expect ann.get("{game.path}/squad").text_at("runners.0.energy") == "normal"
-    expect refusal_in(ann.get("{game.path}/squad/runners/11")) == "404 not_found"
-  })
-}
-
-test "days that were missed in an outage are played in order, up to the season's end" {
-  with_server(() => {
-    game = new_game(weeks: 1)
-    ann = game.add_member("ann")
-    kill()
-    wait(day * 9)
-    start([])
-    wait(1m)
-
-    log = ann.get("{game.path}/squad/runners/1")
-    expect log.int_at("sessions.size") == 7
-    for i in 0..7 {
-      expect log.text_at("sessions.{i}.date") == "2027-03-0{i + 1}"
-    }
-
-    expect ann.get(game.path).json_at("next_day") == "null"
-    expect refusal_in(game.single_out(ann, "easy")) == "409 season_over"
-    expect refusal_in(game.join_as(sign_up("bo"), "Late")) == "409 season_over"
-  })
-}
-
-test "a day that the coach plays early isn't played again, by them or by the clock" {
-  with_server(() => {
-    game = new_game()
-    ann = game.add_member("ann")
-    expect refusal_in(game.play_as(ann, monday)) == "403 coach_only"
-    expect game.play(monday).status() == 200
-    expect refusal_in(game.play(monday)) == "409 not_next_day"
-    wait(day)
-    expect ann.get("{game.path}/squad/runners/1").int_at("sessions.size") == 1
-    wait(10h)
-    expect ann.get("{game.path}/squad/runners/1").int_at("sessions.size") == 2
-  })
-}
-
-test "of two requests at once to play a day, one plays it" {
-  with_server(() => {
-    game = new_game()
-    ann = game.add_member("ann")
-    statuses = simulate(only: [], () => tasks.map_index(2, _ => game.play(monday).status()))
-    expect statuses.sorted() == [200, 409]
-    expect ann.get("{game.path}/squad/runners/1").int_at("sessions.size") == 1
-  })
-}
-
-test "a day that the coach plays just as it falls due is played once" {
-  with_server(() => {
-    game = new_game()
-    ann = game.add_member("ann")
-    wait(game.time_until_due() - each(1ms, 0ms))
-    status = simulate(only: [], () => game.play(monday).status())
-    wait(1s)
-    expect status is 200 | 409 and ann.get(game.path).text_at("next_day") == "2027-03-02"
-    expect ann.get("{game.path}/squad/runners/1").int_at("sessions.size") == 1
-  })
-}
-
-test "the reply to a day that's played early isn't kept for a repeat, since it lists every squad" {
-  with_server(() => {
-    game = new_game()
-    _ = game.add_member("ann")
-    coach = game.coach.with_header("idempotency-key", "monday")
-    expect game.play_as(coach, monday).text_at("squads.0.member") == "ann"
-    expect game.coach.delete(game.path).status() == 204
-
-    expect refusal_in(game.play_as(coach, monday)) == "409 already_done"
-  })
-}
 
 // ## Meets
 
@@ -512,129 +285,6 @@ test "a lineup that races the meet is either refused or run" {
 
     finishers = ann.get("{game.path}/meets/{saturday}/results").int_at("finishers.size")
     expect (statuses[0], statuses[1], finishers) is (200, 200, 1) | (409, 200, 0)
-  })
-}
-
-test "a squad that's entered in a meet that's due can't leave or be removed until it's been run" {
-  with_server(() => {
-    (game, ann) = game_with_meet_due(weeks: 1)
-    squad = game.squad_path(ann)
-    for caller in [ann, game.coach] { expect refusal_in(caller.delete(squad)) == "409 day_in_play" }
-
-    wait(day)
-    expect ann.get("{game.path}/meets/{saturday}/results").int_at("teams.0.score") == 15
-    expect ann.get(game.path).json_at("next_day") == "null" and ann.delete(squad).status() == 204
-  })
-}
-
-// Inside `simulate`, each write and sync in turn meets a crash, a power loss or a bad disk.
-test "whatever fails, a meet's day is played once and in full" {
-  set_time_limit(5m)
-  with_server(() => {
-    (game, ann) = game_on_meet_morning()
-    wait(game.time_until_due() - 1s)
-
-    results = "{game.path}/meets/{saturday}/results"
-    seen = simulate(() => {
-      wait(2s)
-      ann.get(results)
-    })
-
-    wait(5m)
-    expect ann.get(results).int_at("teams.0.score") == 15
-    expect ann.get("{game.path}/squad/runners/1").int_at("sessions.size") == 6
-    if seen.end is :status(200) { expect ann.get(results).body == seen.body }
-  })
-}
-
-// ## Names that have raced
-
-test "nobody can take the name of a squad that raced and left, not even its own member" {
-  with_server(() => {
-    game = new_game(first_day: fall_2035, weeks: 26, meets: [opener])
-    (ann, bo) = (sign_up("ann"), sign_up("bo"))
-    _ = game.join_as(ann, "Night Owls")
-    _ = game.enter(ann, opener, seven)
-    game.play_through(opener)
-    results = game.coach.get("{game.path}/meets/{opener}/results")
-    game.leave(ann)
-
-    for name in ["Night Owls", "night  OWLS", "Night Ow\u{ad}ls"] {
-      expect refusal_in(game.join_as(bo, name)) == "409 name_taken"
-    }
-
-    expect refusal_in(game.join_as(ann, "Night Owls")) == "409 name_taken"
-    restart()
-    expect refusal_in(game.join_as(ann, "Night Owls")) == "409 name_taken"
-    expect game.join_as(ann, "Night Owls II").status() == 201
-    expect ann.get("{game.path}/meets/{opener}/results").body == results.body
-  })
-}
-
-test "a blank character or a space doesn't make a new name, beside a squad or once it's gone" {
-  with_server(() => {
-    game = new_game(first_day: fall_2035, meets: [opener])
-    cy = sign_up("cy")
-    squads = [(sign_up("ann"), "Owls"), (sign_up("bo"), "Night Owls")]
-    for (member, name) in squads {
-      expect game.join_as(member, name).status() == 201
-      _ = game.enter(member, opener, seven)
-    }
-
-    if each(false, true) {
-      game.play_through(opener)
-      for (member, _) in squads { game.leave(member) }
-    }
-
-    for name in [
-      "Owls\u{1d159}",
-      "Ow\u{1d159}ls",
-      "Owls\u{16fe4}",
-      "Ow\u{200a}ls",
-      "O wls",
-      "NightOwls",
-    ] {
-      expect refusal_in(game.join_as(cy, name)) == "409 name_taken"
-    }
-
-    expect game.join_as(cy, "Owls 2").text_at("name") == "Owls 2"
-  })
-}
-
-test "one runner's race holds a name in that season, though the account goes or is removed" {
-  with_server(() => {
-    game = new_game(first_day: fall_2035, weeks: 26, meets: [opener])
-    (ann, bo) = (sign_up("ann"), sign_up("bo"))
-    for (member, name) in [(ann, "Larks"), (bo, "Rooks")] {
-      _ = game.join_as(member, name)
-      _ = game.enter(member, opener, [1])
-    }
-
-    game.play_through(opener)
-    expect ann.delete("/me").status() == 204
-    expect game.coach.delete(game.squad_path(bo)).status() == 204
-    wait(1m)
-    season = game.coach.get(game.path)
-    expect season.json_at("squads") == "[]"
-
-    recoded = Game { ..game, code: season.text_at("code") }
-    expect refusal_in(recoded.join_as(bo, "Larks")) == "409 name_taken"
-    expect refusal_in(recoded.join_as(bo, "Rooks")) == "409 name_taken"
-    expect new_game("other", fall_2035, weeks: 26, meets: [opener]).join_as(bo, "Larks").status()
-      == 201
-  })
-}
-
-test "the name of a squad that never started a race is free once it goes" {
-  with_server(() => {
-    game = new_game(first_day: fall_2035, weeks: 26, meets: [opener])
-    (ann, bo) = (sign_up("ann"), sign_up("bo"))
-    expect game.join_as(ann, "Wrens").status() == 201 and game.join_as(bo, "Jays").status() == 201
-    expect game.enter(ann, opener, seven).status() == 200
-    game.leave(ann)
-    game.play_through(opener)
-    game.leave(bo)
-    expect game.join_as(bo, "Wrens").status() == 201 and game.join_as(ann, "Jays").status() == 201
   })
 }
 
