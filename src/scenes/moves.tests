@@ -1,14 +1,15 @@
+// Moving a meet.
 import json
 import tasks
 import server/scenarios { TestClient, anonymous, day, wait }
-import ./scenes/helpers {
+import ./helpers {
   Game, fall_2035, game_on_meet_morning, new_game, opener, refusal_in, restart, saturday, seven,
   seven_of_each, sign_up, sunday, title_day, wait_with_full_disk, with_server,
 }
 
 with scenarios
 
-// ## Moving a meet
+const moved_opener = `{"date":"2035-08-19","name":"Opener","course":"rolling","qualifiers":null}`
 
 fn Game.meet_dates(self) -> List<Text> {
   schedule = @coach.get("{@path}/meets")
@@ -32,8 +33,6 @@ fn Game.numbers_in(self, date: Str, squad: Str) -> List<Int> {
   numbers.sorted()
 }
 
-const moved_opener = `{"date":"2035-08-19","name":"Opener","course":"rolling","qualifiers":null}`
-
 // Owls and Wrens are entered in the opener and Jays isn't, and it's then moved to 08-19. Returns
 // their members.
 fn Game.put_off_opener(self) -> List<TestClient> {
@@ -46,6 +45,17 @@ fn Game.put_off_opener(self) -> List<TestClient> {
   moved = @move_meet(opener, "2035-08-19")
   expect moved.status() == 200 and moved.body == moved_opener
   members
+}
+
+// Plays the weekend, and returns the days on which Ann's five runners raced.
+fn Game.weekend_races(self) -> List<Str> {
+  @play_through(sunday)
+  dates = [saturday, sunday].filter(date => {
+    @coach.get("{@path}/meets/{date}/results").status() == 200
+  })
+
+  for date in dates { expect @numbers_in(date, "ann") == [1, 2, 3, 4, 5] }
+  dates
 }
 
 test "the coach moves a meet, and every lineup goes with it" {
@@ -233,17 +243,6 @@ test "a runner who has come to need rest moves with the lineup, and starts only 
     expect json.encode(game.numbers_in(to, "ann")) == starters
     expect (game.verdicts_of(ann, to)[1] == "needed_rest") == (to == sunday)
   })
-}
-
-// Plays the weekend, and returns the days on which Ann's five runners raced.
-fn Game.weekend_races(self) -> List<Str> {
-  @play_through(sunday)
-  dates = [saturday, sunday].filter(date => {
-    @coach.get("{@path}/meets/{date}/results").status() == 200
-  })
-
-  for date in dates { expect @numbers_in(date, "ann") == [1, 2, 3, 4, 5] }
-  dates
 }
 
 test "a meet that's moved just as its day is played is run once" {
