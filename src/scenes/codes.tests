@@ -62,6 +62,20 @@ test "a code works in capitals and with space around it, until it's changed" {
   })
 }
 
+test "a code may be padded to 64 bytes, but has no space inside it" {
+  with_server(() => {
+    (game, bo) = (new_game(first_day: fall_2035), sign_up("bo"))
+    padded = Game { ..game, code: game.code + " ".repeat(48) }
+    expect padded.join_as(sign_up("ann"), "Owls").status() == 201
+
+    too_long = Game { ..game, code: game.code + " ".repeat(49) }
+    expect refusal_in(too_long.join_as(bo, "Wrens")) == "400 bad_request"
+
+    split = Game { ..game, code: "{game.code[..8]} {game.code[8..]}" }
+    expect refusal_in(split.join_as(bo, "Wrens")) == "404 not_found"
+  })
+}
+
 test "only the coach changes the code, and nothing that a member sees changes with it" {
   with_server(() => {
     game = new_game(first_day: fall_2035, weeks: 26, meets: [opener])

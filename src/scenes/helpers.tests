@@ -116,7 +116,7 @@ pub fn Game.leave(self, member: TestClient) {
 pub fn group_json(name: Str, runners: [Int], workout: Str) -> Text {
   days = "monday tuesday wednesday thursday friday saturday sunday".words()
   week = days.map(each => "\"{each}\":\"{workout}\"").join(",")
-  "\{\"name\":\"{name}\",\"runners\":{json.encode(runners)},\"week\":\{{week}}}"
+  "\{\"name\":{json.quote(name)},\"runners\":{json.encode(runners)},\"week\":\{{week}}}"
 }
 
 pub fn Game.set_plan(self, member: TestClient, groups: [Text]) -> Reply {

@@ -1,7 +1,9 @@
 // Scheduling meets, and entering runners in them.
 import tasks
 import server/scenarios
-import ./helpers { game_on_meet_morning, new_game, refusal_in, saturday, with_server }
+import ./helpers {
+  fall_2035, game_on_meet_morning, new_game, opener, refusal_in, saturday, with_server,
+}
 
 with scenarios
 
@@ -19,6 +21,18 @@ test "the coach schedules meets on the season's remaining weekends" {
     expect game.schedule("2027-03-14").status() == 201 and game.schedule(saturday).status() == 201
     expect refusal_in(game.schedule(saturday)) == "409 date_taken"
     expect ann.get("{game.path}/meets").text_at("meets.0.date") == saturday
+  })
+}
+
+test "a meet's course is flat unless it's given, and has to be a known one" {
+  with_server(() => {
+    game = new_game(first_day: fall_2035)
+    meet = game.schedule(opener)
+    expect meet.status() == 201 and meet.text_at("course") == "flat"
+
+    muddy = `{"date":"2035-08-12","name":"Invitational","course":"muddy"}`
+    expect refusal_in(game.coach.post("{game.path}/meets", muddy)) == "400 bad_request"
+    expect game.coach.get("{game.path}/meets").json_at("meets") == "[{meet.body}]"
   })
 }
 

@@ -1,12 +1,21 @@
 // Which names are allowed, and when a squad's is taken.
 import json
 import tasks
-import server/scenarios { wait }
+import server/scenarios { Reply, TestClient, wait }
 import ./helpers {
-  Game, fall_2035, new_game, opener, refusal_in, restart, saturday, seven, sign_up, with_server,
+  Game, fall_2035, group_json, new_game, opener, refusal_in, restart, saturday, seven, sign_up,
+  with_server,
 }
 
 with scenarios
+
+// Sets a plan whose two groups both have this name.
+fn Game.name_two_groups(self, member: TestClient, name: Str) -> Reply {
+  @set_plan(member, [
+    group_json(name, [1, 2, 3, 4, 5], "easy"),
+    group_json(name, [6, 7, 8, 9, 10], "easy"),
+  ])
+}
 
 test "a name that others read can't be invisible, or have controls that rearrange their screen" {
   with_server(() => {
@@ -26,6 +35,21 @@ test "a name that others read can't be invisible, or have controls that rearrang
       expect refusal_in(game.coach.post("{game.path}/meets", meet)) == "400 bad_request"
       expect refusal_in(bo.post("/seasons", json.object().put("name", name).finish()))
         == "400 bad_request"
+    }
+  })
+}
+
+test "a name has up to 60 characters, and only a group's may have a line break" {
+  with_server(() => {
+    (game, ann) = (new_game(first_day: fall_2035), sign_up("ann"))
+    for name in ["a\nb", "a".repeat(61)] {
+      expect refusal_in(game.join_as(ann, name)) == "400 bad_request"
+    }
+
+    expect game.join_as(ann, "a".repeat(60)).status() == 201
+    for name in ["🦉".repeat(60), "a\nb"] { expect game.name_two_groups(ann, name).status() == 200 }
+    for name in ["a".repeat(61), " "] {
+      expect refusal_in(game.name_two_groups(ann, name)) == "400 bad_request"
     }
   })
 }

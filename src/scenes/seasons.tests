@@ -1,9 +1,10 @@
 // Creating and deleting a season.
+import json
 import tasks
 import server/scenarios { day, wait }
 import ./helpers {
-  Game, game_on_meet_morning, monday, new_game, refusal_in, saturday, sign_up, wait_with_full_disk,
-  with_server,
+  Game, fall_2035, game_on_meet_morning, monday, new_game, refusal_in, saturday, sign_up,
+  wait_with_full_disk, with_server,
 }
 
 with scenarios
@@ -30,6 +31,22 @@ test "a coach creates a season" {
     }
 
     expect refusal_in(coach.post("/seasons", `{"name":"Fall"}`)) == "409 quota"
+  })
+}
+
+test "seasons are listed oldest first, whether the caller coaches them or has joined them" {
+  with_server(() => {
+    first = new_game(first_day: fall_2035)
+    (second, third) = (new_game("ann"), new_game("other"))
+    ann = second.coach
+    for game in [third, first] { expect game.join_as(ann, "Owls").status() == 201 }
+
+    list = ann.get("/seasons")
+    expect list.int_at("seasons.size") == 3
+    for i, game in [first, second, third] {
+      expect "/seasons/{list.text_at("seasons.{i}.id")}" == game.path
+      expect list.json_at("seasons.{i}.code") == if i == 1 { json.quote(game.code) } else { "null" }
+    }
   })
 }
 
