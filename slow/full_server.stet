@@ -4,16 +4,17 @@
 // memory than a server that's over its limit allows a request.
 import io
 import system { Setting }
-import /test/making_room { check_making_room, longest_names }
+import /test/largest_season { longest_names, squad_count }
+import /test/making_room { check_making_room, check_recovery }
 
 fn check_server(memory: Setting, less_memory: Setting, squad_names: List<Text>) {
   var school = check_making_room(memory, squad_names)
-  school.check_recovery(memory, less_memory)
+  check_recovery(edit school, memory, less_memory)
   io.remove_tree("data")
 }
 
 fn main() {
-  check_server("128M", "104M", List.filled_by(100, i => "Squad {i}"))
+  check_server("128M", "104M", List.filled_by(squad_count, i => "Squad {i}"))
   check_server("128M", "104M", longest_names())
   check_server("256M", "220M", longest_names())
 }

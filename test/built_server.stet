@@ -9,6 +9,11 @@ pub const password = "a long password"
 data Login is Json { name: Text, password: Text }
 data Joined is Json { token: Text }
 
+// Ends the script unless `what` holds.
+pub fn expect_that(holds: Bool, what: Literal) {
+  if not holds { panic(what) }
+}
+
 // Starts the server, and waits until it says that it's ready.
 pub fn start(variables: List<exec.EnvVar> = []) -> exec.Child {
   program = settings.program("PROGRAM") else panic("PROGRAM isn't set")

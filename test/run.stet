@@ -4,14 +4,11 @@
 import exec
 import json { Json }
 import settings
-import time { Date }
 import unix
 import web
-import ./built_server { sign_up, start }
+import ./built_server { expect_that, sign_up, start }
+import ./largest_season { longest_name, longest_names, School, Season, squad_count, try_joining }
 
-const squad_count = 100
-
-data Season is Json { id: Text, code: Text, first_day: Date, last_day: Date }
 data Squad is Json { id: Text }
 data Team is Json { rank: Int, squad: Text, score: Int }
 data Finisher is Json { squad: Text, name: Text }
@@ -21,107 +18,76 @@ data Standings is Json { final: Bool, champions: List<Text>, squads: List<Standi
 data Session is Json { workout: Text }
 data RunnerLog is Json { sessions: List<Session> }
 
-// A squad with the longest name there can be.
-fn join(member: web.Client, code: Str, number: Int) -> web.SendResult {
-  name = "🦉".repeat(57) + number.zero_pad(3)
-  body = json.object().put("code", code).put("name", name).finish()
-  member.send("/squads", web.Request { method: "POST", body: :json(body) })
-}
-
-// Schedules a meet, in which every squad enters seven runners.
-fn fill_meet(
-  coach: web.Client,
-  members: [web.Client],
-  season: Season,
-  day: Date,
-  qualifiers: Int?,
-) {
-  var meet = json.object().put("date", "{day}").put("name", "Invitational")
-  if qualifiers is some(count) { meet = meet.put("qualifiers", count) }
-  _ = coach.post("/seasons/{season.id}/meets", :json(meet.finish()))
-  for member in members {
-    lineup = web.Request { method: "PUT", body: :json(`{"runners":[1,2,3,4,5,6,7]}`) }
-    _ = member.request("/seasons/{season.id}/meets/{day}/lineup", lineup)
-  }
-}
-
 // Squad 1 leaves, the coach changes the code, and its member needs that code and a new name.
 fn replace_a_squad(coach: web.Client, member: web.Client, season: Season) {
   squad = member.get_json<Squad>("/seasons/{season.id}/squad")
   _ = member.request("/seasons/{season.id}/squads/{squad.id}", web.Request { method: "DELETE" })
   _ = coach.request("/seasons/{season.id}/code", web.Request { method: "POST" })
   code = coach.get_json<Season>("/seasons/{season.id}").code
-  if join(member, season.code, squad_count).status() != some(404) { panic("an old code worked") }
-  if join(member, code, 1).status() != some(409) { panic("a name that has raced was taken") }
-  if join(member, code, squad_count).status() != some(201) { panic("a new name was refused") }
+  (old_name, new_name) = (longest_name(1), longest_name(squad_count))
+  expect_that(try_joining(member, season.code, new_name) == some(404), "an old code is refused")
+  expect_that(try_joining(member, code, old_name) == some(409), "a name that has raced is refused")
+  expect_that(try_joining(member, code, new_name) == some(201), "a new name is accepted")
 }
 
 // `morning` is the standings just before the championship.
 fn check_championship(morning: Standings, results: Results, standings: Standings) {
-  if morning.final or morning.squads.size < squad_count - 1 { panic("a squad wasn't ranked") }
+  expect_that(not morning.final and morning.squads.size >= squad_count - 1, "each squad is ranked")
   qualified = Set.of(morning.squads.filter(each => each.qualified).map(each => each.squad))
-  if not results.finishers.all(each => qualified.has(each.squad)) {
-    panic("a squad raced unqualified")
-  }
+  expect_that(results.finishers.all(each => qualified.has(each.squad)), "only qualifiers race")
 
   champions = results.teams.filter(team => team.rank == 1).map(team => team.squad).sorted()
-  if champions.is_empty() or standings != Standings { ..morning, final: true, champions } {
-    panic("the final standings are wrong")
-  }
+  expect_that(not champions.is_empty(), "the championship has a winner")
+  expect_that(
+    standings == Standings { ..morning, final: true, champions },
+    "the morning's standings become final",
+  )
 }
 
 fn main() {
   url = settings.url("URL") else panic("URL isn't set")
   var server = start()
-  coach = sign_up(url, "coach")
-  season = coach.post_json<Season>("/seasons", `{"name":"Fall","weeks":26}`)
-  members = List.filled_by(squad_count, i => sign_up(url, "member{i}"))
-  for i, member in members {
-    if join(member, season.code, i).status() != some(201) { panic("a squad couldn't join") }
-  }
+  var school = School(url, longest_names(), coach_count: 1)
+  season = school.add_season()
+  (coach, members) = (school.coaches[0], school.members)
+  school.add_squads(season)
+  late_status = try_joining(sign_up(url, "late"), season.code, longest_name(squad_count))
+  expect_that(late_status == some(409), "a full season refuses another squad")
 
-  if join(sign_up(url, "late"), season.code, squad_count).status() != some(409) {
-    panic("a full season took another squad")
-  }
-
-  days = season.first_day.through(season.last_day)
-  meet_days = days.filter(day => day.weekday() >= 6)
+  (days, meet_days) = (season.days(), season.meet_days())
   title_day = meet_days[meet_days.size - 1]
-  for day in meet_days[1..] { fill_meet(coach, members, season, day, qualifiers: none) }
+  school.fill_meets(season, meet_days[1..])
 
   // The last meet moves to the only free day, with every lineup, and the championship takes its
   // place.
   new_date = json.object().put("date", "{meet_days[0]}").finish()
   _ = coach.post("/seasons/{season.id}/meets/{title_day}/move", :json(new_date))
-  fill_meet(coach, members, season, title_day, qualifiers: 90)
+  school.fill_meets(season, [title_day], qualifiers: 90)
 
   standings: Url = "/seasons/{season.id}/standings"
   var morning = coach.get_json<Standings>(standings)
   for day in days {
     if day == season.last_day { replace_a_squad(coach, members[1], season) }
     if day == title_day { morning = coach.get_json<Standings>(standings) }
-    _ = coach.post("/seasons/{season.id}/days", :json(json.object().put("date", "{day}").finish()))
+    school.play(season, day)
   }
 
-  opener = coach.get_json<Results>("/seasons/{season.id}/meets/{meet_days[0]}/results")
-  if opener.teams.size != squad_count { panic("a squad wasn't scored") }
+  opener_path: Url = "/seasons/{season.id}/meets/{meet_days[0]}/results"
+  opener = coach.get_json<Results>(opener_path)
+  expect_that(opener.teams.size == squad_count, "each squad is scored")
 
   _ = exec.stop(server, :kill, 0s)
   server = start()
-  if coach.get_json<Results>("/seasons/{season.id}/meets/{meet_days[0]}/results") != opener {
-    panic("the results changed")
-  }
+  expect_that(coach.get_json<Results>(opener_path) == opener, "a kill leaves results as they were")
 
   championship = coach.get_json<Results>("/seasons/{season.id}/meets/{title_day}/results")
   check_championship(morning, championship, coach.get_json<Standings>(standings))
 
   log = members[0].get_json<RunnerLog>("/seasons/{season.id}/squad/runners/1")
-  if log.sessions.size != days.size { panic("a day was lost") }
+  expect_that(log.sessions.size == days.size, "no day is lost")
   _ = coach.request("/seasons/{season.id}", web.Request { method: "DELETE" })
 
   // On Windows, :term is a kill.
   stopped = exec.stop(server, :term, 10s)
-  if stopped is not :exited(0) and Process.system() is not :windows {
-    panic("the server didn't stop cleanly")
-  }
+  expect_that(stopped is :exited(0) or Process.system() is :windows, "the server stops cleanly")
 }
