@@ -78,6 +78,12 @@ pub fn Results.incomplete_teams(self) -> List<Team> {
     }
   }
 
+  prove if @is_fair() {
+    every team: Team {
+      @scores.map(each => each.card.team).has(team) == (@order().count(each => each == team) >= 5)
+    }
+  }
+
   @teams().difference(Set.of(@scores.map(each => each.card.team))).keys().sorted()
 }
 
@@ -93,7 +99,7 @@ pub spec fn Results.is_fair(self) -> Bool {
         @finishers[i].run.splits.sum() <= @finishers[j].run.splits.sum()
       }
     })
-    and scoring.are_cards_of(@scores, @order())
+    and scoring.are_cards_of(@scores.map(each => each.card), @order())
     and scoring.are_ranked(@scores)
 }
 

@@ -48,30 +48,14 @@ fn Card.beats(self, rival: Card) -> Bool {
 
 // Returns the scores of the complete teams, best first. No team may have over seven finishers.
 pub fn score(order: [Team]) -> List<TeamScore> {
-  // Just the teams with five finishers are scored.
-  claim every each in result { order.count(team => team == each.card.team) >= 5 }
-  claim every team in order {
-    if order.count(each => each == team) >= 5 {
-      any each in result { each.card.team == team }
-    }
-  }
+  claim are_cards_of(result.map(each => each.card), order)
+  claim are_ranked(result)
 
-  claim every each in result {
-    each.card.places == places_in(without_short_teams(order), each.card.team)
-  }
-
-  // No team ties with or loses to one that it's ahead of.
+  // These two say what those ranks mean for a pair of teams. No team ties with or loses to one that
+  // it's ahead of, and so isn't listed below it either.
   claim every a in result {
     every b in result {
       if is_ahead(a.card, b.card) { a.rank < b.rank }
-    }
-  }
-
-  // A team is listed once, and never below one that it's ahead of.
-  claim result.all_distinct(each => each.card.team)
-  claim every j in 0..result.size {
-    every i in 0..j {
-      result[i].rank <= result[j].rank and not is_ahead(result[j].card, result[i].card)
     }
   }
 
@@ -83,9 +67,6 @@ pub fn score(order: [Team]) -> List<TeamScore> {
       }
     }
   }
-
-  // Ranks start at 1, and skip only for teams that share one.
-  claim every each in result { each.rank == 1 + count_scores_ahead(result, each.card) }
 
   var scores = rank_all(cards_of(order))
   spec unsorted = scores
@@ -100,18 +81,7 @@ pub fn score(order: [Team]) -> List<TeamScore> {
 }
 
 fn cards_of(order: [Team]) -> List<Card> {
-  claim every card in result { order.count(team => team == card.team) >= 5 }
-  claim every team in order {
-    if order.count(each => each == team) >= 5 {
-      any card in result { card.team == team }
-    }
-  }
-
-  claim every card in result {
-    card.places == places_in(without_short_teams(order), card.team)
-  }
-
-  claim result.all_distinct(card => card.team)
+  claim are_cards_of(result, order) and result.all_distinct(card => card.team)
 
   scored = scoring_order(order)
   Set.of(scored).keys().map(team => Card { team, places: places_of(scored, team) })
@@ -120,11 +90,6 @@ fn cards_of(order: [Team]) -> List<Card> {
 fn rank_all(cards: [Card]) -> List<TeamScore> {
   claim result.map(each => each.card) == cards
   claim every each in result { each.rank == 1 + count_ahead(cards, each.card) }
-  claim every a in result {
-    every b in result {
-      if is_ahead(a.card, b.card) { a.rank < b.rank }
-    }
-  }
 
   cards.map(card => TeamScore { card, rank: rank_among(cards, card) })
 }
@@ -141,15 +106,15 @@ spec fn without_short_teams(order: [Team]) -> [Team] {
   order.filter(team => order.count(each => each == team) >= 5)
 }
 
-// Whether these are the cards of just the complete teams.
-pub spec fn are_cards_of(scores: [TeamScore], order: [Team]) -> Bool {
-  (every each in scores {
-    order.count(team => team == each.card.team) >= 5
-      and each.card.places == places_in(without_short_teams(order), each.card.team)
+// Whether just the teams with five finishers are scored, each with its places among those teams.
+pub spec fn are_cards_of(cards: [Card], order: [Team]) -> Bool {
+  (every card in cards {
+    order.count(team => team == card.team) >= 5
+      and card.places == places_in(without_short_teams(order), card.team)
   })
     and (every team in order {
       if order.count(each => each == team) >= 5 {
-        any each in scores { each.card.team == team }
+        any card in cards { card.team == team }
       }
     })
 }
@@ -234,7 +199,7 @@ proof fn short_team_is_filtered_out(order: [Team], short: Str, part: [Team]) {
 
 // A team's card has each of its finishers' places, in their order.
 pub proof fn card_has_place(scores: [TeamScore], order: [Team], at: Int) {
-  require are_cards_of(scores, order), 0 <= at < order.size
+  require are_cards_of(scores.map(each => each.card), order), 0 <= at < order.size
   claim every each in scores {
     if each.card.team == order[at] {
       each.card.places.get(teammates_ahead(order, at)) == scoring_place(order, at)
