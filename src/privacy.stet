@@ -34,8 +34,8 @@ pub proof fn season_list_keeps_secrets(a: State, b: State, caller: SignedIn<Text
   }
 
   state.same_viewers(a, b, caller)
-  prove every viewer: Viewer { a.squad_names(viewer) == b.squad_names(viewer) } by {
-    state.same_squad_names(a, b, caller.id, viewer)
+  prove every viewer: Viewer { a.squads_of(viewer) == b.squads_of(viewer) } by {
+    state.same_squads_in(a, b, caller.id, viewer.season_id)
   }
 }
 
@@ -46,7 +46,7 @@ pub proof fn season_keeps_secrets(a: State, b: State, caller: SignedIn<Text>, id
     identical(one, other)
   }
 
-  if a.viewer(caller, id) returns viewer { state.same_squad_names(a, b, caller.id, viewer) }
+  state.same_squads_in(a, b, caller.id, id)
 }
 
 pub proof fn schedule_keeps_secrets(a: State, b: State, caller: SignedIn<Text>, id: Str) {
@@ -72,7 +72,7 @@ pub proof fn standings_keep_secrets(a: State, b: State, caller: SignedIn<Text>, 
     identical(one, other)
   }
 
-  state.same_team_names(a, b, caller.id, id)
+  state.same_squads_in(a, b, caller.id, id)
 }
 
 pub proof fn squad_keeps_secrets(a: State, b: State, caller: SignedIn<Text>, id: Str) {

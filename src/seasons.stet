@@ -48,8 +48,8 @@ fn season_view(state: State, viewer: Viewer) -> SeasonView {
     next_day: next?.date,
     plays_at: next?.plays_at,
     code: season.code,
-    squads: state.squad_names(viewer)
-      .map(((id, name, member)) => SquadListing { id, name, member }),
+    squads: state.squads_of(viewer)
+      .map(squad => SquadListing { id: squad.id, name: squad.name, member: squad.member_name }),
   }
 }
 

@@ -49,6 +49,9 @@ data SquadIndexes { member: store.Index<Text>, name: store.Index<(Text, Text)> }
 SquadIndexes is store.Indexes<SquadKey, Squad> {
   fn add_keys(edit self, key: SquadKey, squad: Squad) {
     @member.add(key.1)
+
+    // This has to stay looser than `names.as_seen`, by which new names are compared. Older data may
+    // have both "Night Owls" and "NightOwls" in a season, and wouldn't open if they shared a key.
     @name.add_unique((key.0, unicode.name_key(squad.name)))
   }
 }

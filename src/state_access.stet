@@ -83,12 +83,16 @@ pub fn State.season_info(self, viewer: Viewer) -> SeasonInfo {
   SeasonInfo { name, calendar, code: if viewer.is_coach { code } else { none } }
 }
 
-// Each squad's id, its name and its member's name.
-pub fn State.squad_names(self, viewer: Viewer) -> List<(Text, Text, Text)> {
-  @squads.all()
-    .under(viewer.season_id)
-    .to_list()
-    .map(((key, squad)) => (key.1, squad.name, squad.member_name))
+// A squad's `id` is its member's account id.
+pub data SquadInfo { id: Text, name: Text, member_name: Text }
+
+pub fn State.squads_of(self, viewer: Viewer) -> List<SquadInfo> { @squads_in(viewer.season_id) }
+
+fn State.squads_in(self, season_id: Str) -> List<SquadInfo> {
+  rows = @squads.all().under(season_id).to_list()
+  rows.map(((key, squad)) => {
+    SquadInfo { id: key.1, name: squad.name, member_name: squad.member_name }
+  })
 }
 
 pub fn State.schedule_of(self, viewer: Viewer) -> List<(Date, Meet)> {

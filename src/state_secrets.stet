@@ -65,7 +65,7 @@ proof fn same_squads_joined(a: State, b: State, user: Str) {
   claim a.squads.all_with_key(it => it.member, user).keys()
     == b.squads.all_with_key(it => it.member, user).keys()
 
-  same_squad_keys(
+  same_keys(
     a.squads.all_with_key(it => it.member, user).keys(),
     b.squads.all_with_key(it => it.member, user).keys(),
   )
@@ -76,13 +76,13 @@ pub proof fn same_latest_practice(a: State, b: State, player: Player) {
   claim a.latest_practice(player) == b.latest_practice(player)
 }
 
-pub proof fn same_squad_names(a: State, b: State, user: Str, viewer: Viewer) {
+pub proof fn same_squads_in(a: State, b: State, user: Str, season_id: Str) {
   require a.looks_like(b, user)
-  claim a.squad_names(viewer) == b.squad_names(viewer)
+  claim a.squads_in(season_id) == b.squads_in(season_id)
 
-  ours = a.squads.all().under(viewer.season_id).to_list()
-  theirs = b.squads.all().under(viewer.season_id).to_list()
-  same_squad_keys(ours.map(row => row.0), theirs.map(row => row.0))
+  ours = a.squads.all().under(season_id).to_list()
+  theirs = b.squads.all().under(season_id).to_list()
+  same_keys(ours.map(row => row.0), theirs.map(row => row.0))
   prove ours.size == theirs.size
   prove every i in 0..ours.size { ours[i].0 == theirs[i].0 }
   prove every i in 0..ours.size {
@@ -92,22 +92,6 @@ pub proof fn same_squad_names(a: State, b: State, user: Str, viewer: Viewer) {
   prove every i in 0..ours.size {
     ours[i].1.name == theirs[i].1.name and ours[i].1.member_name == theirs[i].1.member_name
   }
-}
-
-pub proof fn same_team_names(a: State, b: State, user: Str, id: Str) {
-  require a.looks_like(b, user)
-  claim a.team_names(id) == b.team_names(id)
-
-  ours = a.squads.all().under(id).to_list()
-  theirs = b.squads.all().under(id).to_list()
-  same_squad_keys(ours.map(row => row.0), theirs.map(row => row.0))
-  prove ours.size == theirs.size
-  prove every i in 0..ours.size { ours[i].0 == theirs[i].0 }
-  prove every i in 0..ours.size {
-    a.squads.row(ours[i].0) == ours[i].1 and b.squads.row(ours[i].0) == theirs[i].1
-  }
-
-  prove every i in 0..ours.size { ours[i].1.name == theirs[i].1.name }
 }
 
 pub proof fn same_log(a: State, b: State, player: Player, number: Number) {
@@ -130,7 +114,7 @@ pub proof fn same_log(a: State, b: State, player: Player, number: Number) {
       == (key.0 == player.season_id and key.1 == player.member and b.practices.row(key) is not none)
   }
 
-  same_day_keys(xs, ys)
+  same_keys(xs, ys)
   prove ours.size == theirs.size
   prove every i in 0..ours.size { ours[i].0 == theirs[i].0 }
   prove every i in 0..ours.size { ours[i].1 == theirs[i].1 }
@@ -138,20 +122,7 @@ pub proof fn same_log(a: State, b: State, player: Player, number: Number) {
 }
 
 // Two walks that go in order of key, and find the same keys, give the same list.
-proof fn same_squad_keys(xs: [SquadKey], ys: [SquadKey]) {
-  require every j in 0..xs.size {
-    every i in 0..j { xs[i] < xs[j] }
-  }
-
-  require every j in 0..ys.size {
-    every i in 0..j { ys[i] < ys[j] }
-  }
-
-  require every x in xs { ys.has(x) }, every y in ys { xs.has(y) }
-  claim xs == ys
-}
-
-proof fn same_day_keys(xs: [SquadDay], ys: [SquadDay]) {
+proof fn same_keys<K: Exact + Ordered>(xs: [K], ys: [K]) {
   require every j in 0..xs.size {
     every i in 0..j { xs[i] < xs[j] }
   }

@@ -47,9 +47,7 @@ fn State.rank_squads(self, id: Str, qualifiers: Qualifiers?) -> List<Standing> {
   standings.rank(@team_names(id), @scored_meets(id), qualifiers)
 }
 
-fn State.team_names(self, id: Str) -> List<Text> {
-  @squads.all().under(id).to_list().map(((_, squad)) => squad.name)
-}
+fn State.team_names(self, id: Str) -> List<Text> { @squads_in(id).map(squad => squad.name) }
 
 fn State.scored_meets(self, id: Str) -> List<ScoredMeet> {
   // Each meet that has been run is there once, in order of date, with its own scores.
