@@ -1,12 +1,15 @@
 // The stored data, and the rules that every change to it follows. The tables are private, so routes
 // reach them only through this module's parts, which ask who the caller is.
 part state_access
+part state_accounts
+part state_codes
 part state_days
 part state_meets
 part state_seasons
 part state_secrets
 part state_squads
 part state_standings
+part state_sweep
 
 import time { Date }
 import unicode

@@ -1,4 +1,4 @@
-// Playing a season's days.
+// Playing a season's days, and refusing changes while one is due.
 part of state
 
 import server/jobs
@@ -122,6 +122,23 @@ fn State.play_squad(
   @practices.insert((id, member, date), Practice { sessions })
   @squads.put((id, member), squad)
   starters
+}
+
+// ## Changes that come too late
+
+fn Season.check_open(self, now: Moment) {
+  if @calendar.next is none {
+    fail error.conflict("the season is over", code: "season_over")
+  }
+
+  @check_not_due(now)
+}
+
+// The server may be late in playing a day, as after an outage, and nobody may gain by that.
+fn Season.check_not_due(self, now: Moment) {
+  if @calendar.is_due(now) {
+    fail error.conflict("a day is being played, so try again in a moment", code: "day_in_play")
+  }
 }
 
 // ## What the proofs say of a day
