@@ -124,6 +124,38 @@ pub type State {
 
 pub State is store.Tables
 
+// A new table won't compile until it's listed here. Count it, and then see to each of these, which
+// would compile without it:
+// - `State.rules`, for how its rows may change.
+// - `looks_like` in state_secrets.stet, for who may know of them.
+// - `remove_a_few_rows_of`, `has_rows_of` and `has_only_changed_season` in state_sweep.stet, if
+//   they belong to a season.
+// - `erase_squad` in state_squads.stet, if they belong to a squad. It removes them in one change,
+//   so they have to fit in `max_rows_removed`.
+fn State.row_count(self) -> Int {
+  State {
+    seasons,
+    squads,
+    practices,
+    meets,
+    lineups,
+    results: meet_results,
+    reviews,
+    final_standings,
+    deleted_seasons,
+  } = self
+
+  seasons.size()
+    + squads.size()
+    + practices.size()
+    + meets.size()
+    + lineups.size()
+    + meet_results.size()
+    + reviews.size()
+    + final_standings.size()
+    + deleted_seasons.size()
+}
+
 pub const database = saved_state.Database<State>.new()
 
 // Removing a row takes memory until the change is saved, and a full server has little to spare.
@@ -134,7 +166,6 @@ pub State is saved_state.Stored {
   keeps_members = true
 
   fn rules(before: State, after: State, edit tx: Tx) {
-    // A new table won't compile until it's listed here.
     State {
       seasons,
       squads,
@@ -453,18 +484,6 @@ pub State is saved_state.Stored {
       before.row_count() - after.row_count() <= max_rows_removed,
     )
   }
-}
-
-fn State.row_count(self) -> Int {
-  @seasons.size()
-    + @squads.size()
-    + @practices.size()
-    + @meets.size()
-    + @lineups.size()
-    + @results.size()
-    + @reviews.size()
-    + @final_standings.size()
-    + @deleted_seasons.size()
 }
 
 fn State.is_coach(self, season_id: Str, user_id: Str) -> Bool {

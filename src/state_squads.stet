@@ -72,19 +72,6 @@ pub fn State.remove_squad(edit self, tx: Tx, viewer: Viewer, member: Str) {
 }
 
 fn State.erase_squad(edit self, season_id: Str, member: Str) {
-  // A new table won't compile until it's listed here.
-  State {
-    seasons: _,
-    squads: _,
-    practices: _,
-    meets: _,
-    lineups: _,
-    results: _,
-    reviews: _,
-    final_standings: _,
-    deleted_seasons: _,
-  } = self
-
   @squads.remove((season_id, member))
   _ = @practices.remove_range(:under((season_id, member)))
   _ = @lineups.remove_range(:under((season_id, member)))
