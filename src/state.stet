@@ -5,6 +5,7 @@ part state_accounts
 part state_codes
 part state_days
 part state_meets
+part state_moves
 part state_seasons
 part state_secrets
 part state_squads
@@ -343,8 +344,10 @@ pub State is saved_state.Stored {
         and before.is_open_for(id, date, tx.now)
     })
 
-    kept_own_lineup =
-      tx.keeps_rule("only its member sets a squad's lineup, and only before the meet", own_lineup)
+    kept_own_lineup = tx.keeps_rule(
+      "a lineup is set only by its member or by a move, and only before its meet",
+      own_lineup,
+    )
     proved require kept_own_lineup
 
     // A lineup that moves with its meet enters nobody who wasn't entered already.
@@ -355,7 +358,10 @@ pub State is saved_state.Stored {
         or after.came_with_meet(before, (id, member, date))
     })
 
-    kept_all_are_fit = tx.keeps_rule("a runner who needs rest isn't entered", all_are_fit)
+    kept_all_are_fit = tx.keeps_rule(
+      "no lineup is saved with a runner who needs rest, except by a move",
+      all_are_fit,
+    )
     proved require kept_all_are_fit
 
     logs_show_rest = practices.all_changes(before.practices, ((id, member, _), _, new_practice) => {
@@ -538,48 +544,6 @@ fn State.keeps_championship_last(self, season_id: Str, date: Date, meet: Meet) -
   @meets.all().under(season_id).to_list().all(((key, other)) => {
     (key.1 >= date or other.qualifiers is none) and (key.1 <= date or meet.qualifiers is none)
   })
-}
-
-// The season's dates that had a meet before this change, and now have none.
-fn State.vacated_dates(self, before: State, season_id: Str) -> List<Date> {
-  claim every date in result {
-    before.meets.row((season_id, date)) is not none and @meets.row((season_id, date)) is none
-  }
-
-  claim every date: Date {
-    before.meets.row((season_id, date)) is none
-      or @meets.row((season_id, date)) is not none
-      or result.has(date)
-  }
-
-  dates = before.meets.all().under(season_id).keys().map(key => key.1)
-  dates.filter(date => not @meets.has((season_id, date)))
-}
-
-// Whether each squad has at `to` just what it had at `from`, and has nothing left there.
-fn State.has_moved_lineups(self, before: State, season_id: Str, from: Date, to: Date) -> Bool {
-  claim result == every key: SquadKey {
-    key.0 != season_id or @squads.row(key) is none or @has_moved_lineup(before, key, from, to)
-  }
-
-  @squads.all().under(season_id).keys().all(((id, member)) => {
-    @lineups.get((id, member, to)) == before.lineups.get((id, member, from))
-      and not @lineups.has((id, member, from))
-  })
-}
-
-// Whether this lineup's meet has just been moved here, and it's the one that its squad had for it.
-fn State.came_with_meet(self, before: State, key: SquadDay) -> Bool {
-  claim result
-    == (before.meets.row((key.0, key.2)) is none and any from: Date {
-      before.meets.row((key.0, from)) is not none
-        and @meets.row((key.0, from)) is none
-        and @lineups.row(key) == before.lineups.row((key.0, key.1, from))
-    })
-
-  (id, member, to) = key
-  not before.meets.has((id, to)) and @vacated_dates(before, id)
-    .any(from => { @lineups.get(key) == before.lineups.get((id, member, from)) })
 }
 
 // Whether each runner who needed rest that morning is logged as resting.

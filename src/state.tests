@@ -349,14 +349,14 @@ test "the championship is its season's last meet" {
   }
 }
 
-test "only its member sets a squad's lineup, and only before the meet" {
+test "a lineup is set only by its member or by a move, and only before its meet" {
   expect is_allowed("ann", state => put_lineup(edit state, [2]))
   expect not is_allowed("coach", state => put_lineup(edit state, [2]))
   expect not is_allowed_at(first_evening(), "ann", state => put_lineup(edit state, [2]))
   expect not is_allowed("bo", state => state.lineups.remove(("fall", "ann", date("2027-08-28"))))
 }
 
-test "a runner who needs rest isn't entered" {
+test "no lineup is saved with a runner who needs rest, except by a move" {
   expect not is_allowed("ann", state => put_lineup(edit state, [1, 10]))
 }
 
@@ -425,7 +425,7 @@ test "only the coach moves a meet, and not once it's been run or while a day is 
 }
 
 test "the coach can't copy lineups to a meet that hasn't moved" {
-  rule = "only its member sets a squad's lineup, and only before the meet"
+  rule = "a lineup is set only by its member or by a move, and only before its meet"
   (state, now) = (state_before_move(), first_evening() - 1ms)
   expect rule == rule_broken_by(state, now, "coach", it => move_by_hand(edit it, "2027-09-04"))
   expect rule == rule_broken_by(state, now, "coach", it => {
@@ -439,7 +439,7 @@ test "a member can't copy a runner who needs rest from one of their lineups to a
     state.lineups.put(("fall", "ann", date("2027-09-04")), Lineup { runners: [10, 1] })
   })
 
-  expect broken == "a runner who needs rest isn't entered"
+  expect broken == "no lineup is saved with a runner who needs rest, except by a move"
 }
 
 test "a runner who needs rest doesn't train, in their log or in their legs" {
