@@ -1,39 +1,65 @@
 # Peak in November
 
-A cross-country coaching game, as an HTTP service. The real coach creates a season and schedules its
-weekend meets. Each member of the team joins with a squad of ten invented runners, puts them in
-training groups, and learns from their practice times what suits each one. The service plays a day
-every evening. A team's score is the sum of its first five places, and the lowest wins. Meets earn
-points, and the squads with the most qualify for a championship that ends the season.
+Peak in November is a coaching game for a high school cross-country team, and runs as an HTTP
+service. The real coach creates a season and schedules its weekend meets. Each member of the team
+joins with a squad of ten invented runners, plans their training, and learns from their practice
+times what suits each one. The service plays a day at 18:00 every evening, in the season's time zone.
+
+At a meet, a team's score is the sum of its first five places, and the lowest score wins. Meets earn
+points, and the squads with the most qualify for a championship, which is the season's last meet.
 
 ## Running it
 
-`stet build` writes the server to tmp/main. It listens on `HOST` and `PORT` (127.0.0.1:8080), and
-keeps its data in the folder `DATA` (data). With it running, this plays a first meet:
+Build the server and start it. It listens on `HOST` and `PORT`, which default to 127.0.0.1 and 8080,
+and keeps its data in the folder that `DATA` names, which defaults to data.
+
+```sh
+stet build
+tmp/main
+```
+
+In another terminal, this plays a first meet between Ann's Owls and Bo's Wrens. It needs `jq`, and
+`curl` 7.82 or later. To run it a second time, start the server on an empty folder.
 
 ```sh
 api=http://127.0.0.1:8080
-join() { curl -s $api/join --json "{\"name\": \"$1\", \"password\": \"a long password\"}" | jq -r .token; }
-as() { token=$1 path=$2; shift 2; curl -s -H "Authorization: Bearer $token" "$api$path" "$@"; }
-coach=$(join coach) ann=$(join ann)
+sign_up() { curl -s $api/join --json "{\"name\": \"$1\", \"password\": \"a long password\"}" | jq -r .token; }
+call() { token=$1 route=$2; shift 2; curl -s -w '\n' -H "Authorization: Bearer $token" "$api$route" "$@"; }
+coach=$(sign_up coach) ann=$(sign_up ann) bo=$(sign_up bo)
 
-made=$(as $coach /seasons --json '{"name": "Fall", "time_zone": "America/Chicago", "first_day": "2035-08-10"}')
+# The coach creates a season, and schedules a meet for its second day.
+made=$(call $coach /seasons --json '{"name": "Fall", "time_zone": "America/Chicago", "first_day": "2035-08-10"}')
 season=/seasons/$(echo "$made" | jq -r .id)
-as $coach $season/meets --json '{"date": "2035-08-11", "name": "Opener", "course": "rolling"}'
+meet=$season/meets/2035-08-11
+call $coach $season/meets --json '{"date": "2035-08-11", "name": "Opener", "course": "rolling"}'
 
-as $ann /squads --json "$(echo "$made" | jq '{code, name: "Owls"}')"
-as $ann $season/squad/plan -X PUT --json '{"groups": [{
+# Ann and Bo join with the season's code, and enter seven runners each.
+call $ann /squads --json "$(echo "$made" | jq '{code, name: "Owls"}')" | jq -c '[.runners[].name]'
+call $bo /squads --json "$(echo "$made" | jq '{code, name: "Wrens"}')" | jq -c '[.runners[].name]'
+call $ann $meet/lineup -X PUT --json '{"runners": [1, 2, 3, 4, 5, 6, 7]}'
+call $bo $meet/lineup -X PUT --json '{"runners": [1, 2, 3, 4, 5, 6, 7]}'
+
+# Ann plans her squad's week. Bo keeps the gentle plan that a squad starts with.
+call $ann $season/squad/plan -X PUT --json '{"groups": [{
   "name": "Everyone", "runners": [1, 2, 3, 4, 5, 6, 7, 8, 9, 10],
   "week": {"monday": "easy", "tuesday": "tempo", "wednesday": "easy", "thursday": "hills",
-           "friday": "easy", "saturday": "long", "sunday": "rest"}}]}'
-as $ann $season/meets/2035-08-11/lineup -X PUT --json '{"runners": [1, 2, 3, 4, 5, 6, 7]}'
+           "friday": "rest", "saturday": "long", "sunday": "easy"}}]}'
 
-# Days play by themselves at 18:00, but the coach needn't wait.
-as $coach $season/days --json '{"date": "2035-08-10"}'
-as $coach $season/days --json '{"date": "2035-08-11"}'
-as $ann $season/meets/2035-08-11/results | jq
-as $ann $season/meets/2035-08-11/review | jq
-as $ann $season/standings | jq
+# The coach plays both days now, instead of waiting for their evenings.
+call $coach $season/days --json '{"date": "2035-08-10"}' | jq -c '{next_day}'
+call $coach $season/days --json '{"date": "2035-08-11"}' | jq -c '{next_day}'
+
+# Ann reads the review of her runners, the standings, and who won.
+call $ann $meet/review | jq -c '.runners[]'
+call $ann $season/standings | jq -c '.squads[]'
+call $ann $meet/results | jq -c '.teams[]'
+```
+
+Runners and races are partly luck, so either squad may win. The last two lines look like these:
+
+```text
+{"rank":1,"squad":"Wrens","score":24,"scorers":[1,3,5,7,8],"displacers":[11,13]}
+{"rank":2,"squad":"Owls","score":31,"scorers":[2,4,6,9,10],"displacers":[12,14]}
 ```
 
 ## Routes
@@ -123,105 +149,64 @@ The other verdicts leave those fields out.
 - Sore runners may drop out of a race. Their log then has the `km` that they ran, though it takes as
   much out of them as finishing. Too sore, and they need rest until they've recovered.
 
-## What's proved, and what's only tested
+## What's proved
 
-The proofs trust the library's sign-in and store. They don't rule out a panic, which saves nothing.
-They cover what this version saves, and not what an older one did. Where a reply is proved to match
-what's saved, it's only tested that the route picks the right meet or runner, and writes it as JSON.
+`stet prove --thorough` proves what follows, for every input. The proofs trust the library's sign-in
+and store, cover only what this version saves, and don't rule out a panic, which saves nothing.
 
-**Proved about a meet**
-- A saved result lists each entered runner who didn't need rest that morning just once, as a finisher
-  or a dropout, and nobody else. At the championship, that's only the runners of the squads that
-  qualified. The finishers ran all 5 km, and are in order of time.
-- Just the teams with five finishers are scored, and the others cost nobody a place. A score is the
-  sum of the first five places, counting rivals' sixth and seventh runners.
-- Each team is listed once, best first. A lower score ranks higher, and then a better sixth runner.
-  Tied teams with no sixth runner share a rank, which is one more than the number of teams ahead.
-- The reply has those places, times in `seconds`, ranks and scores. A finisher's `scoring_place` is
-  the matching one on their team's card, or is none if their team is incomplete. The runners' names,
-  the `time` and `splits` texts and the reply's list of dropouts are only tested.
-- Each starter's own log is saved with a race that day, which has a kilometer for each split, and
-  the result's time, or none for a dropout. A log's entry is shown with that `km`.
+**The rules in SPEC.md**
 
-**Proved about the standings**
-- Until they're final, they list just the season's squads that were scored in a saved result, by
-  rank and then by name. Each has the meets, points, total, rank and `qualified` that the rules above
-  give. No squad is left out of the championship while one with a lower total is qualified. That no
-  squad is listed twice rests on the store's refusing two squads of one name.
-- The final standings are those from just before the championship, with its winners as the champions.
-  Only the squads that are `qualified` in them start it. The practice and the review of a squad that
-  didn't qualify are only tested.
-- The reply has those ranks, points and meets, and is the final standings once there are any.
+- A team's score is the sum of its first five places, and a lower score ranks higher.
+- Teams with fewer than five finishers are removed before places are counted, and all others are
+  scored.
+- Sixth and seventh runners push rivals down without adding to their own team's score, and the sixth
+  breaks a tie. Tied teams with no sixth runner share a rank.
+- A runner who needs rest can't be entered, though one who was entered earlier may stay in the lineup,
+  even as its meet moves. Such a runner neither starts a race nor trains.
+- A workout adds more tiredness than fitness. In one day's training, a runner's fitness gains under 3
+  seconds a kilometer and loses at most a fortieth, while rest takes a seventh or more off tiredness.
+- Only the real coach schedules or moves meets, and only on weekends.
 
-**Proved about moving a meet**
-- A move is either refused and changes nothing, or leaves the same meet on its new date and none on
-  the old. Each squad's lineup is then at the new date, as it was, and nothing else has changed. That
-  those are the dates that the coach sent is only tested, and so are the reply and which refusal is
-  given.
-- Neither date has been played. Since a day is played once, and gets results just if it has a meet,
-  a moved meet is run once, on its new date.
+**The rest of the game**
 
-**Proved about training**
-- No route enters a runner who needs rest, though one who was entered earlier stays in a lineup that
-  moves with its meet. No day that's saved has them start a race or train: their log shows a rest,
-  and their fitness, tiredness, soreness and wear don't rise.
-- In the step that takes a runner through a day, a workout adds more tiredness than fitness. Fitness
-  gains under 3 seconds a kilometer and loses at most a fortieth, while rest takes a seventh or more
-  off tiredness. A runner who needs rest gets less sore until they've recovered. That a saved day
-  takes each runner through just one such step is only tested, and so is when they need rest.
+- A season moves on one day at a time, and only when that's due or its coach says. Every squad then
+  gets that day's practice, and a meet on that day gets its results. While a day is due, nobody can
+  edit a plan, a lineup, the schedule or the list of squads. Once a meet has been run, nobody can edit
+  it, its lineups or its results.
+- The results have just the entered runners who didn't need rest, once each, with the finishers in
+  order of time. At the championship, those are only the qualified squads' runners. Each starter's
+  own log has the same distance and time.
+- The standings have the points, ranks, qualified squads and champions that the rules above give for
+  the saved results. No meet is put after the championship. The standings become final when it's run,
+  and then never change.
+- A meet moves with all of its lineups, unchanged, or nothing changes. Neither date has been played.
+- Only its coach deletes a season or changes its code. Only its member adds a squad, or sets its plan
+  or lineups. Joining takes the season's current code, and a name unlike any that has raced there.
+- Every GET of a season is refused to outsiders, and to everyone once it's deleted. Deleting it
+  changes no other season. Its `code` field is filled in only for its coach.
+- Beyond what's in the results, no GET depends on another squad's runners, plan, lineups, practices or
+  reviews, even for the coach. Of the caller's own runners, a GET depends only on each one's name,
+  `energy`, `legs` and `needs_rest`, and their saved practices and reviews.
 
-**Proved of every route and job,** and checked again on every change
-- Only its coach creates or deletes a season, changes its code or schedules or moves its meets, and
-  those are on weekends. Only its member adds a squad or sets its plan or lineups. Nobody edits a
-  plan, a lineup or the schedule while a day is due, or a meet or its lineups once it's been run. No
-  squad joins or goes while a day is due, unless its whole season is deleted.
-- A meet that moves takes every squad's lineup with it, unchanged, and leaves none behind. That's the
-  only way that anyone but its member saves a lineup.
-- No new squad takes a name that has raced in its season, or one that looks like it. Which names look
-  alike is only tested.
-- A season moves on one day at a time, when that's due or its coach says. Every squad then gets that
-  day's practice, and a meet on that day gets its results. Runners change only then, and practices,
-  reviews and results are saved only then.
-- No meet is scheduled or moved after a championship, nor a championship before another meet.
-- Final standings are saved when the championship is run and at no other time, and never change until
-  their season is deleted.
-- A result never changes until its season is deleted, nor a practice or a review until its squad is.
+## What's only tested
 
-**Proved about deleting a season**
-- One change removes the season. From then on every GET of it is refused, and it's in nobody's list.
-- That change leaves its other rows to a job, which keeps it listed until none is left. Neither of
-  them changes a row of another season. That the job finishes, and that both fit in a full server, is
-  only tested.
+`stet test --thorough --scripts` runs the tests. Anything that isn't listed above isn't proved, and
+that includes the following.
 
-**Proved about the `code` that members join with**
-- The function that joins a season adds a squad only if it's given the code that the season has now.
-- The one that changes a code changes nothing else. That the new code is different rests on its 64
-  random bits, and is only tested, as is that the routes call those two functions, and that a code
-  which is sent is first trimmed and put in lower case.
+- **The simulation.** Tests check the times, who drops out or needs rest, the lot for a dead heat, the
+  reviews, and that patience beats haste. They also check that a day falls due at 18:00 and is then
+  played, and that it trains each runner once, by their plan.
+- **Requests and replies.** Tests check that each route passes the right caller, date and code to the
+  proved functions, and writes their answers as JSON. They also cover that fair requests are accepted,
+  which refusal is given, quotas, passwords, and which names look alike.
+- **Secrets outside a GET.** Tests check that writes give nothing away, and that a day doesn't carry
+  one squad's secrets into another's log. Nothing checks what the results' splits, or the time that a
+  reply takes, may hint at.
+- **Failures and size.** Tests cover crashes, outages and a full disk, and that a deleted season's
+  room comes back. The scripts in test/ play the largest season, of 100 squads and 52 meets, and
+  delete seasons once memory is full. slow/full_server.stet, which is run by hand, tries more sizes.
+  Deleting while days are due is tested only with memory to spare.
 
-**Proved about secrets,** in src/privacy.stet
-- Someone who is neither a season's coach nor one of its members is refused every GET of it, and it
-  isn't in their list. In the list and the season's own GET, `code` is filled in only for its coach.
-- Beyond what's in a meet's results, no reply to a GET, and no refusal of one, depends on another
-  squad's runners, plan, lineups, practices or reviews. That holds for the real coach too. What the
-  results give away isn't proved: they show who started, and their splits hint at how tired each was.
-- No GET depends on the caller's own runners either, beyond each one's name, `energy`, `legs` and
-  `needs_rest`. The times and verdicts that playing a day saves are clues to the rest, on purpose.
-- This covers the ten GET routes that read the game's data, and the proofs fail if another is added
-  without being listed beside them. It trusts each handler to call the proved function with the real
-  caller, and says nothing of how long a reply takes. That writes give nothing away, and that a day
-  doesn't carry one squad's secrets into another's log, is only tested. package.stet stops any route
-  from asking a runner for their pace or their traits.
-
-**Checked as the server runs, and not proved:** a lineup has at most seven different runners, a plan
-has each runner once, a new squad's name can be read and doesn't look like another in its season, and
-no change shrinks the game's tables by more than 300 rows.
-
-**Only tested:** race and practice times, who drops out, the lot for a dead heat, that a saved day
-follows the plan for those who don't need rest, the review's verdicts and `seconds_lost`, that
-patience beats haste, that fair requests are accepted, quotas, that an outsider's refusal is a 404, that a day
-is due at 18:00 and is then played, that a wrong password deletes nothing, and getting through crashes
-and outages. test/run.stet plays the largest season, with 100 squads and 52 meets, of which one is
-moved and the last is a championship. test/full_server.stet fills memory with seasons of that size,
-and deletes them. slow/full_server.stet, which is run by hand, does that for more sizes, and with the
-limit lowered below what's saved. Deleting while days are due is tested only with memory to spare.
+A few rules aren't proved, but are checked on every change as the server runs. A lineup has at most
+seven different runners, a plan has each runner once, a new squad's name can be read and doesn't look
+like another in its season, and no change shrinks the game's tables by more than 300 rows.
